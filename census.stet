@@ -1,0 +1,1 @@
+// Reads and writes fixed-width mainframe census records, for a program in C.
