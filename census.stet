@@ -1,1 +1,7 @@
 // Reads and writes fixed-width mainframe census records, for a program in C.
+
+must only panic explicitly
+
+import ./src/numbers
+
+pub type Number = numbers.Number
