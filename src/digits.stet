@@ -1,0 +1,223 @@
+// Packed and zoned decimals. In both, the last byte has the last digit and the sign:
+//
+//     -1234 packed   01 23 4D
+//     -1234 zoned    F1 F2 F3 D4
+
+import ./numbers { DigitCount, power_of_ten }
+
+// Each byte but the last holds a number below `radix`.
+pub table Storage | radix: Int {
+  packed          | 100
+  zoned           | 10
+}
+
+// A COBOL picture. S9(5)V99 is signed, and has 7 digits, of which 2 are places.
+pub data Picture { storage: Storage, digits: DigitCount, places: DigitCount, is_signed: Bool }
+  where 1 <= digits and places <= digits
+
+type Nibble = Int where 0 <= it <= 15
+
+const plus = 0xC
+const minus = 0xD
+const no_sign = 0xF
+const space: u8 = 0x40
+
+pub fn Picture.size(self) -> Int {
+  claim 1 <= result <= @digits
+
+  match @storage {
+    :packed => @digits / 2 + 1
+    :zoned => @digits
+  }
+}
+
+pub fn Picture.holds(self, units: i128) -> Bool {
+  claim result
+    == (-Int(10).power(@digits) < units < Int(10).power(@digits) and (@is_signed or units >= 0))
+
+  limit = power_of_ten(@digits)
+  units < limit and if @is_signed { units > -limit } else { units >= 0 }
+}
+
+// Returns the number that the bytes hold, without its point. Returns none if a digit or the sign is
+// invalid, or if the number is outside the picture.
+pub fn Picture.read(self, bytes: [u8]) -> Int? {
+  require bytes.size == @size()
+
+  claim if result is some(units) { @holds(units) }
+  claim every units: Int {
+    if @holds(units) and @spells(bytes, units) { result == units }
+  }
+
+  last = bytes[bytes.size - 1]
+  (digit, sign) = @storage.digit_and_sign(last)
+  if digit > 9 or sign <= 9 { return none }
+
+  magnitude = (try @storage.read_leading(bytes[..bytes.size - 1])) * 10 + digit
+  units = if sign is 0xB | 0xD { -magnitude } else { magnitude }
+  if @holds(units) { units } else { none }
+}
+
+// Returns the bytes for a number, with the sign that a mainframe prefers.
+pub fn Picture.write(self, units: Int) -> List<u8> {
+  require @holds(units)
+
+  claim result.size == @size() and @spells(result, units)
+  claim @read(result) == units
+
+  magnitude = units.abs()
+  sign = if not @is_signed { no_sign } else if units < 0 { minus } else { plus }
+
+  prove magnitude / 10 < @storage.radix.power(@size() - 1) by { has_room(self) }
+  var bytes = @storage.write_leading(magnitude / 10, @size() - 1)
+  bytes.push(@storage.last_byte(magnitude % 10, sign))
+  bytes
+}
+
+// Reads all of a number's bytes but the last.
+fn Storage.read_leading(self, bytes: [u8]) -> Int? {
+  claim if result is some(total) { 0 <= total < leading_limit }
+  claim if @all_digits(bytes) and @value_of(bytes) < leading_limit { result == @value_of(bytes) }
+
+  // Keypunch operators often skipped a number's leading zeros.
+  var total = 0, is_padding = self == :zoned
+  for at, byte in bytes {
+    invariant 0 <= total < leading_limit
+    invariant if is_padding { self == :zoned }
+    invariant if @all_digits(bytes) { total == @value_of(bytes[..at]) }
+
+    is_padding = is_padding and byte == space
+    if is_padding { continue }
+    if not @is_digits(byte) { return none }
+
+    next = i128(total) * @radix + @digits_in(byte)
+    proof prefix_is_smaller(self, bytes, at + 1)
+    if next >= leading_limit { return none }
+    total = Int(next)
+  }
+
+  total
+}
+
+// No picture has more than 17 digits before its last.
+const leading_limit = 100_000_000_000_000_000
+
+fn Storage.write_leading(self, number: Int, size: DigitCount) -> List<u8> {
+  proved require 0 <= number < @radix.power(size)
+
+  claim result == @spelling(number, size)
+
+  var bytes = List.filled(size, u8(0)), left = number
+  for at in reverse 0..size {
+    invariant bytes.size == size and left >= 0
+    invariant @spelling(left, at) + bytes[at..] == @spelling(number, size)
+
+    bytes[at] = u8(@byte_for(left % @radix))
+    left /= @radix
+  }
+
+  proof spelling_has_its_value(self, number, size)
+  bytes
+}
+
+fn Storage.is_digits(self, byte: u8) -> Bool {
+  match self {
+    :packed => byte / 16 <= 9 and byte % 16 <= 9
+    :zoned => 0xF0 <= byte <= 0xF9
+  }
+}
+
+fn Storage.digits_in(self, byte: u8) -> Int {
+  match self {
+    :packed => Int(byte / 16) * 10 + byte % 16
+    :zoned => byte % 16
+  }
+}
+
+fn Storage.byte_for(self, digits: Int) -> Int {
+  require 0 <= digits < @radix
+
+  match self {
+    :packed => digits / 10 * 16 + digits % 10
+    :zoned => 0xF0 + digits
+  }
+}
+
+fn Storage.digit_and_sign(self, last: u8) -> (Int, Int) {
+  match self {
+    :packed => (last / 16, last % 16)
+    :zoned => (last % 16, last / 16)
+  }
+}
+
+fn Storage.last_byte(self, digit: Nibble, sign: Nibble) -> u8 {
+  match self {
+    :packed => u8(digit * 16 + sign)
+    :zoned => u8(sign * 16 + digit)
+  }
+}
+
+// Whether the bytes are a way to write `units`. A, C, E and F are plus, and B and D are minus.
+pub spec fn Picture.spells(self, bytes: [u8], units: Int) -> Bool {
+  last = bytes.last() else return false
+  leading = bytes[..bytes.size - 1]
+  (digit, sign) = if @storage == :packed { (last / 16, last % 16) } else { (last % 16, last / 16) }
+  magnitude = @storage.value_of(leading) * 10 + digit
+
+  @storage.all_digits(leading)
+    and digit <= 9
+    and sign >= 0xA
+    and units == if sign == 0xB or sign == 0xD { -magnitude } else { magnitude }
+}
+
+spec fn Storage.all_digits(self, bytes: [u8]) -> Bool {
+  every byte in bytes {
+    byte % 16 <= 9 and if self == :packed { byte < 0xA0 } else { byte >= 0xF0 }
+  }
+}
+
+spec fn Storage.value_of(self, bytes: [u8]) -> Int {
+  claim result >= 0
+
+  last = bytes.last() else return 0
+  before = @value_of(bytes[..bytes.size - 1])
+  if self == :packed { before * 100 + last / 16 * 10 + last % 16 } else { before * 10 + last % 16 }
+}
+
+spec fn Storage.spelling(self, number: Int, size: Int) -> [u8] {
+  decreases max(size, 0)
+  claim result.size == max(size, 0)
+
+  if size <= 0 or number < 0 { return repeated_byte(0, max(size, 0)) }
+  if self == :packed {
+    @spelling(number / 100, size - 1) + [u8(number % 100 / 10 * 16 + number % 10)]
+  } else {
+    @spelling(number / 10, size - 1) + [u8(0xF0 + number % 10)]
+  }
+}
+
+proof fn spelling_has_its_value(storage: Storage, number: Int, size: Int) {
+  require size >= 0, 0 <= number < storage.radix.power(size)
+  decreases size
+
+  claim storage.all_digits(storage.spelling(number, size))
+  claim storage.value_of(storage.spelling(number, size)) == number
+
+  if size > 0 {
+    spelling_has_its_value(storage, number / storage.radix, size - 1)
+  }
+}
+
+proof fn prefix_is_smaller(storage: Storage, bytes: [u8], size: Int) {
+  require 0 <= size <= bytes.size
+
+  claim storage.value_of(bytes[..size]) <= storage.value_of(bytes)
+
+  if size < bytes.size { prefix_is_smaller(storage, bytes[..bytes.size - 1], size) }
+}
+
+proof fn has_room(picture: Picture) {
+  claim Int(10).power(picture.digits) <= 10 * picture.storage.radix.power(picture.size() - 1) by {
+    cases picture.digits
+  }
+}
