@@ -3,6 +3,7 @@
 //     -1234 packed   01 23 4D
 //     -1234 zoned    F1 F2 F3 D4
 
+import ./ebcdic { space }
 import ./numbers { DigitCount, power_of_ten }
 
 // Each byte but the last holds a number below `radix`.
@@ -20,7 +21,6 @@ type Nibble = Int where 0 <= it <= 15
 const plus = 0xC
 const minus = 0xD
 const no_sign = 0xF
-const space: u8 = 0x40
 
 pub fn Picture.size(self) -> Int {
   claim 1 <= result <= @digits

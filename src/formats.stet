@@ -1,0 +1,188 @@
+// What one field's bytes mean, and which bytes stand for a value.
+
+import ./digits { Picture }
+import ./ebcdic { CodePage, space }
+import ./numbers { Number }
+
+// This is the longest ordinary record that a mainframe file can have.
+export const max_record_size = 32_760
+
+pub type Width = Int where 1 <= it <= max_record_size
+
+// What a field says. `blank` is no answer, `refused` is the layout's mark for a refusal, and zero
+// is a `number` like any other. A `text` has no trailing spaces. `damaged` has the bytes of a field
+// that makes no sense, such as a packed number with no sign.
+pub type Value = blank | refused | number(Number) | text(Text) | damaged(List<u8>)
+
+// Why a value can't go in a field.
+pub table Misfit  | explanation: Str {
+  too_large       | "the number has too many digits"
+  too_precise     | "the number has too many decimal places"
+  negative        | "the field has no sign"
+  too_long        | "the text is too long"
+  bad_character   | "the code page lacks one of the characters"
+  wrong_kind      | "the field can't hold that kind of value"
+  looks_blank     | "the text would be read as blank"
+  looks_refused   | "the value would be read as a refusal"
+  no_refusal_mark | "the field has no mark for a refusal"
+}
+
+pub type Kind = text(Width, CodePage) | numeric(Picture)
+
+// A refusal is written as `bytes`, and found by `value`, so that its sign digit doesn't matter.
+type Mark { bytes: List<u8>, value: Value }
+
+pub type Format { pub readonly kind: Kind, refusal: Mark? = none }
+  claim if @refusal is some(mark) {
+    mark.bytes.size == @kind.size()
+      and mark.value == @kind.read(mark.bytes)
+      and not is_blank_or_zero(mark.value)
+  }
+
+pub fn Format.new(kind: Kind) -> Format { Format { kind } }
+
+// Returns none if the mark could be mistaken for a blank or a zero.
+pub fn Format.with_refusal(kind: Kind, mark: [u8]) -> Format? {
+  require mark.size == kind.size()
+
+  value = kind.read(mark)
+  if is_blank_or_zero(value) { return none }
+  Format { kind, refusal: Mark { bytes: mark, value } }
+}
+
+pub fn Format.size(self) -> Width { @kind.size() }
+
+pub fn Format.read(self, bytes: [u8]) -> Value {
+  require bytes.size == @size()
+
+  // Only padding is blank, and no way of writing zero is blank or refused.
+  claim if result is :blank { bytes.all(byte => byte == 0x40 or byte == 0) }
+  claim if bytes.all(byte => byte == 0x40) or bytes.all(byte => byte == 0) { result is :blank }
+  claim if @kind is :numeric(picture) and picture.spells(bytes, 0) {
+    result is :number(number) and number.units == 0
+  }
+
+  value = @kind.read(bytes)
+  if @refusal is some(mark) and mark.value == value { :refused } else { value }
+}
+
+// Makes the field say `value`. If it already does, it keeps its own sign digit and padding.
+pub fn Format.write(self, edit bytes: [u8], value: Value) fails Misfit {
+  require bytes.size == @size()
+
+  claim if succeeds { @read(bytes).says(value) } else { bytes == old bytes }
+  claim if @read(old bytes) == value { succeeds and bytes == old bytes }
+
+  current = @read(bytes)
+  if current == value { return }
+
+  replacement = @bytes_for(value)
+  if @read(replacement) != current { bytes.copy_from(replacement) }
+}
+
+// Whether a value that was read is the one that was `given`, apart from a number's trailing zeros
+// and a text's trailing spaces.
+pub spec fn Value.says(self, given: Value) -> Bool {
+  match given {
+    :number(number) => self is :number(found) and number.is_worth(found.units, found.places)
+    :text(text) => self is :text(found) and is_padded(found.char_list(), text.char_list())
+    else => self == given
+  }
+}
+
+spec fn is_padded(short: [Char], long: [Char]) -> Bool {
+  short.size <= long.size and every i in 0..long.size {
+    long[i] == if i < short.size { short[i] } else { ' ' }
+  }
+}
+
+pub fn Format.bytes_for(self, value: Value) -> List<u8> fails Misfit {
+  claim if succeeds { result.size == @size() and @read(result).says(value) }
+  claim if value is :blank or (value is :refused and @refusal is not none) { succeeds }
+
+  // A number that fits is only turned away if it's the mark for a refusal.
+  claim if @kind is :numeric(picture) and value is :number(number) {
+    every units: Int {
+      if number.is_worth(units, picture.places) and picture.holds(units) {
+        succeeds
+          or (@refusal is some(mark) and mark.value is :number(taken) and taken.units == units)
+      }
+    }
+  }
+
+  bytes = match value {
+    :blank => return List.filled(@size(), space)
+    :refused => return (@refusal else fail :no_refusal_mark).bytes
+    :number(number) => @kind.number_bytes(number)
+    :text(text) => @kind.text_bytes(text)
+    :damaged(_) => fail :wrong_kind
+  }
+
+  if @read(bytes) is :refused { fail :looks_refused }
+  bytes
+}
+
+pub fn Kind.size(self) -> Width {
+  match self {
+    :text(width, _) => width
+    :numeric(picture) => picture.size()
+  }
+}
+
+fn Kind.read(self, bytes: [u8]) -> Value {
+  require bytes.size == @size()
+
+  match self {
+    :text(_, page) => {
+      content = unpadded(bytes)
+      if content.is_empty() { return :blank }
+      :text(page.read(content) else return :damaged(bytes))
+    }
+    :numeric(picture) => {
+      if picture.read(bytes) is some(units) {
+        return :number(Number { units, places: picture.places })
+      }
+
+      // A mix of the two could be a packed number that lost its sign.
+      is_blank = bytes.all(byte => byte == space) or bytes.all(byte => byte == 0)
+      if is_blank { :blank } else { :damaged(bytes) }
+    }
+  }
+}
+
+fn Kind.number_bytes(self, number: Number) -> List<u8> fails Misfit {
+  :numeric(picture) = self else fail :wrong_kind
+  units = number.units_at(picture.places) else fail :too_precise
+  if units < 0 and not picture.is_signed { fail :negative }
+  if not picture.holds(units) { fail :too_large }
+  picture.write(Int(units))
+}
+
+fn Kind.text_bytes(self, text: Str) -> List<u8> fails Misfit {
+  claim if succeeds {
+    result.size == @size()
+      and @read(result) is :text(found)
+      and is_padded(found.char_list(), text.char_list())
+  }
+
+  :text(width, page) = self else fail :wrong_kind
+  written = page.write(text) else fail :bad_character
+  content = unpadded(written)
+  if content.is_empty() { fail :looks_blank }
+  if content.size > width { fail :too_long }
+
+  var bytes = copy content
+  bytes.grow_to(width, space)
+  prove unpadded(bytes) == content
+  bytes
+}
+
+// Drops trailing spaces, and the zero bytes that COBOL calls low values.
+fn unpadded(bytes: [u8]) -> [u8] {
+  last = bytes.find_last_where(byte => byte != space and byte != 0) else return bytes[..0]
+  bytes[..last + 1]
+}
+
+fn is_blank_or_zero(value: Value) -> Bool {
+  value is :blank or (value is :number(number) and number.units == 0)
+}
