@@ -1,0 +1,193 @@
+// Reads a layout's description. README.md gives the language.
+
+import codec
+import scan { ParseError, Scanner }
+
+import ./digits { Picture, Storage }
+import ./ebcdic { CodePage, space }
+import ./formats { Format, Kind, Value, Width, max_record_size }
+import ./items { Block, Item }
+import ./numbers { DigitCount, Number, max_digits }
+
+const name_bytes = ascii_set_where(c => c is 'a'..='z' | 'A'..='Z' | '0'..='9' | '_' | '-')
+const number_bytes = ascii_set_where(c => c is 'a'..='z' | 'A'..='Z' | '0'..='9' | '+' | '-' | '.')
+const string_ends = ascii_set("\"\n")
+
+type Parser { input: Scanner, page: CodePage = :us_canada }
+
+pub fn parse(description: Str) -> Block fails ParseError {
+  var parser = Parser { input: scan.new(description, scan.Comments { line: "#" }) }
+  if parser.eat("code_page") { parser.page = parser.code_page() }
+
+  block = parser.block()
+  parser.input.expect_end()
+  block
+}
+
+fn Parser.code_page(edit self) -> CodePage fails ParseError {
+  start = @next_offset()
+  number = @input.eat_word(name_bytes).parse_digits(10)
+  CodePage.all.first_where(page => number == page.number)
+    else fail @input.error_at(start, "expected code page 037, 273 or 500")
+}
+
+fn Parser.block(edit self) -> Block fails ParseError {
+  var block = Block { items: [], size: 0 }, names = Set<Text>()
+  while @input.skip_to_token() is some(next) and next != '}' {
+    start = @input.offset()
+    (item, size) = @item(edit names)
+    if block.size + size > max_record_size {
+      fail @input.error_at(start, "a record can't be longer than {max_record_size} bytes")
+    }
+
+    block.items.push(item)
+    block.size += size
+  }
+
+  if block.size == 0 { fail @input.error("expected a field") }
+  block
+}
+
+// Returns the item, and the most bytes that it can take.
+fn Parser.item(edit self, edit names: Set<Text>) -> (Item, Size) fails ParseError {
+  if @eat("filler") {
+    size = @width()
+    return (:filler(size), size)
+  }
+
+  name = @new_name(edit names)
+  @input.expect_token(":")
+  kind = @kind()
+  format = if @eat("refused") { @refusal(kind) } else { Format.new(kind) }
+  (:field(name, format), format.size())
+}
+
+fn Parser.new_name(edit self, edit names: Set<Text>) -> Text fails ParseError {
+  start = @next_offset()
+  name: Text = @input.eat_word(name_bytes)
+  if name.is_empty() { fail @input.error("expected a name") }
+  if names.has(name) {
+    fail @input.error_at(start, "the name {name} is already taken")
+  }
+
+  names.add(name)
+  name
+}
+
+fn Parser.kind(edit self) -> Kind fails ParseError {
+  start = @next_offset()
+  if @eat("text") { return :text(@width(), @page) }
+  if @eat("packed") { return :numeric(@picture(:packed)) }
+  if @eat("zoned") { return :numeric(@picture(:zoned)) }
+  fail @input.error_at(start, "expected text, packed or zoned")
+}
+
+fn Parser.picture(edit self, storage: Storage) -> Picture fails ParseError {
+  start = @next_offset()
+  is_signed = @input.eat("S")
+  whole = @nines()
+  places = if @input.eat("V") { @nines() } else { 0 }
+
+  // Otherwise the rest of a picture such as 99PP would be taken for the next field's name.
+  is_over = not (@input.peek_byte() is some(next) and name_bytes.has(next))
+  if not (is_over and 1 <= whole + places <= max_digits) {
+    fail @input.error_at(start, "expected a picture such as S9(5)V99, of 1 to {max_digits} digits")
+  }
+
+  Picture { storage, digits: whole + places, places, is_signed }
+}
+
+// Counts the digits in a run such as 999 or 9(5).
+fn Parser.nines(edit self) -> DigitCount fails ParseError {
+  start = @input.offset()
+  var count: DigitCount = 0
+  while @input.eat("9") {
+    var more = 1
+    if @input.eat("(") {
+      more = @width()
+      @input.expect_token(")")
+    }
+
+    count = DigitCount.of(count + more)
+      else fail @input.error_at(start, "a number can't have more than {max_digits} digits")
+  }
+
+  count
+}
+
+fn Parser.refusal(edit self, kind: Kind) -> Format fails ParseError {
+  start = @next_offset()
+  mark = @mark(kind)
+  if mark.size != kind.size() {
+    fail @input.error_at(start, "the mark doesn't fit the field")
+  }
+
+  Format.with_refusal(kind, mark)
+    else fail @input.error_at(start, "a refusal can't be marked by a blank or a zero")
+}
+
+fn Parser.mark(edit self, kind: Kind) -> List<u8> fails ParseError {
+  start = @next_offset()
+  if @eat("all") {
+    bytes = if @eat("hex") { @hex() } else { @ebcdic() }
+    [byte] = bytes else fail @input.error_at(start, "expected one byte after all")
+    return List.filled(kind.size(), byte)
+  }
+
+  if @eat("hex") { return @hex() }
+  if @input.skip_to_token() == '"' {
+    var bytes = @ebcdic()
+    bytes.grow_to(kind.size(), space)
+    return bytes
+  }
+
+  number = @number()
+  Format.new(kind).bytes_for(number) catch misfit {
+    fail @input.error_at(start, misfit.explanation)
+  }
+}
+
+fn Parser.hex(edit self) -> List<u8> fails ParseError {
+  start = @next_offset()
+  codec.from_hex(@string()) else fail @input.error_at(start, "expected pairs of hex digits")
+}
+
+fn Parser.ebcdic(edit self) -> List<u8> fails ParseError {
+  start = @next_offset()
+  text = @string()
+  @page.write(text) else fail @input.error_at(start, "the code page lacks one of the characters")
+}
+
+fn Parser.string(edit self) -> Text fails ParseError {
+  @input.expect_token("\"")
+  text: Text = @input.eat_until_one_of(string_ends)
+  if not @input.eat("\"") { fail @input.error("expected a closing quote") }
+  text
+}
+
+fn Parser.number(edit self) -> Value fails ParseError {
+  start = @next_offset()
+  number = Number.parse(@input.eat_word(number_bytes))
+  :number(number else fail @input.error_at(start, "expected a number or a quoted text"))
+}
+
+fn Parser.width(edit self) -> Width fails ParseError {
+  start = @next_offset()
+  if @input.eat_word(name_bytes).parse_digits(10) is some(n) and 1 <= n <= max_record_size {
+    return n
+  }
+
+  fail @input.error_at(start, "expected a number from 1 to {max_record_size}")
+}
+
+// Consumes a keyword. One that's followed by a colon is a field's name, so no word is reserved.
+fn Parser.eat(edit self, keyword: Str) -> Bool {
+  var ahead = copy @input
+  if not ahead.eat_keyword(keyword, name_bytes) or ahead.skip_to_token() == ':' { return false }
+  @input.eat_keyword(keyword, name_bytes)
+}
+
+fn Parser.next_offset(edit self) -> Size {
+  _ = @input.skip_to_token()
+  @input.offset()
+}
