@@ -64,8 +64,11 @@ fn CodePage.chars(self) -> [Char] {
 }
 
 fn alphabet(rows: [Str]) -> Alphabet {
+  listed = rows.join("").char_list()
+  if listed.size != alphabet_size { panic("a code page has a character for each printable byte") }
+
   var chars = [' '; alphabet_size]
-  chars.copy_from(rows.join("").char_list())
+  chars.copy_from(listed)
   chars
 }
 
