@@ -3,6 +3,7 @@
 // A panic would end the batch job, so every index and sum has to be proved safe.
 must only panic explicitly
 
+import ./src/corrections { Corrections }
 import ./src/items { Block }
 import ./src/parser
 import ./src/problems { Problem, Sizes }
@@ -27,6 +28,15 @@ export fn Layout.parse(description: Str) -> Layout fails LayoutError {
 // Returns one record's values, in the order of their bytes.
 export fn Layout.decode(self, record: [u8]) -> List<Field> fails Problem {
   @measure(record).read(record)
+}
+
+// Returns the record with its corrections, or fails if any of them is refused. A field that isn't
+// named, or is given the value that it has, keeps its bytes. So does filler.
+export fn Layout.encode(self, record: [u8], corrections: [Field]) -> List<u8> fails Problem {
+  shape = @measure(record)
+  var corrected = copy record
+  Corrections(corrections).apply(shape, edit corrected)
+  corrected
 }
 
 fn Layout.measure(self, record: [u8]) -> Shape fails Problem {

@@ -1,5 +1,8 @@
 import codec
 
+import ./src/formats { Value }
+import ./src/numbers { Number }
+
 const plain = """
   farm:    zoned 9(3)
   holder:  text 4 refused all "*"
@@ -39,4 +42,54 @@ test "a record of the wrong size is refused" {
 
 test "a mistake in a layout says where it is" {
   expect Layout.parse("a: text 1\nb text 1") fails LayoutError { line: 2, column: 3, .. }
+}
+
+// Reads corrections such as "area=12.5 holder='Ann'", which is how `decoded` shows them.
+fn fields_of(text: Str) -> List<Field> {
+  text.words().map(word => {
+    (name, value) = word.cut('=')
+    Field { name, value: value_of(value else panic("no value")) }
+  })
+}
+
+fn value_of(text: Str) -> Value {
+  match text {
+    "blank" => :blank
+    "refused" => :refused
+    else => if Number.parse(text) is some(n) { :number(n) } else { :text(text.trim_chars("'")) }
+  }
+}
+
+fn encoded(description: Str, hex: Str, corrections: Str) -> List<u8> {
+  Layout.parse(description).encode(bytes(hex), fields_of(corrections))
+}
+
+fn refusal(description: Str, hex: Str, corrections: Str) -> Text {
+  _ = encoded(description, hex, corrections) catch Problem(problem) { return problem.message() }
+  "none"
+}
+
+// Its signs and padding aren't the ones that the library would write.
+const ann = "40f4c2 c1959500 dead 01250f"
+
+test encoded {
+  plain, ann, ""                         => bytes(ann)
+  plain, ann, "farm=42 area=12.5"        => bytes(ann)
+  plain, ann, "area=-7"                  => bytes("40f4c2 c1959500 dead 00700d")
+  plain, ann, "area=0 farm=blank"        => bytes("404040 c1959500 dead 00000c")
+  plain, ann, "holder=refused"           => bytes("40f4c2 5c5c5c5c dead 01250f")
+  plain, ann, "holder='Bo' area=refused" => bytes("40f4c2 c2964040 dead 99999c")
+}
+
+test refusal {
+  plain, ann, "farm=1 area=1000" => "area: the number has too many digits"
+  plain, ann, "holder='Annie'"   => "holder: the text is too long"
+  plain, ann, "acres=1"          => "acres: the record has no such field"
+  plain, ann, "farm=1 farm=2"    => "farm: the field is corrected twice"
+  plain, "40", ""                => "the record has 1 bytes, but needs 12"
+}
+
+test "any record that's written back unchanged keeps its bytes" (record: [u8; 12]) {
+  layout = Layout.parse(plain)
+  expect layout.encode(record, layout.decode(record)) == record
 }

@@ -1,6 +1,7 @@
 // Where the fields of one record lie.
 
 import ./formats { Format, Value }
+import ./problems { BadValue, Problem }
 
 // A named value, which was read from a record or is a correction to one.
 pub data Field { name: Text, value: Value }
@@ -45,4 +46,37 @@ pub fn Shape.read(self, record: [u8]) -> List<Field> {
   }
 
   @places.map(place => Field { name: place.name, value: place.read(record) })
+}
+
+// Writes each field that `values` names. If that fails, some of them may have been written.
+pub fn Shape.write(self, edit record: [u8], values: Map<Text, Value>) fails Problem {
+  require record.size == @size
+
+  claim if succeeds {
+    every place in @places {
+      if values.get(place.name) is some(value) { place.read(record).says(value) }
+    }
+  }
+
+  // A byte only changes if it's in a field that was given a new value.
+  claim every at in 0..record.size {
+    record[at] == (old record)[at] or any place in @places {
+      place.offset <= at < place.end() and place.is_changed(old record, values)
+    }
+  }
+
+  claim if @places.all(place => not place.is_changed(old record, values)) {
+    succeeds and record == old record
+  }
+
+  for place in @places {
+    value = values.get(place.name) else continue
+    place.format.write(edit record[place.offset..place.end()], value) catch reason {
+      fail :bad_value(BadValue { field: place.name, reason })
+    }
+  }
+}
+
+spec fn Place.is_changed(self, record: [u8], values: Map<Text, Value>) -> Bool {
+  @end() <= record.size and values.get(@name) is some(value) and value != @read(record)
 }

@@ -1,0 +1,29 @@
+// The values that a caller wants changed, by name.
+
+import ./formats { Value }
+import ./problems { Problem }
+import ./shapes { Field, Shape }
+
+pub type Corrections { values: Map<Text, Value> }
+
+pub fn Corrections.new(fields: [Field]) -> Corrections fails Problem {
+  var values = Map<Text, Value>()
+  for field in fields {
+    if values.has(field.name) { fail :named_twice(field.name) }
+    values[field.name] = field.value
+  }
+
+  Corrections { values }
+}
+
+// Writes each correction into a record, and fails if one has no field to go in.
+pub fn Corrections.apply(self, shape: Shape, edit record: [u8]) fails Problem {
+  require record.size == shape.size
+
+  names = Set.of(shape.places.map(place => place.name[..]))
+  for name, _ in @values {
+    if not names.has(name) { fail :no_such_field(name) }
+  }
+
+  shape.write(edit record, @values)
+}
