@@ -4,10 +4,11 @@
 must only panic explicitly
 
 import ./src/corrections { Corrections }
+import ./src/formats { Value }
 import ./src/items { Block }
 import ./src/parser
 import ./src/problems { Problem, Sizes }
-import ./src/shapes { Field, Shape }
+import ./src/shapes { Field, Place, Shape }
 import ./src/walk
 
 // A mistake in a layout's description. Lines and columns count from 1.
@@ -32,20 +33,45 @@ export fn Layout.decode(self, record: [u8]) -> List<Field> fails Problem {
 
 // Returns the record with its corrections, or fails if any of them is refused. A field that isn't
 // named, or is given the value that it has, keeps its bytes. So does filler.
+//
+// If a corrected count adds groups, each of their fields needs a correction too.
 export fn Layout.encode(self, record: [u8], corrections: [Field]) -> List<u8> fails Problem {
-  shape = @measure(record)
+  before = @measure(record)
+  changes = Corrections(corrections)
+  old_places = Map.of(before.places, place => (place.name[..], place))
+
+  after = walk.shape_of(@root, place => {
+    if changes.value_for(place) is some(value) { return value }
+    read_control(old_places.get(place.name) else fail :missing_value(place.name), record)
+  })
+
+  // A new field's bytes are leftovers, which mustn't pass for an answer.
+  for place in after.places {
+    if not (old_places.has(place.name) or changes.has(place.name)) {
+      fail :missing_value(place.name)
+    }
+  }
+
   var corrected = copy record
-  Corrections(corrections).apply(shape, edit corrected)
+  if corrected.size != after.size { panic("a layout has one size") }
+  changes.apply(after, edit corrected)
   corrected
 }
 
 fn Layout.measure(self, record: [u8]) -> Shape fails Problem {
   claim if succeeds { result.size == record.size }
 
-  shape = walk.shape_of(@root)
-  if shape.size != record.size {
-    fail :wrong_size(Sizes { needed: shape.size, given: record.size })
-  }
-
+  shape = walk.shape_of(@root, place => read_control(place, record))
+  if shape.size != record.size { fail wrong_size(shape.size, record) }
   shape
+}
+
+// A count is read before the record is known to be long enough.
+fn read_control(place: Place, record: [u8]) -> Value fails Problem {
+  if place.end() > record.size { fail wrong_size(place.end(), record) }
+  place.read(record)
+}
+
+fn wrong_size(needed: Int, record: [u8]) -> Problem {
+  :wrong_size(Sizes { needed, given: record.size })
 }

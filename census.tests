@@ -1,6 +1,5 @@
 import codec
 
-import ./src/formats { Value }
 import ./src/numbers { Number }
 
 const plain = """
@@ -86,10 +85,47 @@ test refusal {
   plain, ann, "holder='Annie'"   => "holder: the text is too long"
   plain, ann, "acres=1"          => "acres: the record has no such field"
   plain, ann, "farm=1 farm=2"    => "farm: the field is corrected twice"
-  plain, "40", ""                => "the record has 1 bytes, but needs 12"
+  plain, "40", ""                => "the record's size is 1, but it needs at least 12"
 }
 
 test "any record that's written back unchanged keeps its bytes" (record: [u8; 12]) {
   layout = Layout.parse(plain)
   expect layout.encode(record, layout.decode(record)) == record
+}
+
+const slotted =
+  `n: zoned S9 refused "*"  repeat crops 3 slots counted by n { ha: packed 9 filler 1 }`
+
+// The third slot still has another farm's crop.
+const two_crops = "f2 1faa 2fbb 3fcc"
+
+test "a count says how many slots are in use" {
+  expect decoded(slotted, two_crops) == "n=2 crops[1].ha=1 crops[2].ha=2"
+  expect decoded(slotted, "f0 1faa 2fbb 3fcc") == "n=0"
+  expect decoded(slotted, "40 1faa 2fbb 3fcc") == "n=blank"
+  expect decoded(slotted, "5c 1faa 2fbb 3fcc") == "n=refused"
+  expect decoded(slotted, each("f4", "d1", "7b") + "1faa 2fbb 3fcc") fails Problem.bad_count("n")
+}
+
+test "a corrected count keeps the slots' filler" {
+  expect encoded(slotted, two_crops, "n=1") == bytes("c1 1faa 2fbb 3fcc")
+  expect encoded(slotted, two_crops, "crops[3].ha=blank n=3.0") == bytes("c3 1faa 2fbb 40cc")
+}
+
+test "an unused slot never becomes an answer" {
+  expect encoded(slotted, two_crops, "n=3") fails Problem.missing_value("crops[3].ha")
+  expect encoded(slotted, two_crops, "crops[3].ha=1") fails Problem.no_such_field("crops[3].ha")
+  expect encoded(slotted, two_crops, "n=1 crops[2].ha=1") fails Problem.no_such_field("crops[2].ha")
+  expect encoded(slotted, two_crops, "n=4") fails Problem.bad_count("n")
+}
+
+test "an inner repeat finds the nearest count of that name" {
+  nested = `
+    n: zoned 9
+    repeat a 2 times { n: zoned 9 repeat b 2 slots counted by n { x: text 1 } }
+    repeat c 2 slots counted by n { x: text 1 }
+    `
+
+  expect decoded(nested, "f1 f2c1c2 f0c3c4 c5c6")
+    == "n=1 a[1].n=2 a[1].b[1].x='A' a[1].b[2].x='B' a[2].n=0 c[1].x='E'"
 }

@@ -1,8 +1,8 @@
 // The values that a caller wants changed, by name.
 
 import ./formats { Value }
-import ./problems { Problem }
-import ./shapes { Field, Shape }
+import ./problems { BadValue, Problem }
+import ./shapes { Field, Place, Shape }
 
 pub type Corrections { values: Map<Text, Value> }
 
@@ -14,6 +14,18 @@ pub fn Corrections.new(fields: [Field]) -> Corrections fails Problem {
   }
 
   Corrections { values }
+}
+
+pub fn Corrections.has(self, name: Str) -> Bool { @values.has(name) }
+
+// Returns what a field will read as once it's corrected, or none if it has no correction.
+pub fn Corrections.value_for(self, place: Place) -> Value? fails Problem {
+  value = try @values.get(place.name)
+  bytes = place.format.bytes_for(value) catch reason {
+    fail :bad_value(BadValue { field: place.name, reason })
+  }
+
+  place.format.read(bytes)
 }
 
 // Writes each correction into a record, and fails if one has no field to go in.

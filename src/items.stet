@@ -1,8 +1,15 @@
 // A layout, once its description has been read.
 
-import ./formats { Format, Width }
+import ./formats { Format, Width, max_record_size }
 
-pub type Item = field(Text, Format) | filler(Width)
+pub type Item = field(Text, Format) | filler(Width) | repeat(Repeat)
 
 // A run of items, and the most bytes that they can take.
-pub data Block { items: List<Item>, size: Size }
+pub data Block { items: List<Item>, size: Size } where size <= max_record_size
+
+// A field that decides a record's shape. It's a position among the fields that are in scope, which
+// are the earlier ones of this block and of the blocks around it, outermost first.
+pub type Control = Size
+
+// With no count, all of the slots are in use.
+pub data Repeat { name: Text, slots: Width, count: Control?, group: Block }

@@ -6,14 +6,22 @@ import scan { ParseError, Scanner }
 import ./digits { Picture, Storage }
 import ./ebcdic { CodePage, space }
 import ./formats { Format, Kind, Value, Width, max_record_size }
-import ./items { Block, Item }
+import ./items { Block, Control, Item, Repeat }
 import ./numbers { DigitCount, Number, max_digits }
 
 const name_bytes = ascii_set_where(c => c is 'a'..='z' | 'A'..='Z' | '0'..='9' | '_' | '-')
 const number_bytes = ascii_set_where(c => c is 'a'..='z' | 'A'..='Z' | '0'..='9' | '+' | '-' | '.')
 const string_ends = ascii_set("\"\n")
 
-type Parser { input: Scanner, page: CodePage = :us_canada }
+// COBOL has this many levels. The limit keeps the recursion here and in walk.stet shallow.
+const max_nesting = 49
+
+type Parser {
+  input: Scanner,
+  page: CodePage = :us_canada,
+  scope: List<(Text, Format)> = [],  // A Control is a position in this.
+  depth: Size = 0,
+}
 
 pub fn parse(description: Str) -> Block fails ParseError {
   var parser = Parser { input: scan.new(description, scan.Comments { line: "#" }) }
@@ -33,10 +41,11 @@ fn Parser.code_page(edit self) -> CodePage fails ParseError {
 
 fn Parser.block(edit self) -> Block fails ParseError {
   var block = Block { items: [], size: 0 }, names = Set<Text>()
+  outer_scope = @scope.size
   while @input.skip_to_token() is some(next) and next != '}' {
     start = @input.offset()
     (item, size) = @item(edit names)
-    if block.size + size > max_record_size {
+    if size > max_record_size - block.size {
       fail @input.error_at(start, "a record can't be longer than {max_record_size} bytes")
     }
 
@@ -45,6 +54,21 @@ fn Parser.block(edit self) -> Block fails ParseError {
   }
 
   if block.size == 0 { fail @input.error("expected a field") }
+  @scope.truncate(outer_scope)
+  block
+}
+
+fn Parser.inner_block(edit self) -> Block fails ParseError {
+  @input.expect_token("\{")
+  depth = @depth
+  if depth >= max_nesting {
+    fail @input.error("blocks can only be nested {max_nesting} deep")
+  }
+
+  @depth = depth + 1
+  block = @block()
+  @depth = depth
+  @input.expect_token("}")
   block
 }
 
@@ -55,11 +79,45 @@ fn Parser.item(edit self, edit names: Set<Text>) -> (Item, Size) fails ParseErro
     return (:filler(size), size)
   }
 
+  if @eat("repeat") {
+    repeat = @repeat(edit names)
+    size = repeat.slots * repeat.group.size
+    return (:repeat(repeat), size)
+  }
+
   name = @new_name(edit names)
   @input.expect_token(":")
   kind = @kind()
   format = if @eat("refused") { @refusal(kind) } else { Format.new(kind) }
+  @scope.push((name, format))
   (:field(name, format), format.size())
+}
+
+fn Parser.repeat(edit self, edit names: Set<Text>) -> Repeat fails ParseError {
+  name = @new_name(edit names)
+  slots = @width()
+  count: Control? = if @eat("times") { none } else { @slot_count() }
+  Repeat { name, slots, count, group: @inner_block() }
+}
+
+fn Parser.slot_count(edit self) -> Control fails ParseError {
+  for keyword in ["slots", "counted", "by"] { @expect_keyword(keyword) }
+  start = @next_offset()
+  (control, format) = @control()
+  if not (format.kind is :numeric(picture) and picture.places == 0) {
+    fail @input.error_at(start, "a count has to be a whole number")
+  }
+
+  control
+}
+
+fn Parser.control(edit self) -> (Control, Format) fails ParseError {
+  start = @next_offset()
+  name = @input.eat_word(name_bytes)
+  control = @scope.find_last_where(field => field.0 == name)
+    else fail @input.error_at(start, "expected an earlier field of this block or an outer one")
+
+  (control, @scope[control].1)
 }
 
 fn Parser.new_name(edit self, edit names: Set<Text>) -> Text fails ParseError {
@@ -185,6 +243,11 @@ fn Parser.eat(edit self, keyword: Str) -> Bool {
   var ahead = copy @input
   if not ahead.eat_keyword(keyword, name_bytes) or ahead.skip_to_token() == ':' { return false }
   @input.eat_keyword(keyword, name_bytes)
+}
+
+fn Parser.expect_keyword(edit self, keyword: Str) fails ParseError {
+  start = @next_offset()
+  if not @eat(keyword) { fail @input.error_at(start, "expected `{keyword}`") }
 }
 
 fn Parser.next_offset(edit self) -> Size {

@@ -51,3 +51,23 @@ test mistake_in {
   `a: text 2 refused all hex "F"` => "1:27 expected pairs of hex digits"
   `a: text 2 refused "R`          => "1:21 expected a closing quote"
 }
+
+test "a repeat's mistakes are found" {
+  expect mistake_in(`repeat r 2 slots counted by n { a: text 1 } n: zoned 9`)
+    == "1:29 expected an earlier field of this block or an outer one"
+  expect mistake_in(`repeat q 1 times { n: zoned 9 } repeat r 2 slots counted by n { a: text 1 }`)
+    == "1:61 expected an earlier field of this block or an outer one"
+  expect mistake_in(`n: zoned 9V9 repeat r 2 slots counted by n { a: text 1 }`)
+    == "1:42 a count has to be a whole number"
+  expect mistake_in(`repeat r 2 { a: text 1 }`) == "1:12 expected `slots`"
+  expect mistake_in(`repeat r 2 times { }`) == "1:20 expected a field"
+  expect mistake_in(`repeat r 32760 times { a: text 2 }`)
+    == "1:1 a record can't be longer than 32760 bytes"
+}
+
+test "blocks can be nested 49 deep, and no deeper" {
+  depth = each(49, 50, 100_000)
+  description = `repeat r 1 times {`.repeat(depth) + "a: text 1" + "}".repeat(depth)
+  expect mistake_in(description)
+    == if depth == 49 { "none" } else { "1:901 blocks can only be nested 49 deep" }
+}

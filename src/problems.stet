@@ -6,14 +6,25 @@ pub data Sizes { needed: Int, given: Int }
 pub data BadValue { field: Text, reason: Misfit }
 
 // Each Text is a field's name.
-pub type Problem = wrong_size(Sizes) | bad_value(BadValue) | no_such_field(Text) | named_twice(Text)
+pub type Problem =
+  | wrong_size(Sizes)
+  | bad_count(Text)
+  | bad_value(BadValue)
+  | no_such_field(Text)
+  | named_twice(Text)
+  | missing_value(Text)
 
 // Says what went wrong, in a line for the job's log.
 export fn Problem.message(self) -> Text {
   match self {
-    :wrong_size(sizes) => "the record has {sizes.given} bytes, but needs {sizes.needed}"
+    :wrong_size(sizes) => {
+      bound = if sizes.given < sizes.needed { "at least" } else { "only" }
+      "the record's size is {sizes.given}, but it needs {bound} {sizes.needed}"
+    }
+    :bad_count(name) => "{name}: the count is damaged or out of range"
     :bad_value(bad) => "{bad.field}: {bad.reason.explanation}"
     :no_such_field(name) => "{name}: the record has no such field"
     :named_twice(name) => "{name}: the field is corrected twice"
+    :missing_value(name) => "{name}: the corrections add this field, but give it no value"
   }
 }
