@@ -52,8 +52,7 @@ export fn Layout.encode(self, record: [u8], corrections: [Field]) -> List<u8> fa
     }
   }
 
-  var corrected = copy record
-  if corrected.size != after.size { panic("a layout has one size") }
+  var corrected = before.move_to(after, record)
   changes.apply(after, edit corrected)
   corrected
 }

@@ -129,3 +129,31 @@ test "an inner repeat finds the nearest count of that name" {
   expect decoded(nested, "f1 f2c1c2 f0c3c4 c5c6")
     == "n=1 a[1].n=2 a[1].b[1].x='A' a[1].b[2].x='B' a[2].n=0 c[1].x='E'"
 }
+
+const elastic = `
+  n: zoned 9
+  m: zoned 9
+  repeat crops up to 3 counted by n { ha: packed 9 filler 1 }
+  filler 1
+  repeat herds up to 2 counted by m { head: packed 9 }
+  clerk: text 1
+  `
+
+const mixed_farm = "f2f1 1caa2cbb ee 7a c1"
+
+test decoded {
+  elastic, mixed_farm   => "n=2 m=1 crops[1].ha=1 crops[2].ha=2 herds[1].head=7 clerk='A'"
+  elastic, "f040 ee c1" => "n=0 m=blank clerk='A'"
+}
+
+test "a record that disagrees with its counts is refused" {
+  expect decoded(elastic, "f1") fails Problem.wrong_size(Sizes { needed: 2, given: 1 })
+  expect decoded(elastic, "f1f0 ee c1") fails Problem.wrong_size(Sizes { needed: 6, given: 4 })
+  expect decoded(elastic, "f0f0 1caa ee c1") fails Problem.wrong_size(Sizes { needed: 4, given: 6 })
+}
+
+test encoded {
+  elastic, mixed_farm, "n=1"                     => bytes("f1f1 1caa ee 7a c1")
+  elastic, mixed_farm, "n=3 crops[3].ha=3 m=0"   => bytes("f3f0 1caa2cbb3f40 ee c1")
+  elastic, mixed_farm, "n=0 m=2 herds[2].head=8" => bytes("f0f2 ee 7a8f c1")
+}

@@ -11,5 +11,5 @@ pub data Block { items: List<Item>, size: Size } where size <= max_record_size
 // are the earlier ones of this block and of the blocks around it, outermost first.
 pub type Control = Size
 
-// With no count, all of the slots are in use.
-pub data Repeat { name: Text, slots: Width, count: Control?, group: Block }
+// With no count, all of the slots are in use. If it's elastic, unused slots take no bytes.
+pub data Repeat { name: Text, slots: Width, count: Control?, is_elastic: Bool, group: Block }

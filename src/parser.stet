@@ -95,13 +95,26 @@ fn Parser.item(edit self, edit names: Set<Text>) -> (Item, Size) fails ParseErro
 
 fn Parser.repeat(edit self, edit names: Set<Text>) -> Repeat fails ParseError {
   name = @new_name(edit names)
+  start = @next_offset()
+  is_elastic = @eat("up")
+  if is_elastic {
+    // COBOL has the same rule. It gives each group one size, so that corrections can resize them.
+    if @depth > 0 {
+      fail @input.error_at(start, "`up to` can't be inside another block")
+    }
+
+    @expect_keyword("to")
+  }
+
   slots = @width()
-  count: Control? = if @eat("times") { none } else { @slot_count() }
-  Repeat { name, slots, count, group: @inner_block() }
+  var count: Control? = none
+  if is_elastic or @eat("slots") { count = @count() } else { @expect_keyword("times") }
+  Repeat { name, slots, count, is_elastic, group: @inner_block() }
 }
 
-fn Parser.slot_count(edit self) -> Control fails ParseError {
-  for keyword in ["slots", "counted", "by"] { @expect_keyword(keyword) }
+fn Parser.count(edit self) -> Control fails ParseError {
+  @expect_keyword("counted")
+  @expect_keyword("by")
   start = @next_offset()
   (control, format) = @control()
   if not (format.kind is :numeric(picture) and picture.places == 0) {

@@ -59,7 +59,9 @@ test "a repeat's mistakes are found" {
     == "1:61 expected an earlier field of this block or an outer one"
   expect mistake_in(`n: zoned 9V9 repeat r 2 slots counted by n { a: text 1 }`)
     == "1:42 a count has to be a whole number"
-  expect mistake_in(`repeat r 2 { a: text 1 }`) == "1:12 expected `slots`"
+  expect mistake_in(`repeat r 2 { a: text 1 }`) == "1:12 expected `times`"
+  expect mistake_in(`n: zoned 9 repeat q 2 times { repeat r up to 2 counted by n { a: text 1 } }`)
+    == "1:40 `up to` can't be inside another block"
   expect mistake_in(`repeat r 2 times { }`) == "1:20 expected a field"
   expect mistake_in(`repeat r 32760 times { a: text 2 }`)
     == "1:1 a record can't be longer than 32760 bytes"

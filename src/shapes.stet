@@ -1,5 +1,6 @@
 // Where the fields of one record lie.
 
+import ./ebcdic { space }
 import ./formats { Format, Value }
 import ./problems { BadValue, Problem }
 
@@ -16,7 +17,14 @@ pub fn Place.read(self, record: [u8]) -> Value {
   @format.read(record[@offset..@end()])
 }
 
-pub type Shape { pub readonly places: List<Place> = [], pub readonly size: Size = 0 }
+// The bytes of a repeat whose size depends on its count.
+type Span { start: Size, end: Size }
+
+pub type Shape {
+  pub readonly places: List<Place> = [],
+  pub readonly size: Size = 0,
+  elastic: List<Span> = [],
+}
   claim every place in @places { place.end() <= @size }
   // No two fields share a byte.
   claim every later in 0..@places.size {
@@ -35,6 +43,33 @@ pub fn Shape.add_field(edit self, take name: Text, format: read Format) {
 
 pub fn Shape.add_filler(edit self, size: Size) {
   @size = Size.of(@size + size) else panic("the parser limits a record's size")
+}
+
+// Adds filler until there are `size` bytes from `start` on.
+pub fn Shape.pad(edit self, start: Size, size: Size) {
+  @add_filler(Size.of(start + size - @size) else panic("the parser measured the block"))
+}
+
+// Notes that the bytes from `start` on are an elastic repeat's.
+pub fn Shape.mark_elastic(edit self, start: Size) { @elastic.push(Span { start, end: @size }) }
+
+// Returns a record's bytes, moved to where another shape of the same layout has them. Groups are
+// dropped from the end of a repeat, or added there as spaces.
+pub fn Shape.move_to(self, other: Shape, record: [u8]) -> List<u8> {
+  claim result.size == other.size
+
+  var moved = List<u8>(), at = 0
+  for i, span in @elastic {
+    target = other.elastic.get(i) else panic("both shapes have each elastic repeat")
+    moved.extend(record.slice(at, span.end) else panic("spans are in order"))
+    moved.truncate(target.end)
+    moved.grow_to(target.end, space)
+    at = span.end
+  }
+
+  moved.extend(record.slice(at, record.size) else panic("spans are inside the record"))
+  if moved.size != other.size { panic("only elastic repeats change a record's size") }
+  moved
 }
 
 pub fn Shape.read(self, record: [u8]) -> List<Field> {

@@ -44,11 +44,16 @@ fn Walk.repeat(edit self, repeat: Repeat, prefix: Str, value_of: fn(Place) -> Va
     used = groups_for(value_of(place), repeat.slots) else fail :bad_count(place.name)
   }
 
+  start = @shape.size
   for number in 1..=used {
     @block(repeat.group, "{prefix}{repeat.name}[{number}].", value_of)
   }
 
-  for _ in used..repeat.slots { @shape.add_filler(repeat.group.size) }
+  if repeat.is_elastic {
+    @shape.mark_elastic(start)
+  } else {
+    @shape.pad(start, repeat.slots * repeat.group.size)
+  }
 }
 
 // Returns none if the count makes no sense.
