@@ -34,7 +34,7 @@ export fn Layout.decode(self, record: [u8]) -> List<Field> fails Problem {
 // Returns the record with its corrections, or fails if any of them is refused. A field that isn't
 // named, or is given the value that it has, keeps its bytes. So does filler.
 //
-// If a corrected count adds groups, each of their fields needs a correction too.
+// If a corrected count or type code adds fields, each of those needs a correction too.
 export fn Layout.encode(self, record: [u8], corrections: [Field]) -> List<u8> fails Problem {
   before = @measure(record)
   changes = Corrections(corrections)
@@ -65,7 +65,7 @@ fn Layout.measure(self, record: [u8]) -> Shape fails Problem {
   shape
 }
 
-// A count is read before the record is known to be long enough.
+// A count or a type code is read before the record is known to be long enough.
 fn read_control(place: Place, record: [u8]) -> Value fails Problem {
   if place.end() > record.size { fail wrong_size(place.end(), record) }
   place.read(record)

@@ -157,3 +157,50 @@ test encoded {
   elastic, mixed_farm, "n=3 crops[3].ha=3 m=0"   => bytes("f3f0 1caa2cbb3f40 ee c1")
   elastic, mixed_farm, "n=0 m=2 herds[2].head=8" => bytes("f0f2 ee 7a8f c1")
 }
+
+const overlaid = `
+  kind: text 1
+  overlay by kind {
+    crop when "C", "H" { ha: packed 9(3) filler 1 }
+    herd when "L" { n: zoned 9  repeat pens 1 slots counted by n { head: packed 9 } }
+  }
+  clerk: text 1
+  `
+
+const with_default = `
+  kind: packed 9 refused 9
+  overlay by kind {
+    crop when 01 { ha: text 1 }
+    unsaid when blank, refused { filler 1 }
+    other otherwise { note: text 1 }
+  }
+  `
+
+test decoded {
+  overlaid, "c3 012fee c1" => "kind='C' crop.ha=12 clerk='A'"
+  overlaid, "c8 012fee c1" => "kind='H' crop.ha=12 clerk='A'"
+  overlaid, "d3 f12fee c1" => "kind='L' herd.n=1 herd.pens[1].head=2 clerk='A'"
+  with_default, "1c c1"    => "kind=1 crop.ha='A'"
+  with_default, "40 c1"    => "kind=blank"
+  with_default, "9f c1"    => "kind=refused"
+  with_default, "0f c1"    => "kind=0 other.note='A'"
+}
+
+test "a type code with no reading is never guessed at" {
+  expect decoded(overlaid, each("e7", "40") + "012fee c1") fails Problem.unknown_code("kind")
+  expect decoded(with_default, "11 c1") fails Problem.unknown_code("kind")
+}
+
+test encoded {
+  overlaid, "c3 012cee c1", "kind='H'"          => bytes("c8 012cee c1")
+  overlaid, "c3 012cee c1", "kind='L' herd.n=0" => bytes("d3 f02cee c1")
+}
+
+test "a crop's bytes never become livestock" {
+  expect encoded(overlaid, "c3 f12cee c1", "kind='L'") fails Problem.missing_value("herd.n")
+  expect encoded(overlaid, "c3 f12cee c1", "kind='L' herd.n=1") fails Problem.missing_value(
+    "herd.pens[1].head"
+  )
+  expect encoded(overlaid, "c3 f12cee c1", "herd.n=1") fails Problem.no_such_field("herd.n")
+  expect encoded(overlaid, "c3 f12cee c1", "kind='X'") fails Problem.unknown_code("kind")
+}

@@ -21,11 +21,9 @@ pub fn Corrections.has(self, name: Str) -> Bool { @values.has(name) }
 // Returns what a field will read as once it's corrected, or none if it has no correction.
 pub fn Corrections.value_for(self, place: Place) -> Value? fails Problem {
   value = try @values.get(place.name)
-  bytes = place.format.bytes_for(value) catch reason {
+  place.format.as_stored(value) catch reason {
     fail :bad_value(BadValue { field: place.name, reason })
   }
-
-  place.format.read(bytes)
 }
 
 // Writes each correction into a record, and fails if one has no field to go in.

@@ -122,6 +122,9 @@ pub fn Format.bytes_for(self, value: Value) -> List<u8> fails Misfit {
   bytes
 }
 
+// Returns what the field would read as if `value` were written to it.
+pub fn Format.as_stored(self, value: Value) -> Value fails Misfit { @read(@bytes_for(value)) }
+
 pub fn Kind.size(self) -> Width {
   match self {
     :text(width, _) => width

@@ -6,7 +6,7 @@ import scan { ParseError, Scanner }
 import ./digits { Picture, Storage }
 import ./ebcdic { CodePage, space }
 import ./formats { Format, Kind, Value, Width, max_record_size }
-import ./items { Block, Control, Item, Repeat }
+import ./items { Block, Control, Item, Overlay, Reading, Repeat }
 import ./numbers { DigitCount, Number, max_digits }
 
 const name_bytes = ascii_set_where(c => c is 'a'..='z' | 'A'..='Z' | '0'..='9' | '_' | '-')
@@ -85,6 +85,12 @@ fn Parser.item(edit self, edit names: Set<Text>) -> (Item, Size) fails ParseErro
     return (:repeat(repeat), size)
   }
 
+  if @eat("overlay") {
+    overlay = @overlay(edit names)
+    size = overlay.size
+    return (:overlay(overlay), size)
+  }
+
   name = @new_name(edit names)
   @input.expect_token(":")
   kind = @kind()
@@ -122,6 +128,51 @@ fn Parser.count(edit self) -> Control fails ParseError {
   }
 
   control
+}
+
+fn Parser.overlay(edit self, edit names: Set<Text>) -> Overlay fails ParseError {
+  @expect_keyword("by")
+  (type_code, format) = @control()
+  @input.expect_token("\{")
+
+  var overlay = Overlay { type_code, readings: [], size: 0 }, taken = List<Value>()
+  loop {
+    name = @new_name(edit names)
+    is_default = @eat("otherwise")
+    codes: List<Value> = if is_default { [] } else { @codes(format, edit taken) }
+    block = @inner_block()
+    overlay.size = max(overlay.size, block.size)
+    overlay.readings.push(Reading { name, codes, block })
+    if is_default or @input.skip_to_token() == '}' { break }
+  }
+
+  @input.expect_token("}")
+  overlay
+}
+
+// Returns each code as its field would read it, so that 01 matches 1 and "C " matches "C".
+fn Parser.codes(edit self, format: Format, edit taken: List<Value>) -> List<Value>
+    fails ParseError {
+  @expect_keyword("when")
+  var codes = List<Value>()
+  loop {
+    start = @next_offset()
+    given = @value()
+    code = format.as_stored(given) catch misfit { fail @input.error_at(start, misfit.explanation) }
+    if taken.has(code) {
+      fail @input.error_at(start, "this code already has a reading")
+    }
+
+    taken.push(code)
+    codes.push(code)
+    if not @input.eat_token(",") { return codes }
+  }
+}
+
+fn Parser.value(edit self) -> Value fails ParseError {
+  if @eat("blank") { return :blank }
+  if @eat("refused") { return :refused }
+  if @input.skip_to_token() == '"' { :text(@string()) } else { @number() }
 }
 
 fn Parser.control(edit self) -> (Control, Format) fails ParseError {

@@ -73,3 +73,17 @@ test "blocks can be nested 49 deep, and no deeper" {
   expect mistake_in(description)
     == if depth == 49 { "none" } else { "1:901 blocks can only be nested 49 deep" }
 }
+
+fn overlay_mistake(readings: Str) -> Text { mistake_in("k: text 2 overlay by k \{\n{readings}") }
+
+test overlay_mistake {
+  `}`                           => "2:1 expected a name"
+  `a when "C" { filler 1 } b when "C " { filler 1 } }` => "2:32 this code already has a reading"
+  `a when "CAT" { filler 1 } }` => "2:8 the text is too long"
+  `k when "C" { filler 1 } }`   => "2:1 the name k is already taken"
+  `a when "C" { filler 1 }`     => "2:24 expected a name"
+}
+
+test "nothing comes after the default reading" {
+  expect overlay_mistake(`a otherwise { filler 1 } b when "C" { filler 1 } }`).starts_with("2:26 ")
+}

@@ -9,6 +9,7 @@ pub data BadValue { field: Text, reason: Misfit }
 pub type Problem =
   | wrong_size(Sizes)
   | bad_count(Text)
+  | unknown_code(Text)
   | bad_value(BadValue)
   | no_such_field(Text)
   | named_twice(Text)
@@ -22,6 +23,7 @@ export fn Problem.message(self) -> Text {
       "the record's size is {sizes.given}, but it needs {bound} {sizes.needed}"
     }
     :bad_count(name) => "{name}: the count is damaged or out of range"
+    :unknown_code(name) => "{name}: the type code is damaged or has no reading"
     :bad_value(bad) => "{bad.field}: {bad.reason.explanation}"
     :no_such_field(name) => "{name}: the record has no such field"
     :named_twice(name) => "{name}: the field is corrected twice"

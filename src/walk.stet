@@ -1,14 +1,14 @@
 // Follows a layout to find the shape of one record.
 
 import ./formats { Value, Width }
-import ./items { Block, Control, Repeat }
+import ./items { Block, Control, Overlay, Reading, Repeat }
 import ./problems { Problem }
 import ./shapes { Place, Shape }
 
 // `scope` has the position in the shape of each field that a Control can refer to.
 type Walk { shape: Shape, scope: List<Size> = [] }
 
-// `value_of` is asked for each count that the shape depends on.
+// `value_of` is asked for each count and type code that the shape depends on.
 pub fn shape_of(root: Block, value_of: fn(Place) -> Value fails Problem) -> Shape fails Problem {
   var walk = Walk { shape: Shape.new() }
   walk.block(root, "", value_of)
@@ -28,6 +28,7 @@ fn Walk.block(edit self, block: Block, prefix: Str, value_of: fn(Place) -> Value
       }
       :filler(size) => @shape.add_filler(size)
       :repeat(repeat) => @repeat(repeat, prefix, value_of)
+      :overlay(overlay) => @overlay(overlay, prefix, value_of)
     }
   }
 
@@ -63,6 +64,29 @@ fn groups_for(count: Value, slots: Width) -> Size? {
     :number(number) if 0 <= number.units <= slots => number.units
     :number(_) | :text(_) | :damaged(_) => none
   }
+}
+
+fn Walk.overlay(
+  edit self,
+  overlay: Overlay,
+  prefix: Str,
+  value_of: fn(Place) -> Value fails Problem,
+) fails Problem {
+  from overlay
+
+  place = @place_of(overlay.type_code)
+  code = value_of(place)
+  reading = overlay.readings.first_where(reading => is_for(reading, code))
+    else fail :unknown_code(place.name)
+
+  start = @shape.size
+  @block(reading.block, "{prefix}{reading.name}.", value_of)
+  @shape.pad(start, overlay.size)
+}
+
+// A damaged code could have been any of them, so not even the default reading is for it.
+fn is_for(reading: Reading, code: Value) -> Bool {
+  if reading.codes.is_empty() { code is not :damaged(_) } else { reading.codes.has(code) }
 }
 
 fn Walk.place_of(self, control: Control) -> read Place {
