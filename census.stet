@@ -28,7 +28,7 @@ export fn Layout.parse(description: Str) -> Layout fails LayoutError {
 
 // Returns one record's values, in the order of their bytes.
 export fn Layout.decode(self, record: [u8]) -> List<Field> fails Problem {
-  @measure(record).read(record)
+  @measure(record, Corrections([])).read(record)
 }
 
 // Returns the record with its corrections, or fails if any of them is refused. A field that isn't
@@ -36,7 +36,7 @@ export fn Layout.decode(self, record: [u8]) -> List<Field> fails Problem {
 //
 // If a corrected count or type code adds fields, each of those needs a correction too.
 export fn Layout.encode(self, record: [u8], corrections: [Field]) -> List<u8> fails Problem {
-  before = @measure(record)
+  before = @measure(record, Corrections([]))
   changes = Corrections(corrections)
   old_places = Map.of(before.places, place => (place.name[..], place))
 
@@ -57,10 +57,22 @@ export fn Layout.encode(self, record: [u8], corrections: [Field]) -> List<u8> fa
   corrected
 }
 
-fn Layout.measure(self, record: [u8]) -> Shape fails Problem {
+// Like `encode`, but for a count or a type code that was keyed wrongly, so that the record may not
+// even decode. Nothing moves, and the bytes that are there are read as the corrections say.
+export fn Layout.repair(self, record: [u8], corrections: [Field]) -> List<u8> fails Problem {
   claim if succeeds { result.size == record.size }
 
-  shape = walk.shape_of(@root, place => read_control(place, record))
+  changes = Corrections(corrections)
+  var repaired = copy record
+  changes.apply(@measure(record, changes), edit repaired)
+  repaired
+}
+
+// Finds where a record's fields lie, with `overrides` in place of its own counts and type codes.
+fn Layout.measure(self, record: [u8], overrides: Corrections) -> Shape fails Problem {
+  claim if succeeds { result.size == record.size }
+
+  shape = walk.shape_of(@root, place => overrides.value_for(place) else read_control(place, record))
   if shape.size != record.size { fail wrong_size(shape.size, record) }
   shape
 }

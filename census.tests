@@ -204,3 +204,26 @@ test "a crop's bytes never become livestock" {
   expect encoded(overlaid, "c3 f12cee c1", "herd.n=1") fails Problem.no_such_field("herd.n")
   expect encoded(overlaid, "c3 f12cee c1", "kind='X'") fails Problem.unknown_code("kind")
 }
+
+fn repaired(description: Str, hex: Str, corrections: Str) -> List<u8> {
+  Layout.parse(description).repair(bytes(hex), fields_of(corrections))
+}
+
+test repaired {
+  overlaid, "e7 012cee c1", "kind='C'"             => bytes("c3 012cee c1")
+  overlaid, "c3 f12cee c1", "kind='L' clerk=blank" => bytes("d3 f12cee 40")
+  slotted, "7b 1faa 2fbb 3fcc", "n=2"              => bytes("c2 1faa 2fbb 3fcc")
+  elastic, "f3f1 1caa2cbb ee 7a c1", "n=2"         => bytes(mixed_farm)
+}
+
+test "a repair has to leave a record that decodes" {
+  expect repaired(overlaid, "e7 012cee c1", "clerk='B'") fails Problem.unknown_code("kind")
+  expect repaired(elastic, mixed_farm, "n=1") fails Problem.wrong_size(Sizes {
+    needed: 7,
+    given: 9,
+  })
+}
+
+test "only a repair takes a record that doesn't decode" {
+  expect encoded(overlaid, "e7 012cee c1", "kind='C' crop.ha=1") fails Problem.unknown_code("kind")
+}
