@@ -227,3 +227,11 @@ test "a repair has to leave a record that decodes" {
 test "only a repair takes a record that doesn't decode" {
   expect encoded(overlaid, "e7 012cee c1", "kind='C' crop.ha=1") fails Problem.unknown_code("kind")
 }
+
+test "each problem's message names its field" {
+  expect refusal(slotted, two_crops, "n=4") == "n: the count is damaged or out of range"
+  expect refusal(slotted, two_crops, "n=1.5") == "n: the number has too many decimal places"
+  expect refusal(slotted, two_crops, "n=3")
+    == "crops[3].ha: the corrections add this field, but give it no value"
+  expect refusal(with_default, "11 c1", "") == "kind: the type code is damaged or has no reading"
+}

@@ -49,6 +49,8 @@ test mistake_in {
   `a: text 2 refused hex "FF"`    => "1:19 the mark doesn't fit the field"
   `a: text 2 refused all "AB"`    => "1:19 expected one byte after all"
   `a: text 2 refused all hex "F"` => "1:27 expected pairs of hex digits"
+  `a: text 2 refused "€"`         => "1:19 the code page lacks one of the characters"
+  "a: zoned 99 refused R"         => "1:21 expected a number or a quoted text"
   `a: text 2 refused "R`          => "1:21 expected a closing quote"
 }
 

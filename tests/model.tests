@@ -1,0 +1,212 @@
+// Makes up layouts, and records for them whose values are known. The model builds each record from
+// README.md's words, and calls none of the library's code.
+
+import codec
+import random { Rng }
+
+import /census { Layout }
+import /src/formats { Value }
+import /src/numbers { Number }
+import /src/shapes { Field }
+
+type Spacing = slots | up_to
+
+// A repeat or an overlay comes straight after the field that controls it.
+type Part =
+  | word
+  | packed(Int)
+  | zoned(Int)
+  | filler(Int)
+  | repeat(Spacing, List<Part>)
+  | overlay(List<Part>, List<Part>)
+
+const slots = 2
+
+fn made_up_parts(edit rng: Rng, depth: Int) -> List<Part> {
+  var parts = List<Part>()
+  for _ in 0..=rng.below(4) {
+    parts.push(match rng.below(if depth < 3 { 7 } else { 4 }) {
+      0 => :word
+      1 => :packed(1 + rng.below(18))
+      2 => :zoned(1 + rng.below(18))
+      3 => :filler(1 + rng.below(3))
+      4 => :overlay(made_up_parts(edit rng, depth + 1), made_up_parts(edit rng, depth + 1))
+      5 if depth == 0 => :repeat(:up_to, made_up_parts(edit rng, depth + 1))
+      else => :repeat(:slots, made_up_parts(edit rng, depth + 1))
+    })
+  }
+
+  parts
+}
+
+fn description_of(parts: [Part]) -> Text {
+  var text = ""
+  for i, part in parts {
+    text.add(match part {
+      :word => "f{i}: text 2 refused all \"*\"\n"
+      :packed(digits) => "f{i}: packed SV9({digits}) refused all hex \"FF\"\n"
+      :zoned(digits) => "f{i}: zoned S9({digits}) refused all hex \"FF\"\n"
+      :filler(size) => "filler {size}\n"
+      :repeat(spacing, group) => {
+        room = if spacing == :slots { "{slots} slots" } else { "up to {slots}" }
+        "f{i}: packed 9 repeat r{i} {room} counted by f{i} \{ {description_of(group)} }\n"
+      }
+      :overlay(crop, herd) => {
+        readings = "c{i} when 0 \{ {description_of(crop)} } h{i} when 1 \{ {description_of(herd)} }"
+        "f{i}: packed 9 overlay by f{i} \{ {readings} }\n"
+      }
+    })
+  }
+
+  text
+}
+
+fn size_of(parts: [Part]) -> Int {
+  parts.sum(part => match part {
+    :word => 2
+    :packed(digits) => (digits + 1).ceil_div(2)
+    :zoned(size) | :filler(size) => size
+    :repeat(_, group) => 1 + slots * size_of(group)
+    :overlay(crop, herd) => 1 + max(size_of(crop), size_of(herd))
+  })
+}
+
+// `answers` has the position in `fields`, the offset and the size of each field that's no control.
+type Farm {
+  rng: Rng,
+  bytes: List<u8> = [],
+  fields: List<Field> = [],
+  answers: List<(Int, Int, Int)> = [],
+}
+
+fn made_up_farm(parts: [Part], seed: u64) -> Farm {
+  var farm = Farm { rng: random.new(seed) }
+  farm.add_parts(parts, "")
+  farm
+}
+
+fn Farm.add_parts(edit self, parts: [Part], prefix: Str) {
+  for i, part in parts {
+    name = "{prefix}f{i}"
+    match part {
+      :word | :packed(_) | :zoned(_) => {
+        (value, hex) = made_up_answer(edit @rng, part)
+        @answers.push((@fields.size, @bytes.size, hex.size / 2))
+        @add_field(name, value, hex)
+      }
+      :filler(size) => @add_noise(size)
+      :repeat(spacing, group) => {
+        count = @add_control(name, slots)
+        for number in 1..=count { @add_parts(group, "{prefix}r{i}[{number}].") }
+        if spacing == :slots { @add_noise((slots - count) * size_of(group)) }
+      }
+      :overlay(crop, herd) => {
+        end = @bytes.size + size_of([part])
+        if @add_control(name, 1) == 0 {
+          @add_parts(crop, "{prefix}c{i}.")
+        } else {
+          @add_parts(herd, "{prefix}h{i}.")
+        }
+
+        @add_noise(end - @bytes.size)
+      }
+    }
+  }
+}
+
+fn Farm.add_control(edit self, name: Str, most: Int) -> Int {
+  units = @rng.below(most + 1)
+  sign = ["a", "c", "e", "f"][@rng.below(4)]
+  @add_field(name, :number(Number { units, places: 0 }), "{units}{sign}")
+  units
+}
+
+fn Farm.add_field(edit self, name: Str, value: Value, hex: Str) {
+  @fields.push(Field { name, value })
+  @bytes.extend(codec.from_hex(hex) else panic("bad hex"))
+}
+
+fn Farm.add_noise(edit self, size: Int) {
+  for _ in 0..size { @bytes.push(u8(@rng.below(256))) }
+}
+
+// Returns a value, and one of the ways to write it, in hex.
+fn made_up_answer(edit rng: Rng, part: Part) -> (Value, Text) {
+  size = size_of([part])
+  match rng.below(7) {
+    0 => return (:blank, "40".repeat(size))
+    1 => return (:blank, "00".repeat(size))
+    2 => return (:refused, (if part is :word { "5c" } else { "ff" }).repeat(size))
+    else => {}
+  }
+
+  :packed(digits) | :zoned(digits) = part else {
+    return if rng.below(2) == 0 { (:text("A"), "c100") } else { (:text("0b"), "f082") }
+  }
+
+  magnitude = if rng.below(4) == 0 { 0 } else { rng.below(Int(10).pow(digits)) }
+  sign = ["a", "b", "c", "d", "e", "f"][rng.below(6)]
+  units = if sign is "b" | "d" { -magnitude } else { magnitude }
+  if part is :packed(_) {
+    return (:number(Number { units, places: digits }), magnitude.zero_pad(2 * size - 1) + sign)
+  }
+
+  var hex = ""
+  for at, digit in magnitude.zero_pad(digits).bytes {
+    hex.add("{if at == digits - 1 { sign } else { "f" }}{Char(digit)}")
+  }
+
+  (:number(Number { units, places: 0 }), hex)
+}
+
+// Returns a layout, and two farms that follow it.
+fn made_up_census(seed: u32) -> (Layout, Farm, Farm) {
+  var rng = random.new(u64(seed))
+  parts = made_up_parts(edit rng, 0)
+  first = made_up_farm(parts, u64(seed) + 1)
+  (Layout.parse(description_of(parts)), first, made_up_farm(parts, u64(seed) + 2))
+}
+
+test "a record decodes to its values, and they encode to its bytes" (seed: u32) {
+  (layout, farm, _) = made_up_census(seed)
+  expect layout.decode(farm.bytes) == farm.fields
+  expect layout.encode(farm.bytes, farm.fields) == farm.bytes
+  expect layout.encode(farm.bytes, []) == farm.bytes
+  expect layout.repair(farm.bytes, farm.fields) == farm.bytes
+}
+
+test "one correction changes only its own field" (seed: u32) {
+  (layout, farm, _) = made_up_census(seed)
+  for (position, offset, size) in farm.answers {
+    var expected = copy farm.fields
+    expected[position].value = :refused
+    corrected = layout.encode(farm.bytes, [expected[position]])
+    expect layout.decode(corrected) == expected
+    expect corrected[..offset] == farm.bytes[..offset]
+    expect corrected[offset + size..] == farm.bytes[offset + size..]
+  }
+}
+
+test "correcting what differs turns one farm into another" (seed: u32) {
+  (layout, farm, other) = made_up_census(seed)
+  differences = other.fields.filter(field => not farm.fields.has(field))
+  expect layout.decode(layout.encode(farm.bytes, differences.reversed())) == other.fields
+
+  // A field that the first farm lacks can't be left to whatever its bytes hold.
+  for added in differences.filter(field => farm.fields.all(own => own.name != field.name)) {
+    rest = differences.filter(field => field != added)
+    expect layout.encode(farm.bytes, rest) fails :missing_value(added.name)
+  }
+}
+
+test "a damaged record is either refused or written back exactly" (seed: u32, at: u16, byte: u8) {
+  (layout, farm, _) = made_up_census(seed)
+  var record = copy farm.bytes
+  record[at % record.size] = byte
+  fields = layout.decode(record) catch problem {
+    expect problem is :wrong_size(_) | :bad_count(_) | :unknown_code(_)
+    return
+  }
+
+  expect layout.encode(record, fields) == record
+}
