@@ -1,0 +1,134 @@
+// Prints or corrects one farm's record.
+//
+//     farm LAYOUT RECORD                   prints its values
+//     farm LAYOUT RECORD NAME=VALUE ...    writes the corrected record to standard output
+//
+// A VALUE is blank, refused, a number, or text: and then the text.
+#include <stdarg.h>
+#include <stdio.h>
+#include <stdlib.h>
+#include <string.h>
+#include "census.h"
+
+// The library's text has no zero byte after it, so it's printed by "%.*s".
+#define TEXT(text) (int)(text).size, (text).data
+
+// Without census_TRY, an argument that isn't UTF-8 would abort the process.
+#define CALL(call) \
+  if (census_TRY(NULL, call) != census_RETURNED) die("%s (is it UTF-8?)", census_stopped())
+
+__attribute__((noreturn, format(printf, 1, 2))) static void die(const char *format, ...) {
+  va_list args;
+  va_start(args, format);
+  vfprintf(stderr, format, args);
+  va_end(args);
+  fputc('\n', stderr);
+  exit(1);
+}
+
+static void die_of(const census_Problem *problem) {
+  census_Text message = census_Problem_message(problem);
+  die("%.*s", TEXT(message));
+}
+
+static uint8_t *read_file(const char *path, size_t *size) {
+  FILE *file = fopen(path, "rb");
+  uint8_t *bytes = NULL;
+  for (*size = 0; file && !feof(file) && !ferror(file);) {
+    size_t room = *size + 4096;
+    if (!(bytes = realloc(bytes, *size + room))) die("out of memory");
+    *size += fread(bytes + *size, 1, room, file);
+  }
+  if (!file || ferror(file)) die("can't read %s", path);
+  fclose(file);
+  return bytes;
+}
+
+static census_Layout load_layout(const char *path) {
+  size_t size;
+  uint8_t *description = read_file(path, &size);
+  census_LayoutOrLayoutError parsed;
+  CALL(parsed = census_Layout_parse((census_Str){(const char *)description, size}));
+  free(description);
+  if (parsed.kind == census_LayoutOrLayoutError_failed) {
+    census_LayoutError error = parsed.failed;
+    die("%s:%ld:%ld: %.*s", path, (long)error.line, (long)error.column, TEXT(error.message));
+  }
+  return parsed.ok;
+}
+
+static void print_field(const census_Field *field) {
+  const census_Value *value = &field->value;
+  printf("%.*s=", TEXT(field->name));
+  switch (value->kind) {
+    case census_Value_blank: printf("blank"); break;
+    case census_Value_refused: printf("refused"); break;
+    case census_Value_text: printf("text:%.*s", TEXT(value->text)); break;
+    case census_Value_number: {
+      census_Text digits = census_Number_to_text(&value->number);
+      printf("%.*s", TEXT(digits));
+      census_drop_Text(&digits);
+      break;
+    }
+    case census_Value_damaged:
+      printf("damaged:");
+      for (size_t i = 0; i < value->damaged.size; i++) printf("%02X", value->damaged.data[i]);
+      break;
+  }
+  putchar('\n');
+}
+
+static void print_record(const census_Layout *layout, census_Bytes record) {
+  census_FieldListOrProblem fields = census_Layout_decode(layout, record);
+  if (fields.kind == census_FieldListOrProblem_failed) die_of(&fields.failed);
+  for (size_t i = 0; i < fields.ok.size; i++) print_field(&fields.ok.data[i]);
+  census_drop_FieldList(&fields.ok);
+}
+
+static census_Value parse_value(const char *text) {
+  if (!strcmp(text, "blank")) return (census_Value){.kind = census_Value_blank};
+  if (!strcmp(text, "refused")) return (census_Value){.kind = census_Value_refused};
+  if (!strncmp(text, "text:", 5)) {
+    return (census_Value){.kind = census_Value_text, .text = {text + 5, strlen(text + 5), 0}};
+  }
+
+  census_NumberOrNone number;
+  CALL(number = census_Number_parse((census_Str){text, strlen(text)}));
+  if (!number.is_some) die("%s isn't blank, refused, a number or text:...", text);
+  return (census_Value){.kind = census_Value_number, .number = number.value};
+}
+
+static census_Field parse_correction(const char *arg) {
+  const char *equals = strchr(arg, '=');
+  if (!equals) die("%s isn't NAME=VALUE", arg);
+  return (census_Field){.name = {arg, (size_t)(equals - arg), 0}, .value = parse_value(equals + 1)};
+}
+
+static void correct_record(const census_Layout *layout, census_Bytes record, char **args, size_t count) {
+  census_Field *corrections = calloc(count, sizeof *corrections);
+  if (!corrections) die("out of memory");
+  for (size_t i = 0; i < count; i++) corrections[i] = parse_correction(args[i]);
+
+  census_U8ListOrProblem corrected;
+  CALL(corrected = census_Layout_encode(layout, record, (census_FieldSlice){corrections, count}));
+  free(corrections);
+  if (corrected.kind == census_U8ListOrProblem_failed) die_of(&corrected.failed);
+  fwrite(corrected.ok.data, 1, corrected.ok.size, stdout);
+  census_drop_U8List(&corrected.ok);
+}
+
+int main(int argc, char **argv) {
+  if (argc < 3) die("usage: farm LAYOUT RECORD [NAME=VALUE ...]");
+
+  census_Layout layout = load_layout(argv[1]);
+  size_t size;
+  uint8_t *bytes = read_file(argv[2], &size);
+  census_Bytes record = {bytes, size};
+  if (argc == 3) print_record(&layout, record);
+  else correct_record(&layout, record, argv + 3, (size_t)argc - 3);
+
+  free(bytes);
+  census_drop_Layout(&layout);
+  if (fflush(stdout) || ferror(stdout)) die("can't write the output");
+  return 0;
+}
