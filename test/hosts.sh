@@ -11,6 +11,9 @@ compile() {
     -pthread -o "$work/$1"
 }
 
+compile test_census
+"$work/test_census"
+
 compile farm
 farm() { "$work/farm" examples/farm.layout "$@"; }
 original=examples/farm.record

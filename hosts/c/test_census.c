@@ -1,0 +1,136 @@
+// Tests what only a C program shows: threads, the largest records, and agreement with iconv.
+#include <iconv.h>
+#include <pthread.h>
+#include <stdio.h>
+#include <stdlib.h>
+#include <string.h>
+#include "census.h"
+
+#define EXPECT(condition) \
+  do { if (!(condition)) { printf("FAILED, line %d: %s\n", __LINE__, #condition); exit(1); } } while (0)
+
+static census_Layout parse(const char *description) {
+  census_LayoutOrLayoutError parsed = census_Layout_parse((census_Str){description, strlen(description)});
+  EXPECT(parsed.kind == census_LayoutOrLayoutError_ok);
+  return parsed.ok;
+}
+
+static census_FieldList decode(const census_Layout *layout, census_Bytes record) {
+  census_FieldListOrProblem fields = census_Layout_decode(layout, record);
+  EXPECT(fields.kind == census_FieldListOrProblem_ok);
+  return fields.ok;
+}
+
+static void expect_encoded(const census_Layout *layout, census_Bytes record, census_FieldSlice corrections,
+                           census_Bytes expected) {
+  census_U8ListOrProblem encoded = census_Layout_encode(layout, record, corrections);
+  EXPECT(encoded.kind == census_U8ListOrProblem_ok && encoded.ok.size == expected.size);
+  EXPECT(!memcmp(encoded.ok.data, expected.data, expected.size));
+  census_drop_U8List(&encoded.ok);
+}
+
+static void expect_round_trip(const census_Layout *layout, census_Bytes record, size_t field_count) {
+  census_FieldList fields = decode(layout, record);
+  EXPECT(fields.size == field_count);
+  expect_encoded(layout, record, (census_FieldSlice){fields.data, fields.size}, record);
+  census_drop_FieldList(&fields);
+}
+
+static census_Field number_field(const char *name, int64_t units, int64_t places) {
+  return (census_Field){{name, strlen(name), 0}, {.kind = census_Value_number, .number = {units, places}}};
+}
+
+static void test_a_refusal_names_its_field_and_reason(void) {
+  census_Layout layout = parse("area: packed 99V9");
+  census_Bytes record = {(const uint8_t *)"\x12\x5F", 2};
+  census_Field correction = number_field("area", 1255, 2);
+  census_U8ListOrProblem encoded = census_Layout_encode(&layout, record, (census_FieldSlice){&correction, 1});
+  EXPECT(encoded.kind == census_U8ListOrProblem_failed && encoded.failed.kind == census_Problem_bad_value);
+  census_BadValue bad = encoded.failed.bad_value;
+  EXPECT(bad.reason == census_Misfit_too_precise && bad.field.size == 4 && !memcmp(bad.field.data, "area", 4));
+  census_drop_Problem(&encoded.failed);
+
+  // A number with impossible places stops the call, and the layout can still be used.
+  correction = number_field("area", 1, 19);
+  EXPECT(census_TRY(NULL, census_Layout_encode(&layout, record, (census_FieldSlice){&correction, 1}))
+         != census_RETURNED);
+  expect_round_trip(&layout, record, 1);
+  census_drop_Layout(&layout);
+}
+
+static void test_a_code_page_agrees_with_iconv(const char *number) {
+  char name[16], description[40], ebcdic[0xFF - 0x40], utf8[2 * sizeof ebcdic];
+  snprintf(name, sizeof name, "IBM%s", number);
+  iconv_t converter = iconv_open("UTF-8", name);
+  if (converter == (iconv_t)-1) {
+    printf("Skipped: this iconv has no %s.\n", name);
+    return;
+  }
+
+  for (size_t i = 0; i < sizeof ebcdic; i++) ebcdic[i] = (char)(0x40 + i);
+  char *in = ebcdic, *out = utf8;
+  size_t in_left = sizeof ebcdic, out_left = sizeof utf8;
+  EXPECT(iconv(converter, &in, &in_left, &out, &out_left) == 0);
+  iconv_close(converter);
+
+  snprintf(description, sizeof description, "code_page %s all: text %zu", number, sizeof ebcdic);
+  census_Layout layout = parse(description);
+  census_FieldList fields = decode(&layout, (census_Bytes){(const uint8_t *)ebcdic, sizeof ebcdic});
+  census_Value value = fields.data[0].value;
+  EXPECT(value.kind == census_Value_text && value.text.size == (size_t)(out - utf8));
+  EXPECT(!memcmp(value.text.data, utf8, value.text.size));
+  census_drop_FieldList(&fields);
+  census_drop_Layout(&layout);
+}
+
+static void test_the_largest_record(void) {
+  static uint8_t bytes[census_max_record_size];
+  for (size_t i = 0; i < sizeof bytes; i++) bytes[i] = (uint8_t)(i * 7);
+  memcpy(bytes, "\x32\x75\x7F", 3);
+  census_Bytes full = {bytes, sizeof bytes}, empty = {(const uint8_t *)"\0\0\x0F", 3};
+
+  census_Layout layout = parse("n: packed 9(5) repeat crops up to 32757 counted by n { ha: packed S9 }");
+  expect_round_trip(&layout, full, 32758);
+  census_Field no_crops = number_field("n", 0, 0);
+  expect_encoded(&layout, full, (census_FieldSlice){&no_crops, 1}, empty);
+  census_drop_Layout(&layout);
+
+  // The same bytes, as deeply nested as a layout allows.
+  char description[2000] = "";
+  for (int depth = 1; depth < 49; depth++) strcat(description, "repeat r 1 times { ");
+  strcat(description, "repeat r 32760 times { a: text 1 ");
+  for (int depth = 0; depth < 49; depth++) strcat(description, "}");
+  layout = parse(description);
+  expect_round_trip(&layout, full, 32760);
+  census_drop_Layout(&layout);
+}
+
+static void *correct_many_farms(void *layout) {
+  for (int i = 0; i < 20000; i++) {
+    uint8_t before[] = {0xF1, 0x5C, (uint8_t)i}, after[] = {0xF1, (uint8_t)(i % 9 * 16 + 0xF), (uint8_t)i};
+    if (i % 9 == 5) after[1] = 0x5C;  // It's already 5, so it keeps its sign.
+    census_Bytes record = {before, 3};
+    census_Field correction = number_field("crops[1].ha", i % 9, 0);
+    expect_round_trip(layout, record, 2);
+    expect_encoded(layout, record, (census_FieldSlice){&correction, 1}, (census_Bytes){after, 3});
+  }
+  return NULL;
+}
+
+static void test_threads_share_a_layout(void) {
+  census_Layout layout = parse("n: zoned 9 repeat crops 2 slots counted by n { ha: packed 9 refused 9 }");
+  pthread_t threads[4];
+  for (int i = 0; i < 4; i++) EXPECT(!pthread_create(&threads[i], NULL, correct_many_farms, &layout));
+  for (int i = 0; i < 4; i++) EXPECT(!pthread_join(threads[i], NULL));
+  census_drop_Layout(&layout);
+}
+
+int main(void) {
+  test_a_refusal_names_its_field_and_reason();
+  test_a_code_page_agrees_with_iconv("037");
+  test_a_code_page_agrees_with_iconv("273");
+  test_a_code_page_agrees_with_iconv("500");
+  test_the_largest_record();
+  test_threads_share_a_layout();
+  return 0;
+}
