@@ -72,6 +72,7 @@ pub fn Format.write(self, edit bytes: [u8], value: Value) fails Misfit {
 
   claim if succeeds { @read(bytes).says(value) } else { bytes == old bytes }
   claim if @read(old bytes) == value { succeeds and bytes == old bytes }
+  claim if @bytes_for(value) returns _ { succeeds }
 
   current = @read(bytes)
   if current == value { return }

@@ -93,6 +93,13 @@ pub fn Shape.write(self, edit record: [u8], values: Map<Text, Value>) fails Prob
     }
   }
 
+  // It only fails if one of the values is refused.
+  claim if fails {
+    any place in @places {
+      values.get(place.name) is some(value) and not (place.format.bytes_for(value) returns _)
+    }
+  }
+
   // A byte only changes if it's in a field that was given a new value.
   claim every at in 0..record.size {
     record[at] == (old record)[at] or any place in @places {
