@@ -21,3 +21,23 @@
    livestock.
 6. A damaged record or a mistaken layout is reported. It's never guessed at, and never crashes the
    batch job.
+
+## Other rules
+- A number is blank if it's all spaces or all low values (0x00). Text is blank with any mix of them.
+- A corrected blank is written as spaces. A corrected number gets the sign C or D, or F if its
+  picture has no S.
+- The signs A, C, E and F read as plus, and B and D as minus. Minus zero reads as zero.
+- A zoned number may have spaces in place of its leading zeros.
+- A number is damaged if it has a bad digit or sign, or is outside its picture. Text is damaged if it
+  has a control code, other than trailing low values.
+- A damaged field doesn't stop the rest of the record from decoding, and can be corrected. A damaged
+  count or type code, a count above its limit, an unlisted code or a wrong record size does stop it.
+- A mark for a refusal is matched by value, so 999 matches with the sign C or F. A quoted mark is
+  padded with spaces on the right, and a layout's quoted text can't contain a quote.
+- A correction is refused if it would read back as something else: the number or text that marks a
+  refusal, or an empty text.
+- Lowering a count drops the last groups. In `slots` their bytes stay, unread, and in `up to` they're
+  removed. A group that's added to `up to` has spaces for filler.
+- Changing a type code to another one of the same reading keeps the reading's values.
+- Correcting a field twice in one call is refused, and so is naming one that the corrected record
+  doesn't have.
