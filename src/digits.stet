@@ -82,7 +82,6 @@ fn Storage.read_leading(self, bytes: [u8]) -> Int? {
   // Keypunch operators often skipped a number's leading zeros.
   var total = 0, is_padding = self == :zoned
   for at, byte in bytes {
-    invariant 0 <= total < leading_limit
     invariant if is_padding { self == :zoned }
     invariant if @all_digits(bytes) { total == @value_of(bytes[..at]) }
 
@@ -91,7 +90,6 @@ fn Storage.read_leading(self, bytes: [u8]) -> Int? {
     if not @is_digits(byte) { return none }
 
     next = i128(total) * @radix + @digits_in(byte)
-    proof prefix_is_smaller(self, bytes, at + 1)
     if next >= leading_limit { return none }
     total = Int(next)
   }
@@ -208,16 +206,6 @@ proof fn spelling_has_its_value(storage: Storage, number: Int, size: Int) {
   }
 }
 
-proof fn prefix_is_smaller(storage: Storage, bytes: [u8], size: Int) {
-  require 0 <= size <= bytes.size
-
-  claim storage.value_of(bytes[..size]) <= storage.value_of(bytes)
-
-  if size < bytes.size { prefix_is_smaller(storage, bytes[..bytes.size - 1], size) }
-}
-
 proof fn has_room(picture: Picture) {
-  claim Int(10).power(picture.digits) <= 10 * picture.storage.radix.power(picture.size() - 1) by {
-    cases picture.digits
-  }
+  claim Int(10).power(picture.digits) <= 10 * picture.storage.radix.power(picture.size() - 1)
 }

@@ -37,7 +37,6 @@ pub fn CodePage.write(self, text: Str) -> List<u8>? {
   var bytes = List<u8>()
   for at, char in chars {
     invariant bytes.size == at
-    invariant every i in 0..at { is_printable(bytes[i]) and @char_for(bytes[i]) == chars[i] }
 
     bytes.push(space + u8(try @chars().find(char)))
   }

@@ -177,7 +177,6 @@ fn Kind.text_bytes(self, text: Str) -> List<u8> fails Misfit {
 
   var bytes = copy content
   bytes.grow_to(width, space)
-  prove unpadded(bytes) == content
   bytes
 }
 

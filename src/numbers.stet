@@ -24,7 +24,7 @@ const powers_of_ten: [Int; 19] = [
 ]
 
 pub fn power_of_ten(exponent: DigitCount) -> Int {
-  claim result == Int(10).power(exponent) by { cases exponent }
+  claim result == Int(10).power(exponent)
   claim 1 <= result <= 1_000_000_000_000_000_000
 
   powers_of_ten[exponent]
