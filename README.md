@@ -35,7 +35,7 @@ are there by the new count or code. It also takes a record that doesn't decode w
 
 Text that isn't UTF-8, or a number with `places` outside 0 to 18, aborts the process unless you make
 the call inside `census_TRY`, as farm.c does. So does running out of memory. A record's bytes can be
-anything.
+anything. Give a thread that calls the library 2 MiB of stack.
 
 ## Layouts
 A layout lists a record's parts in order. examples/farm.layout is a whole one. `#` starts a comment.
@@ -59,13 +59,13 @@ length prefix (RDW). Binary (COMP) fields and separate signs aren't supported.
 
 ## What's proved
 These hold for any bytes and any values, once a record's fields have been located:
-- Spaces and low values read as blank, and nothing else does. A zero with any valid sign digit reads
-  as zero, and never as blank or refused.
+- A field of all spaces or all low values reads as blank, and one with any other byte doesn't. A zero
+  with any valid sign digit reads as zero, and never as blank or refused.
 - A value that's written reads back as that value, apart from a number's trailing zeros and a text's
   trailing spaces. So nothing is clipped or rounded, and a blank, a refusal and a zero stay distinct.
 - A number that fits its picture is accepted, unless it's the field's mark for a refusal.
-- Writing fields the values that they already have succeeds, and changes no byte. Otherwise only the
-  bytes of the fields that were given new values change.
+- Writing back the values that were read succeeds, and changes no byte. Otherwise only the bytes of
+  the fields that were given other values change.
 
 No index or sum in the library's own code can go out of range.
 
