@@ -235,3 +235,75 @@ test "each problem's message names its field" {
     == "crops[3].ha: the corrections add this field, but give it no value"
   expect refusal(with_default, "11 c1", "") == "kind: the type code is damaged or has no reading"
 }
+
+// As a number, X is a 7 with the sign digit E.
+const x_mark = `workers: zoned 9 refused "X"`
+
+test decoded {
+  x_mark, "e7"                                   => "workers=refused"
+  x_mark, "f7"                                   => "workers=7"
+  x_mark, "c7"                                   => "workers=7"
+  x_mark, "f0"                                   => "workers=0"
+  x_mark, "40"                                   => "workers=blank"
+  `pigs: packed 9 refused all "*"`, "5c"         => "pigs=refused"
+  `pigs: packed 9 refused all "*"`, "5f"         => "pigs=5"
+  `area: packed 9(3) refused hex "999C"`, "999c" => "area=refused"
+  `area: packed 9(3) refused hex "999C"`, "999f" => "area=999"
+  `workers: zoned 99 refused " X"`, "40e7"       => "workers=refused"
+  `workers: zoned 99 refused " X"`, "f0f7"       => "workers=7"
+  `workers: zoned 99 refused " X"`, "40f7"       => "workers=7"
+}
+
+test "a mark and the digit that it resembles are written back as they came" {
+  layout = Layout.parse(x_mark)
+  record = bytes(each("e7", "f7", "c7", "f0", "40"))
+  expect layout.encode(record, layout.decode(record)) == record
+}
+
+test encoded {
+  x_mark, "f3", "workers=7"       => bytes("f7")
+  x_mark, "e7", "workers=7"       => bytes("f7")
+  x_mark, "f7", "workers=refused" => bytes("e7")
+}
+
+test "a count isn't lost to a mark that resembles it" {
+  counted = `n: zoned 9 refused "X"  repeat crops 8 slots counted by n { ha: packed 9 }`
+  expect decoded(counted, "f7 1f2f3f4f5f6f7f8f")
+    == "n=7 crops[1].ha=1 crops[2].ha=2 crops[3].ha=3 crops[4].ha=4 crops[5].ha=5 crops[6].ha=6"
+      + " crops[7].ha=7"
+  expect decoded(counted, "e7 1f2f3f4f5f6f7f8f") == "n=refused"
+}
+
+test "a type code isn't lost to a mark that resembles it" {
+  coded = `
+    kind: zoned 9 refused "X"
+    overlay by kind { orchard when 7 { trees: packed 9(3) } unsaid when refused { filler 2 } }
+    `
+
+  expect decoded(coded, "f7 120f") == "kind=7 orchard.trees=120"
+  expect decoded(coded, "e7 120f") == "kind=refused"
+}
+
+test "a mark that's a number or quoted digits matches with any sign digit" {
+  expect decoded("area: packed 9(3) refused 999", each("999c", "999f")) == "area=refused"
+
+  nines = `change: zoned S99 refused all "9"`
+  expect decoded(nines, each("f9f9", "f9c9")) == "change=refused"
+  expect decoded(nines, "f9d9") == "change=-99"
+}
+
+test "a letter that's also a zero can't be a mark" {
+  expect Layout.parse(`w: zoned 9 refused "{"`) fails LayoutError {
+    message: "a refusal can't be marked by a blank or a zero",
+    ..,
+  }
+}
+
+test "a number that would be written as the mark can be kept, but not put in" {
+  r_mark = `change: zoned S9 refused "R"`
+  expect decoded(r_mark, "d9") == "change=refused"
+  expect decoded(r_mark, "b9") == "change=-9"
+  expect refusal(r_mark, each("f1", "d9"), "change=-9")
+    == "change: the value would be read as a refusal"
+  expect encoded(r_mark, "b9", each("change=-9", "change=-9.0")) == bytes("b9")
+}
