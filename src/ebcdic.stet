@@ -44,6 +44,9 @@ pub fn CodePage.write(self, text: Str) -> List<u8>? {
   bytes
 }
 
+// These are the same in every code page.
+pub fn is_digit_or_space(byte: u8) -> Bool { 0xF0 <= byte <= 0xF9 or byte == space }
+
 fn is_printable(byte: u8) -> Bool { space <= byte < 0xFF }
 
 fn CodePage.char_for(self, byte: u8) -> Char {

@@ -29,8 +29,13 @@ pub table Misfit  | explanation: Str {
 
 pub type Kind = text(Width, CodePage) | numeric(Picture)
 
-// A refusal is written as `bytes`, and found by `value`, so that its sign digit doesn't matter.
-type Mark { bytes: List<u8>, value: Value }
+// How a refusal is found. `by_value` takes any bytes that read as the mark does, whatever their
+// sign digit or padding. `by_bytes` takes only the mark's own, since X is no 7, though it reads as
+// one.
+pub type Matching = by_value | by_bytes
+
+// A refusal is written as `bytes`, which would otherwise read as `value`.
+type Mark { bytes: List<u8>, value: Value, matching: Matching }
 
 pub type Format { pub readonly kind: Kind, refusal: Mark? = none }
   claim if @refusal is some(mark) {
@@ -42,12 +47,19 @@ pub type Format { pub readonly kind: Kind, refusal: Mark? = none }
 pub fn Format.new(kind: Kind) -> Format { Format { kind } }
 
 // Returns none if the mark could be mistaken for a blank or a zero.
-pub fn Format.with_refusal(kind: Kind, mark: [u8]) -> Format? {
+pub fn Format.with_refusal(kind: Kind, mark: [u8], matching: Matching) -> Format? {
   require mark.size == kind.size()
+
+  claim if result is some(format) {
+    format.kind == kind
+      and format.refusal is some(kept)
+      and kept.bytes == mark
+      and kept.matching == matching
+  }
 
   value = kind.read(mark)
   if is_blank_or_zero(value) { return none }
-  Format { kind, refusal: Mark { bytes: mark, value } }
+  Format { kind, refusal: Mark { bytes: mark, value, matching } }
 }
 
 pub fn Format.size(self) -> Width { @kind.size() }
@@ -60,6 +72,15 @@ pub fn Format.read(self, bytes: [u8]) -> Value {
   claim if bytes.all(byte => byte == 0x40) or bytes.all(byte => byte == 0) { result is :blank }
   claim if @kind is :numeric(picture) and picture.spells(bytes, 0) {
     result is :number(number) and number.units == 0
+  }
+
+  // A mark hides no answer but its own, and is never taken for an answer.
+  claim result == @kind.read(bytes) or (result is :refused and @refusal is not none)
+  claim if @refusal is some(mark) {
+    (result is :refused) == match mark.matching {
+      :by_value => @kind.read(bytes) == @kind.read(mark.bytes)
+      :by_bytes => bytes == mark.bytes
+    }
   }
 
   value = @kind.read(bytes)

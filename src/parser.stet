@@ -4,8 +4,8 @@ import codec
 import scan { ParseError, Scanner }
 
 import ./digits { Picture, Storage }
-import ./ebcdic { CodePage, space }
-import ./formats { Format, Kind, Value, Width, max_record_size }
+import ./ebcdic { CodePage, is_digit_or_space, space }
+import ./formats { Format, Kind, Matching, Value, Width, max_record_size }
 import ./items { Block, Control, Item, Overlay, Reading, Repeat }
 import ./numbers { DigitCount, Number, max_digits }
 
@@ -239,34 +239,40 @@ fn Parser.nines(edit self) -> DigitCount fails ParseError {
 
 fn Parser.refusal(edit self, kind: Kind) -> Format fails ParseError {
   start = @next_offset()
-  mark = @mark(kind)
+  (mark, is_numeral) = @mark(kind)
   if mark.size != kind.size() {
     fail @input.error_at(start, "the mark doesn't fit the field")
   }
 
-  Format.with_refusal(kind, mark)
+  matching: Matching = if is_numeral or kind is :text(_, _) { :by_value } else { :by_bytes }
+  Format.with_refusal(kind, mark, matching)
     else fail @input.error_at(start, "a refusal can't be marked by a blank or a zero")
 }
 
-fn Parser.mark(edit self, kind: Kind) -> List<u8> fails ParseError {
+// Returns the mark's bytes, and whether it's given as a number or as quoted digits and spaces.
+fn Parser.mark(edit self, kind: Kind) -> (List<u8>, Bool) fails ParseError {
   start = @next_offset()
   if @eat("all") {
-    bytes = if @eat("hex") { @hex() } else { @ebcdic() }
+    is_hex = @eat("hex")
+    bytes = if is_hex { @hex() } else { @ebcdic() }
     [byte] = bytes else fail @input.error_at(start, "expected one byte after all")
-    return List.filled(kind.size(), byte)
+    return (List.filled(kind.size(), byte), not is_hex and is_digit_or_space(byte))
   }
 
-  if @eat("hex") { return @hex() }
+  if @eat("hex") { return (@hex(), false) }
   if @input.skip_to_token() == '"' {
     var bytes = @ebcdic()
     bytes.grow_to(kind.size(), space)
-    return bytes
+    is_numeral = bytes.all(byte => is_digit_or_space(byte))
+    return (bytes, is_numeral)
   }
 
   number = @number()
-  Format.new(kind).bytes_for(number) catch misfit {
+  bytes = Format.new(kind).bytes_for(number) catch misfit {
     fail @input.error_at(start, misfit.explanation)
   }
+
+  (bytes, true)
 }
 
 fn Parser.hex(edit self) -> List<u8> fails ParseError {
