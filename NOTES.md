@@ -21,6 +21,7 @@
    livestock.
 6. A damaged record or a mistaken layout is reported. It's never guessed at, and never crashes the
    batch job.
+7. An answer reads as refused only if it is the refusal that the layout describes.
 
 ## Other rules
 - A number is blank if it's all spaces or all low values (0x00). Text is blank with any mix of them.
@@ -32,10 +33,11 @@
   has a control code, other than trailing low values.
 - A damaged field doesn't stop the rest of the record from decoding, and can be corrected. A damaged
   count or type code, a count above its limit, an unlisted code or a wrong record size does stop it.
-- A mark for a refusal is matched by value, so 999 matches with the sign C or F. A quoted mark is
-  padded with spaces on the right, and a layout's quoted text can't contain a quote.
-- A correction is refused if it would read back as something else: the number or text that marks a
-  refusal, or an empty text.
+- A quoted mark is padded with spaces on the right, and a layout's quoted text can't contain a quote.
+- A correction is refused if it would read back as something else: a number or a text that would be
+  written as the mark for a refusal, or an empty text.
+- A reading can be for a number that would be written as the mark, as in `when -9` with the mark "R",
+  since B9 still reads as -9. It can't be for a code whose value is the mark.
 - Lowering a count drops the last groups. In `slots` their bytes stay, unread, and in `up to` they're
   removed. A group that's added to `up to` has spaces for filler.
 - Changing a type code to another one of the same reading keeps the reading's values.

@@ -53,6 +53,15 @@ A layout lists a record's parts in order. examples/farm.layout is a whole one. `
 | `repeat crops up to 5 counted by n { … }` | OCCURS DEPENDING ON: only `n` groups are there, and later fields move up |
 | `overlay by kind { crop when "C", "H" { … } other otherwise { … } }` | REDEFINES, as long as its longest reading. Names are like `crop.area`. A code is a text, a number, `blank` or `refused`, and `otherwise` is optional. |
 
+On a packed or zoned field, a mark in quotes or in hex means those bytes and no others, so with
+`refused "X"` (E7), F7 is still 7. A mark that's a number, or quoted digits and spaces, is matched by
+value instead, so `refused 999` matches with the sign C or F. So is any mark on a text field. A mark
+can't be something that reads as a blank or a zero.
+
+A mark's bytes may be the very ones that a correction would write for some number, as "R" (D9) is for
+-9 in `zoned S9`. Nothing can tell those apart. Those bytes read as refused, and correcting the field
+to that number is turned away, unless it already reads as that number, as B9 does.
+
 A count or a type code is an earlier field of the same block or of one around it. Blocks nest up to
 49 deep, but `up to` is only allowed at the top level. A record has at most 32,760 bytes, without its
 length prefix (RDW). Binary (COMP) fields and separate signs aren't supported.

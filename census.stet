@@ -41,8 +41,8 @@ export fn Layout.encode(self, record: [u8], corrections: [Field]) -> List<u8> fa
   old_places = Map.of(before.places, place => (place.name[..], place))
 
   after = walk.shape_of(@root, place => {
-    if changes.value_for(place) is some(value) { return value }
-    read_control(old_places.get(place.name) else fail :missing_value(place.name), record)
+    current = if old_places.get(place.name) is some(was) { read_control(was, record) } else { none }
+    changes.value_for(place, current) else current else fail :missing_value(place.name)
   })
 
   // A new field's bytes are leftovers, which mustn't pass for an answer.
@@ -72,14 +72,18 @@ export fn Layout.repair(self, record: [u8], corrections: [Field]) -> List<u8> fa
 fn Layout.measure(self, record: [u8], overrides: Corrections) -> Shape fails Problem {
   claim if succeeds { result.size == record.size }
 
-  shape = walk.shape_of(@root, place => overrides.value_for(place) else read_control(place, record))
+  shape = walk.shape_of(@root, place => {
+    current = read_control(place, record)
+    overrides.value_for(place, current) else current else fail wrong_size(place.end(), record)
+  })
+
   if shape.size != record.size { fail wrong_size(shape.size, record) }
   shape
 }
 
-// A count or a type code is read before the record is known to be long enough.
-fn read_control(place: Place, record: [u8]) -> Value fails Problem {
-  if place.end() > record.size { fail wrong_size(place.end(), record) }
+// A count or a type code is read before the record is known to be long enough, so this may be none.
+fn read_control(place: Place, record: [u8]) -> Value? {
+  if place.end() > record.size { return none }
   place.read(record)
 }
 

@@ -307,3 +307,17 @@ test "a number that would be written as the mark can be kept, but not put in" {
     == "change: the value would be read as a refusal"
   expect encoded(r_mark, "b9", each("change=-9", "change=-9.0")) == bytes("b9")
 }
+
+// In `zoned S9`, a correction would write 2 as B (C2).
+const b_count = `n: zoned S9 refused "B"  repeat crops up to 2 counted by n { ha: packed 9 }`
+
+test "a count that would be written as the mark can be kept, but not put in" {
+  expect encoded(b_count, "f2 1f2f", "n=2 crops[2].ha=3") == bytes("f2 1f3f")
+  expect repaired(b_count, "f2 1f2f", "n=2.0") == bytes("f2 1f2f")
+  expect refusal(b_count, "f1 1f", "n=2 crops[2].ha=3") == "n: the value would be read as a refusal"
+}
+
+test "a mark on a text field matches whatever its padding" {
+  mark = each(`"R"`, `hex "D940"`, `hex "D900"`)
+  expect decoded("holder: text 2 refused {mark}", each("d940", "d900")) == "holder=refused"
+}

@@ -19,8 +19,13 @@ pub fn Corrections.new(fields: [Field]) -> Corrections fails Problem {
 pub fn Corrections.has(self, name: Str) -> Bool { @values.has(name) }
 
 // Returns what a field will read as once it's corrected, or none if it has no correction.
-pub fn Corrections.value_for(self, place: Place) -> Value? fails Problem {
+// `current` is what it reads as now, if the record has it.
+pub fn Corrections.value_for(self, place: Place, current: Value?) -> Value? fails Problem {
   value = try @values.get(place.name)
+
+  // This writes nothing, so it doesn't matter if the number would be written as a refusal.
+  if current is some(found) and found.is_same_number(value) { return found }
+
   place.format.as_stored(value) catch reason {
     fail :bad_value(BadValue { field: place.name, reason })
   }

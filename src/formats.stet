@@ -84,7 +84,14 @@ pub fn Format.read(self, bytes: [u8]) -> Value {
   }
 
   value = @kind.read(bytes)
-  if @refusal is some(mark) and mark.value == value { :refused } else { value }
+  if @refusal is some(mark) and mark.matches(bytes, value) { :refused } else { value }
+}
+
+fn Mark.matches(self, bytes: [u8], value: Value) -> Bool {
+  match @matching {
+    :by_value => value == @value
+    :by_bytes => bytes == @bytes
+  }
 }
 
 // Makes the field say `value`. If it already does, it keeps its own sign digit and padding.
@@ -93,13 +100,22 @@ pub fn Format.write(self, edit bytes: [u8], value: Value) fails Misfit {
 
   claim if succeeds { @read(bytes).says(value) } else { bytes == old bytes }
   claim if @read(old bytes) == value { succeeds and bytes == old bytes }
+  claim if value is :number(_) and @read(old bytes).says(value) { succeeds and bytes == old bytes }
   claim if @bytes_for(value) returns _ { succeeds }
 
   current = @read(bytes)
-  if current == value { return }
+  if current == value or current.is_same_number(value) { return }
 
   replacement = @bytes_for(value)
   if @read(replacement) != current { bytes.copy_from(replacement) }
+}
+
+// Whether both are numbers that are worth the same, as 12.5 and 12.50 are.
+pub fn Value.is_same_number(self, other: Value) -> Bool {
+  self is :number(own)
+    and other is :number(number)
+    and number.units_at(own.places) is some(units)
+    and units == own.units
 }
 
 // Whether a value that was read is the one that was `given`, apart from a number's trailing zeros
@@ -122,12 +138,15 @@ pub fn Format.bytes_for(self, value: Value) -> List<u8> fails Misfit {
   claim if succeeds { result.size == @size() and @read(result).says(value) }
   claim if value is :blank or (value is :refused and @refusal is not none) { succeeds }
 
-  // A number that fits is only turned away if it's the mark for a refusal.
+  // A number that fits is only turned away if the bytes for it would be the mark for a refusal.
   claim if @kind is :numeric(picture) and value is :number(number) {
     every units: Int {
       if number.is_worth(units, picture.places) and picture.holds(units) {
         succeeds
-          or (@refusal is some(mark) and mark.value is :number(taken) and taken.units == units)
+          or (@refusal is some(mark) and match mark.matching {
+            :by_value => mark.value is :number(taken) and taken.units == units
+            :by_bytes => mark.bytes == picture.write(units)
+          })
       }
     }
   }
@@ -146,6 +165,16 @@ pub fn Format.bytes_for(self, value: Value) -> List<u8> fails Misfit {
 
 // Returns what the field would read as if `value` were written to it.
 pub fn Format.as_stored(self, value: Value) -> Value fails Misfit { @read(@bytes_for(value)) }
+
+// Returns what the field reads as if it already holds `value`. A mark that's matched by its bytes
+// may stop a number from being written, but that number can still be found with another sign digit.
+pub fn Format.as_found(self, value: Value) -> Value fails Misfit {
+  if value is :number(_) and @refusal is some(mark) and mark.matching == :by_bytes {
+    return Format.new(@kind).as_stored(value)
+  }
+
+  @as_stored(value)
+}
 
 pub fn Kind.size(self) -> Width {
   match self {

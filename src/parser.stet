@@ -158,7 +158,7 @@ fn Parser.codes(edit self, format: Format, edit taken: List<Value>) -> List<Valu
   loop {
     start = @next_offset()
     given = @value()
-    code = format.as_stored(given) catch misfit { fail @input.error_at(start, misfit.explanation) }
+    code = format.as_found(given) catch misfit { fail @input.error_at(start, misfit.explanation) }
     if taken.has(code) {
       fail @input.error_at(start, "this code already has a reading")
     }
