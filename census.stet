@@ -47,9 +47,7 @@ export fn Layout.encode(self, record: [u8], corrections: [Field]) -> List<u8> fa
 
   // A new field's bytes are leftovers, which mustn't pass for an answer.
   for place in after.places {
-    if not (old_places.has(place.name) or changes.has(place.name)) {
-      fail :missing_value(place.name)
-    }
+    if not old_places.has(place.name) { changes.check_new_field(place) }
   }
 
   var corrected = before.move_to(after, record)

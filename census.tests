@@ -321,3 +321,10 @@ test "a mark on a text field matches whatever its padding" {
   mark = each(`"R"`, `hex "D940"`, `hex "D900"`)
   expect decoded("holder: text 2 refused {mark}", each("d940", "d900")) == "holder=refused"
 }
+
+test "leftover bytes don't let an added field take a number that would be written as the mark" {
+  changes = `n: zoned 9  repeat years 1 slots counted by n { change: zoned S9 refused "R" }`
+  expect encoded(changes, "f1 b9", "n=1 years[1].change=-9") == bytes("f1 b9")
+  expect refusal(changes, each("f0 b9", "f0 40"), "n=1 years[1].change=-9")
+    == "years[1].change: the value would be read as a refusal"
+}

@@ -169,11 +169,12 @@ pub fn Format.as_stored(self, value: Value) -> Value fails Misfit { @read(@bytes
 // Returns what the field reads as if it already holds `value`. A mark that's matched by its bytes
 // may stop a number from being written, but that number can still be found with another sign digit.
 pub fn Format.as_found(self, value: Value) -> Value fails Misfit {
-  if value is :number(_) and @refusal is some(mark) and mark.matching == :by_bytes {
-    return Format.new(@kind).as_stored(value)
-  }
+  if @resembles_mark(value) { Format.new(@kind).as_stored(value) } else { @as_stored(value) }
+}
 
-  @as_stored(value)
+// Whether the mark is matched by its bytes, and those are one way to spell this number.
+pub fn Format.resembles_mark(self, value: Value) -> Bool {
+  @refusal is some(mark) and mark.matching == :by_bytes and mark.value.is_same_number(value)
 }
 
 pub fn Kind.size(self) -> Width {
