@@ -70,9 +70,12 @@ length prefix (RDW). Binary (COMP) fields and separate signs aren't supported.
 These hold for any bytes and any values, once a record's fields have been located:
 - A field of all spaces or all low values reads as blank, and one with any other byte doesn't. A zero
   with any valid sign digit reads as zero, and never as blank or refused.
+- A field reads as refused just when it has a mark and matches it, by bytes or by value as the parser
+  chose. Any other bytes read as they would with no mark.
 - A value that's written reads back as that value, apart from a number's trailing zeros and a text's
   trailing spaces. So nothing is clipped or rounded, and a blank, a refusal and a zero stay distinct.
-- A number that fits its picture is accepted, unless it's the field's mark for a refusal.
+- A number that fits its picture is accepted, unless the bytes for it would match the field's mark
+  for a refusal. A field that already reads as that number accepts it even then, and keeps its bytes.
 - Writing back the values that were read succeeds, and changes no byte. Otherwise only the bytes of
   the fields that were given other values change.
 
@@ -81,9 +84,9 @@ No index or sum in the library's own code can go out of range.
 **Only tested:** parsing layouts, locating fields by counts and type codes, matching corrections to
 them by name, resizing a record, and demanding values for added fields. So the round trip through
 `decode` and `encode` as a whole is tested, against a model that makes up layouts and records. Also
-only tested are which bytes count as damaged or as a refusal, numbers with leading spaces, that text
-which fits is accepted, the code pages (against iconv) and the C caller. No real census file was
-available to test with.
+only tested are a mark's bytes and the choice of how it's matched (against the same layout with no
+mark), which bytes count as damaged, numbers with leading spaces, that text which fits is accepted,
+the code pages (against iconv) and the C caller. No real census file was available to test with.
 
 **Checked at run time:** that the parser and the code that follows a layout agree on its fields and
 sizes. If they didn't, the call would stop.

@@ -75,7 +75,7 @@ pub fn Format.read(self, bytes: [u8]) -> Value {
   }
 
   // A mark hides no answer but its own, and is never taken for an answer.
-  claim result == @kind.read(bytes) or (result is :refused and @refusal is not none)
+  claim if result is :refused { @refusal is not none } else { result == @kind.read(bytes) }
   claim if @refusal is some(mark) {
     (result is :refused) == match mark.matching {
       :by_value => @kind.read(bytes) == @kind.read(mark.bytes)
