@@ -33,12 +33,13 @@ If a corrected count or type code adds fields, `encode` needs a value for each o
 `blank`, because their bytes are leftovers. `repair` instead moves nothing and reads the bytes that
 are there by the new count or code. It also takes a record that doesn't decode without the repair.
 
-Text that isn't UTF-8, or a number with `places` outside 0 to 18, aborts the process unless you make
+A correction's text that isn't UTF-8, or a number with `places` outside 0 to 18, aborts the process unless you make
 the call inside `census_TRY`, as farm.c does. So does running out of memory. A record's bytes can be
 anything. Give a thread that calls the library 2 MiB of stack.
 
 ## Layouts
 A layout lists a record's parts in order. examples/farm.layout is a whole one. `#` starts a comment.
+A layout is UTF-8, but its comments can have any bytes.
 
 | Part | Meaning |
 |-|-|

@@ -1,4 +1,6 @@
 // Reads and writes fixed-width mainframe census records, for a program in C.
+//
+// C's text comes in as bytes. A Str that isn't UTF-8 would abort the process before the call began.
 
 // A panic would end the batch job, so every index and sum has to be proved safe.
 must only panic explicitly
@@ -17,9 +19,9 @@ pub data LayoutError { line: Int, column: Int, message: Text }
 // A layout never changes, so one serves any number of records and threads.
 pub type Layout { root: Block }
 
-// Reads a layout's description.
-export fn Layout.parse(description: Str) -> Layout fails LayoutError {
-  root = parser.parse(description) catch e {
+// Reads a layout's description, which is UTF-8. Its comments can have any bytes.
+export fn Layout.parse(description: [u8]) -> Layout fails LayoutError {
+  root = parser.parse(description.utf8_lossy()) catch e {
     fail LayoutError { line: e.line, column: e.column, message: e.message }
   }
 

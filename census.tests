@@ -43,6 +43,28 @@ test "a mistake in a layout says where it is" {
   expect Layout.parse("a: text 1\nb text 1") fails LayoutError { line: 2, column: 3, .. }
 }
 
+// Returns the description with each ? changed to Latin-1's é, which isn't UTF-8.
+fn latin_1(description: Str) -> List<u8> {
+  description.bytes.map(byte => if byte == '?' { 0xE9 } else { byte })
+}
+
+test "a layout's comments needn't be UTF-8" {
+  description = latin_1(each("# caf?\na: text 1 b: text 1", "a: text 1 #??\nb: text 1 # caf?"))
+  expect Layout.parse(description).decode(bytes("c1 c2")) == fields_of("a='A' b='B'")
+}
+
+fn latin_1_mistake(description: Str) -> Text {
+  _ = Layout.parse(latin_1(description)) catch e { return "{e.line}:{e.column} {e.message}" }
+  "none"
+}
+
+test latin_1_mistake {
+  `a: text 4 refused "caf?"`                           => "1:23 the text isn't UTF-8"
+  `k: text 1 overlay by k { a when "?" { filler 1 } }` => "1:34 the text isn't UTF-8"
+  "a: text 1\n?: text 1"                               => "2:1 expected a name"
+  "caf?: text 1"                                       => "1:4 expected `:`"
+}
+
 // Reads corrections such as "area=12.5 holder='Ann'", which is how `decoded` shows them.
 fn fields_of(text: Str) -> List<Field> {
   text.words().map(word => {

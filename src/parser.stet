@@ -13,6 +13,9 @@ const name_bytes = ascii_set_where(c => c is 'a'..='z' | 'A'..='Z' | '0'..='9' |
 const number_bytes = ascii_set_where(c => c is 'a'..='z' | 'A'..='Z' | '0'..='9' | '+' | '-' | '.')
 const string_ends = ascii_set("\"\n")
 
+// This stands for bytes of the description that weren't UTF-8. No code page has it.
+const not_utf8 = "\u{fffd}"
+
 // COBOL has this many levels. The limit keeps the recursion here and in walk.stet shallow.
 const max_nesting = 49
 
@@ -288,7 +291,12 @@ fn Parser.ebcdic(edit self) -> List<u8> fails ParseError {
 
 fn Parser.string(edit self) -> Text fails ParseError {
   @input.expect_token("\"")
+  start = @input.offset()
   text: Text = @input.eat_until_one_of(string_ends)
+  if text.find_bytes(not_utf8) is some(at) {
+    fail @input.error_at(start + at, "the text isn't UTF-8")
+  }
+
   if not @input.eat("\"") { fail @input.error("expected a closing quote") }
   text
 }

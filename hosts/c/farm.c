@@ -47,8 +47,7 @@ static uint8_t *read_file(const char *path, size_t *size) {
 static census_Layout load_layout(const char *path) {
   size_t size;
   uint8_t *description = read_file(path, &size);
-  census_LayoutOrLayoutError parsed;
-  CALL(parsed = census_Layout_parse((census_Str){(const char *)description, size}));
+  census_LayoutOrLayoutError parsed = census_Layout_parse((census_Bytes){description, size});
   free(description);
   if (parsed.kind == census_LayoutOrLayoutError_failed) {
     census_LayoutError error = parsed.failed;

@@ -1,4 +1,5 @@
-// Tests what only a C program shows: threads, the largest records, and agreement with iconv.
+// Tests what only a C program shows: threads, the largest records, input that could stop a call, and
+// agreement with iconv.
 #include <iconv.h>
 #include <pthread.h>
 #include <stdio.h>
@@ -9,8 +10,10 @@
 #define EXPECT(condition) \
   do { if (!(condition)) { printf("FAILED, line %d: %s\n", __LINE__, #condition); exit(1); } } while (0)
 
+static census_Bytes bytes_of(const char *text) { return (census_Bytes){(const uint8_t *)text, strlen(text)}; }
+
 static census_Layout parse(const char *description) {
-  census_LayoutOrLayoutError parsed = census_Layout_parse((census_Str){description, strlen(description)});
+  census_LayoutOrLayoutError parsed = census_Layout_parse(bytes_of(description));
   EXPECT(parsed.kind == census_LayoutOrLayoutError_ok);
   return parsed.ok;
 }
@@ -56,6 +59,36 @@ static void test_a_refusal_names_its_field_and_reason(void) {
          != census_RETURNED);
   expect_round_trip(&layout, record, 1);
   census_drop_Layout(&layout);
+}
+
+// Nothing here uses census_TRY, so a call that stopped would abort the test.
+static void test_no_byte_in_a_layout_stops_the_job(void) {
+  census_Layout layout = parse("# caf\xE9\na: text 1");
+  expect_round_trip(&layout, bytes_of("\xC1"), 1);
+  census_drop_Layout(&layout);
+
+  uint8_t description[] = "code_page 273 # note\n k: text 1 refused \"\xC3\x84\" n: zoned S9(2) refused all hex \"FF\""
+                          " repeat r up to 2 counted by n { overlay by k { a when \"C\", blank { filler 1 }"
+                          " b otherwise { repeat q 2 times { x: packed 9V9 refused 9.9 } } } }";
+  for (size_t at = 0; at < sizeof description - 1; at++) {
+    uint8_t original = description[at];
+    for (int byte = 0; byte < 256; byte++) {
+      description[at] = (uint8_t)byte;
+      census_LayoutOrLayoutError parsed = census_Layout_parse((census_Bytes){description, sizeof description - 1});
+      if (parsed.kind == census_LayoutOrLayoutError_failed) {
+        EXPECT(byte != original && parsed.failed.line >= 1 && parsed.failed.message.size > 0);
+        census_drop_LayoutError(&parsed.failed);
+        continue;
+      }
+
+      census_FieldListOrProblem fields = census_Layout_decode(&parsed.ok, bytes_of("\xC4\xF0\xF1\x01\x2F\x03\x4F"));
+      EXPECT(byte != original || fields.kind == census_FieldListOrProblem_ok);
+      if (fields.kind == census_FieldListOrProblem_ok) census_drop_FieldList(&fields.ok);
+      else census_drop_Problem(&fields.failed);
+      census_drop_Layout(&parsed.ok);
+    }
+    description[at] = original;
+  }
 }
 
 static void test_a_code_page_agrees_with_iconv(const char *number) {
@@ -127,6 +160,7 @@ static void test_threads_share_a_layout(void) {
 
 int main(void) {
   test_a_refusal_names_its_field_and_reason();
+  test_no_byte_in_a_layout_stops_the_job();
   test_a_code_page_agrees_with_iconv("037");
   test_a_code_page_agrees_with_iconv("273");
   test_a_code_page_agrees_with_iconv("500");
