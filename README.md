@@ -33,7 +33,7 @@ If a corrected count or type code adds fields, `encode` needs a value for each o
 `blank`, because their bytes are leftovers. `repair` instead moves nothing and reads the bytes that
 are there by the new count or code. It also takes a record that doesn't decode without the repair.
 
-A correction's text that isn't UTF-8, or a number with `places` outside 0 to 18, aborts the process unless you make
+A correction's text that isn't UTF-8 aborts the process unless you make
 the call inside `census_TRY`, as farm.c does. So does running out of memory. A record's bytes can be
 anything. Give a thread that calls the library 2 MiB of stack.
 

@@ -1,6 +1,7 @@
 import codec
 
 import ./src/numbers { Number }
+import ./src/problems { BadValue }
 
 const plain = """
   farm:    zoned 9(3)
@@ -349,4 +350,14 @@ test "leftover bytes don't let an added field take a number that would be writte
   expect encoded(changes, "f1 b9", "n=1 years[1].change=-9") == bytes("f1 b9")
   expect refusal(changes, each("f0 b9", "f0 40"), "n=1 years[1].change=-9")
     == "years[1].change: the value would be read as a refusal"
+}
+
+test "a number with impossible places is refused, in an answer or a count" {
+  layout = Layout.parse(slotted)
+  name: Text = each("n", "crops[1].ha")
+  places = each(-1, 19, Int.min_value(), Int.max_value())
+  changes = [Field { name, value: :number(Number { units: each(0, 1), places }) }]
+  problem = Problem.bad_value(BadValue { field: name, reason: :bad_places })
+  expect layout.encode(bytes(two_crops), changes) fails problem
+  expect layout.repair(bytes(two_crops), changes) fails problem
 }

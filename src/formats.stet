@@ -25,6 +25,7 @@ pub table Misfit  | explanation: Str {
   looks_blank     | "the text would be read as blank"
   looks_refused   | "the value would be read as a refusal"
   no_refusal_mark | "the field has no mark for a refusal"
+  bad_places      | "the number's places aren't from 0 to 18"
 }
 
 pub type Kind = text(Width, CodePage) | numeric(Picture)
@@ -100,7 +101,10 @@ pub fn Format.write(self, edit bytes: [u8], value: Value) fails Misfit {
 
   claim if succeeds { @read(bytes).says(value) } else { bytes == old bytes }
   claim if @read(old bytes) == value { succeeds and bytes == old bytes }
-  claim if value is :number(_) and @read(old bytes).says(value) { succeeds and bytes == old bytes }
+  claim if value is :number(number) and number.has_valid_places() and @read(old bytes).says(value) {
+    succeeds and bytes == old bytes
+  }
+
   claim if @bytes_for(value) returns _ { succeeds }
 
   current = @read(bytes)
@@ -114,6 +118,7 @@ pub fn Format.write(self, edit bytes: [u8], value: Value) fails Misfit {
 pub fn Value.is_same_number(self, other: Value) -> Bool {
   self is :number(own)
     and other is :number(number)
+    and own.has_valid_places()
     and number.units_at(own.places) is some(units)
     and units == own.units
 }
@@ -139,7 +144,7 @@ pub fn Format.bytes_for(self, value: Value) -> List<u8> fails Misfit {
   claim if value is :blank or (value is :refused and @refusal is not none) { succeeds }
 
   // A number that fits is only turned away if the bytes for it would be the mark for a refusal.
-  claim if @kind is :numeric(picture) and value is :number(number) {
+  claim if @kind is :numeric(picture) and value is :number(number) and number.has_valid_places() {
     every units: Int {
       if number.is_worth(units, picture.places) and picture.holds(units) {
         succeeds
@@ -207,6 +212,7 @@ fn Kind.read(self, bytes: [u8]) -> Value {
 
 fn Kind.number_bytes(self, number: Number) -> List<u8> fails Misfit {
   :numeric(picture) = self else fail :wrong_kind
+  if not number.has_valid_places() { fail :bad_places }
   units = number.units_at(picture.places) else fail :too_precise
   if units < 0 and not picture.is_signed { fail :negative }
   if not picture.holds(units) { fail :too_large }

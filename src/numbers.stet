@@ -6,7 +6,12 @@ pub const max_digits = 18
 pub type DigitCount = Int where 0 <= it <= max_digits
 
 // A number that's `units` with its last `places` digits after the point, so 1250 and 2 mean 12.50.
-pub data Number { units: Int, places: DigitCount }
+// A field only takes one whose `places` is from 0 to 18.
+//
+// That range isn't in the type, because a number from C that broke it would abort the process.
+pub data Number { units: Int, places: Int }
+
+pub fn Number.has_valid_places(self) -> Bool { 0 <= @places <= max_digits }
 
 // Whether two numbers are worth the same, as 12.5 and 12.50 are.
 pub spec fn Number.is_worth(self, units: Int, places: Int) -> Bool {
@@ -31,13 +36,14 @@ pub fn power_of_ten(exponent: DigitCount) -> Int {
 }
 
 // Returns the number's units when it's written with `places` decimals, or none if that would drop a
-// digit other than 0.
+// digit other than 0, or if its own places aren't valid.
 pub fn Number.units_at(self, places: DigitCount) -> i128? {
   claim if result is some(units) { @is_worth(units, places) }
   claim every units: Int {
-    if @is_worth(units, places) { result is some(found) and found == units }
+    if @has_valid_places() and @is_worth(units, places) { result is some(found) and found == units }
   }
 
+  if not @has_valid_places() { return none }
   if places >= @places { return i128(@units) * power_of_ten(places - @places) }
 
   divisor = power_of_ten(@places - places)
@@ -54,8 +60,11 @@ export fn Number.parse(text: Str) -> Number? {
   Number { units: try "{whole}{fraction}".to_int(), places: try DigitCount.of(fraction.size) }
 }
 
-// Writes the number with all of its places, as in "-12.50".
+// Writes the number with all of its places, as in "-12.50". If they aren't valid, it has an
+// exponent instead, as in "125e-19".
 export fn Number.to_text(self) -> Text {
+  if not @has_valid_places() { return "{@units}e{-i128(@places)}" }
+
   sign = if @units < 0 { "-" } else { "" }
   scale = power_of_ten(@places)
   whole = i128(@units / scale).abs()

@@ -21,9 +21,13 @@ test Number.to_text {
   Number { units: -5, places: 2 }               => "-0.05"
   Number { units: Int.min_value(), places: 0 }  => "-9223372036854775808"
   Number { units: Int.min_value(), places: 18 } => "-9.223372036854775808"
+  Number { units: 125, places: 19 }             => "125e-19"
+  Number { units: -5, places: -2 }              => "-5e2"
+  Number { units: 0, places: Int.min_value() }  => "0e9223372036854775808"
 }
 
-test "a number's text reads back as that number" (number: Number) {
+test "a number's text reads back as that number" (units: Int, places: DigitCount) {
+  number = Number { units, places }
   expect Number.parse(number.to_text()) == number
 }
 

@@ -52,12 +52,40 @@ static void test_a_refusal_names_its_field_and_reason(void) {
   census_BadValue bad = encoded.failed.bad_value;
   EXPECT(bad.reason == census_Misfit_too_precise && bad.field.size == 4 && !memcmp(bad.field.data, "area", 4));
   census_drop_Problem(&encoded.failed);
+  census_drop_Layout(&layout);
+}
 
-  // A number with impossible places stops the call, and the layout can still be used.
-  correction = number_field("area", 1, 19);
-  EXPECT(census_TRY(NULL, census_Layout_encode(&layout, record, (census_FieldSlice){&correction, 1}))
-         != census_RETURNED);
-  expect_round_trip(&layout, record, 1);
+static int is_text(census_Text text, const char *expected) {
+  return text.size == strlen(expected) && !memcmp(text.data, expected, text.size);
+}
+
+static void expect_refusal(const census_Layout *layout, census_Bytes record, census_Field correction,
+                           const char *expected) {
+  census_FieldSlice corrections = {&correction, 1};
+  census_U8ListOrProblem results[] = {census_Layout_encode(layout, record, corrections),
+                                      census_Layout_repair(layout, record, corrections)};
+  for (int i = 0; i < 2; i++) {
+    EXPECT(results[i].kind == census_U8ListOrProblem_failed);
+    census_Text message = census_Problem_message(&results[i].failed);
+    EXPECT(is_text(message, expected));
+    census_drop_Text(&message);
+    census_drop_Problem(&results[i].failed);
+  }
+}
+
+// Nothing here uses census_TRY, so a call that stopped would abort the test.
+static void test_no_correction_stops_the_job(void) {
+  census_Layout layout = parse("area: packed 99V9 holder: text 4");
+  census_Bytes record = bytes_of("\x12\x5F\xC1\x95\x95\x40");
+  int64_t places[] = {-1, 19, INT64_MIN, INT64_MAX};
+  for (int i = 0; i < 4; i++) {
+    census_Field correction = number_field("area", 1, places[i]);
+    expect_refusal(&layout, record, correction, "area: the number's places aren't from 0 to 18");
+    census_Text logged = census_Number_to_text(&correction.value.number);
+    census_drop_Text(&logged);
+  }
+
+  expect_round_trip(&layout, record, 2);
   census_drop_Layout(&layout);
 }
 
@@ -161,6 +189,7 @@ static void test_threads_share_a_layout(void) {
 int main(void) {
   test_a_refusal_names_its_field_and_reason();
   test_no_byte_in_a_layout_stops_the_job();
+  test_no_correction_stops_the_job();
   test_a_code_page_agrees_with_iconv("037");
   test_a_code_page_agrees_with_iconv("273");
   test_a_code_page_agrees_with_iconv("500");
