@@ -33,9 +33,10 @@ If a corrected count or type code adds fields, `encode` needs a value for each o
 `blank`, because their bytes are leftovers. `repair` instead moves nothing and reads the bytes that
 are there by the new count or code. It also takes a record that doesn't decode without the repair.
 
-A correction's text that isn't UTF-8 aborts the process unless you make
-the call inside `census_TRY`, as farm.c does. So does running out of memory. A record's bytes can be
-anything. Give a thread that calls the library 2 MiB of stack.
+A layout, a record, a name and a text can have any bytes, and a number any `units` and `places`. A
+correction is refused if its text isn't UTF-8, or its `places` isn't from 0 to 18. Running out of
+memory, or a `kind` that isn't one of the header's, aborts the process unless you make the call
+inside `census_TRY`. Give a thread that calls the library 2 MiB of stack.
 
 ## Layouts
 A layout lists a record's parts in order. examples/farm.layout is a whole one. `#` starts a comment.

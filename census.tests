@@ -13,9 +13,11 @@ const plain = """
 // Spaces only separate the fields.
 fn bytes(hex: Str) -> List<u8> { codec.from_hex(hex.replace(" ", "")) else panic("bad hex") }
 
+fn as_text(raw: [u8]) -> Text { raw.utf8() else panic("not UTF-8") }
+
 fn decoded(description: Str, hex: Str) -> Text {
   fields = Layout.parse(description).decode(bytes(hex))
-  fields.map(field => "{field.name}={shown(field)}").join(" ")
+  fields.map(field => "{as_text(field.name)}={shown(field)}").join(" ")
 }
 
 fn shown(field: Field) -> Text {
@@ -23,7 +25,7 @@ fn shown(field: Field) -> Text {
     :blank => "blank"
     :refused => "refused"
     :number(number) => number.to_text()
-    :text(text) => "'{text}'"
+    :text(text) => "'{as_text(text)}'"
     :damaged(raw) => "damaged:{codec.hex(raw)}"
   }
 }
@@ -70,7 +72,7 @@ test latin_1_mistake {
 fn fields_of(text: Str) -> List<Field> {
   text.words().map(word => {
     (name, value) = word.cut('=')
-    Field { name, value: value_of(value else panic("no value")) }
+    Field { name: name.bytes, value: value_of(value else panic("no value")) }
   })
 }
 
@@ -78,7 +80,11 @@ fn value_of(text: Str) -> Value {
   match text {
     "blank" => :blank
     "refused" => :refused
-    else => if Number.parse(text) is some(n) { :number(n) } else { :text(text.trim_chars("'")) }
+    else => if Number.parse(text) is some(n) {
+      :number(n)
+    } else {
+      :text(text.trim_chars("'").bytes)
+    }
   }
 }
 
@@ -356,8 +362,20 @@ test "a number with impossible places is refused, in an answer or a count" {
   layout = Layout.parse(slotted)
   name: Text = each("n", "crops[1].ha")
   places = each(-1, 19, Int.min_value(), Int.max_value())
-  changes = [Field { name, value: :number(Number { units: each(0, 1), places }) }]
+  changes = [Field { name: name.bytes, value: :number(Number { units: each(0, 1), places }) }]
   problem = Problem.bad_value(BadValue { field: name, reason: :bad_places })
   expect layout.encode(bytes(two_crops), changes) fails problem
   expect layout.repair(bytes(two_crops), changes) fails problem
+}
+
+test "a correction that isn't UTF-8 is refused" {
+  layout = Layout.parse(plain)
+  bad_text = [Field { name: "holder", value: :text(latin_1("Zo?")) }]
+  problem = Problem.bad_value(BadValue { field: "holder", reason: :not_utf8 })
+  expect layout.encode(bytes(ann), bad_text) fails problem
+  expect layout.repair(bytes(ann), bad_text) fails problem
+
+  bad_name = [Field { name: latin_1("ar?a"), value: :blank }]
+  expect layout.encode(bytes(ann), bad_name) fails Problem.no_such_field("ar\u{fffd}a")
+  expect layout.repair(bytes(ann), bad_name) fails Problem.no_such_field("ar\u{fffd}a")
 }

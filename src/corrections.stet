@@ -9,8 +9,9 @@ pub type Corrections { values: Map<Text, Value> }
 pub fn Corrections.new(fields: [Field]) -> Corrections fails Problem {
   var values = Map<Text, Value>()
   for field in fields {
-    if values.has(field.name) { fail :named_twice(field.name) }
-    values[field.name] = field.value
+    name = field.name.utf8() else fail :no_such_field(field.name.utf8_lossy())
+    if values.has(name) { fail :named_twice(name) }
+    values[name] = field.value
   }
 
   Corrections { values }

@@ -10,9 +10,9 @@ export const max_record_size = 32_760
 pub type Width = Int where 1 <= it <= max_record_size
 
 // What a field says. `blank` is no answer, `refused` is the layout's mark for a refusal, and zero
-// is a `number` like any other. A `text` has no trailing spaces. `damaged` has the bytes of a field
-// that makes no sense, such as a packed number with no sign.
-pub type Value = blank | refused | number(Number) | text(Text) | damaged(List<u8>)
+// is a `number` like any other. A `text` is UTF-8, and has no trailing spaces. `damaged` has the
+// bytes of a field that makes no sense, such as a packed number with no sign.
+pub type Value = blank | refused | number(Number) | text(List<u8>) | damaged(List<u8>)
 
 // Why a value can't go in a field.
 pub table Misfit  | explanation: Str {
@@ -26,6 +26,7 @@ pub table Misfit  | explanation: Str {
   looks_refused   | "the value would be read as a refusal"
   no_refusal_mark | "the field has no mark for a refusal"
   bad_places      | "the number's places aren't from 0 to 18"
+  not_utf8        | "the text isn't UTF-8"
 }
 
 pub type Kind = text(Width, CodePage) | numeric(Picture)
@@ -128,7 +129,10 @@ pub fn Value.is_same_number(self, other: Value) -> Bool {
 pub spec fn Value.says(self, given: Value) -> Bool {
   match given {
     :number(number) => self is :number(found) and number.is_worth(found.units, found.places)
-    :text(text) => self is :text(found) and is_padded(found.char_list(), text.char_list())
+    :text(text) => self is :text(found)
+      and found.utf8() is some(short)
+      and text.utf8() is some(long)
+      and is_padded(short.char_list(), long.char_list())
     else => self == given
   }
 }
@@ -160,7 +164,7 @@ pub fn Format.bytes_for(self, value: Value) -> List<u8> fails Misfit {
     :blank => return List.filled(@size(), space)
     :refused => return (@refusal else fail :no_refusal_mark).bytes
     :number(number) => @kind.number_bytes(number)
-    :text(text) => @kind.text_bytes(text)
+    :text(text) => @kind.text_bytes(text.utf8() else fail :not_utf8)
     :damaged(_) => fail :wrong_kind
   }
 
@@ -196,7 +200,8 @@ fn Kind.read(self, bytes: [u8]) -> Value {
     :text(_, page) => {
       content = unpadded(bytes)
       if content.is_empty() { return :blank }
-      :text(page.read(content) else return :damaged(bytes))
+      text = page.read(content) else return :damaged(bytes)
+      :text(text.into_bytes())
     }
     :numeric(picture) => {
       if picture.read(bytes) is some(units) {
@@ -223,7 +228,8 @@ fn Kind.text_bytes(self, text: Str) -> List<u8> fails Misfit {
   claim if succeeds {
     result.size == @size()
       and @read(result) is :text(found)
-      and is_padded(found.char_list(), text.char_list())
+      and found.utf8() is some(short)
+      and is_padded(short.char_list(), text.char_list())
   }
 
   :text(width, page) = self else fail :wrong_kind

@@ -52,7 +52,8 @@ pub fn Number.units_at(self, places: DigitCount) -> i128? {
 
 // Reads a number such as "12", "+12" or "-12.50". Returns none for any other text, and for a number
 // that's too long to hold exactly.
-export fn Number.parse(text: Str) -> Number? {
+export fn Number.parse(bytes: [u8]) -> Number? {
+  text = try bytes.utf8()
   (whole, after_point) = text.cut('.')
   fraction = after_point else ""
   if not (try whole.bytes.last()).is_digit() or text.ends_with(".") { return none }

@@ -15,6 +15,8 @@ test Number.parse {
   "0.0000000000000000001" => none
 }
 
+expect Number.parse([0x31, 0xE9]) is none
+
 test Number.to_text {
   Number { units: 0, places: 0 }                => "0"
   Number { units: 0, places: 2 }                => "0.00"

@@ -175,7 +175,7 @@ fn Parser.codes(edit self, format: Format, edit taken: List<Value>) -> List<Valu
 fn Parser.value(edit self) -> Value fails ParseError {
   if @eat("blank") { return :blank }
   if @eat("refused") { return :refused }
-  if @input.skip_to_token() == '"' { :text(@string()) } else { @number() }
+  if @input.skip_to_token() == '"' { :text(@string().into_bytes()) } else { @number() }
 }
 
 fn Parser.control(edit self) -> (Control, Format) fails ParseError {

@@ -5,7 +5,7 @@ import ./formats { Format, Value }
 import ./problems { BadValue, Problem }
 
 // A named value, which was read from a record or is a correction to one.
-pub data Field { name: Text, value: Value }
+pub data Field { name: List<u8>, value: Value }
 
 pub data Place { name: Text, offset: Size, format: read Format }
 
@@ -77,10 +77,10 @@ pub fn Shape.read(self, record: [u8]) -> List<Field> {
 
   claim result.size == @places.size
   claim every i, place in @places {
-    result[i].name == place.name and result[i].value == place.read(record)
+    result[i].name == place.name.bytes and result[i].value == place.read(record)
   }
 
-  @places.map(place => Field { name: place.name, value: place.read(record) })
+  @places.map(place => Field { name: place.name.bytes, value: place.read(record) })
 }
 
 // Writes each field that `values` names. If that fails, some of them may have been written.

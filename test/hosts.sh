@@ -57,6 +57,6 @@ refuses() {
 
 refuses "workers: the number has too many digits" farm $original debt=1 workers=100
 refuses "livestock.cattle: the corrections add this field" farm $original kind=text:L
-refuses "UTF-8" farm $original "holder=text:$(printf '\377')"
+refuses "holder: the text isn't UTF-8" farm $original "holder=text:$(printf '\377')"
 refuses "but it needs at least" farm /dev/null
 refuses "/dev/null:1:1: expected a field" "$work/farm" /dev/null $original

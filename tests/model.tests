@@ -122,7 +122,7 @@ fn Farm.add_control(edit self, name: Str, most: Int) -> Int {
 }
 
 fn Farm.add_field(edit self, name: Str, value: Value, hex: Str) {
-  @fields.push(Field { name, value })
+  @fields.push(Field { name: name.bytes, value })
   @bytes.extend(codec.from_hex(hex) else panic("bad hex"))
 }
 
@@ -195,7 +195,7 @@ test "correcting what differs turns one farm into another" (seed: u32) {
   // A field that the first farm lacks can't be left to whatever its bytes hold.
   for added in differences.filter(field => farm.fields.all(own => own.name != field.name)) {
     rest = differences.filter(field => field != added)
-    expect layout.encode(farm.bytes, rest) fails :missing_value(added.name)
+    expect layout.encode(farm.bytes, rest) fails :missing_value(added.name.utf8_lossy())
   }
 }
 

@@ -11,11 +11,7 @@
 #include "census.h"
 
 // The library's text has no zero byte after it, so it's printed by "%.*s".
-#define TEXT(text) (int)(text).size, (text).data
-
-// Without census_TRY, an argument that isn't UTF-8 would abort the process.
-#define CALL(call) \
-  if (census_TRY(NULL, call) != census_RETURNED) die("%s (is it UTF-8?)", census_stopped())
+#define TEXT(text) (int)(text).size, (const char *)(text).data
 
 __attribute__((noreturn, format(printf, 1, 2))) static void die(const char *format, ...) {
   va_list args;
@@ -84,23 +80,23 @@ static void print_record(const census_Layout *layout, census_Bytes record) {
   census_drop_FieldList(&fields.ok);
 }
 
-static census_Value parse_value(const char *text) {
+static census_Value parse_value(char *text) {
   if (!strcmp(text, "blank")) return (census_Value){.kind = census_Value_blank};
   if (!strcmp(text, "refused")) return (census_Value){.kind = census_Value_refused};
   if (!strncmp(text, "text:", 5)) {
-    return (census_Value){.kind = census_Value_text, .text = {text + 5, strlen(text + 5), 0}};
+    return (census_Value){.kind = census_Value_text, .text = {(uint8_t *)text + 5, strlen(text + 5), 0}};
   }
 
-  census_NumberOrNone number;
-  CALL(number = census_Number_parse((census_Str){text, strlen(text)}));
+  census_NumberOrNone number = census_Number_parse((census_Bytes){(uint8_t *)text, strlen(text)});
   if (!number.is_some) die("%s isn't blank, refused, a number or text:...", text);
   return (census_Value){.kind = census_Value_number, .number = number.value};
 }
 
-static census_Field parse_correction(const char *arg) {
-  const char *equals = strchr(arg, '=');
+static census_Field parse_correction(char *arg) {
+  char *equals = strchr(arg, '=');
   if (!equals) die("%s isn't NAME=VALUE", arg);
-  return (census_Field){.name = {arg, (size_t)(equals - arg), 0}, .value = parse_value(equals + 1)};
+  census_U8List name = {(uint8_t *)arg, (size_t)(equals - arg), 0};
+  return (census_Field){.name = name, .value = parse_value(equals + 1)};
 }
 
 static void correct_record(const census_Layout *layout, census_Bytes record, char **args, size_t count) {
@@ -108,8 +104,7 @@ static void correct_record(const census_Layout *layout, census_Bytes record, cha
   if (!corrections) die("out of memory");
   for (size_t i = 0; i < count; i++) corrections[i] = parse_correction(args[i]);
 
-  census_U8ListOrProblem corrected;
-  CALL(corrected = census_Layout_encode(layout, record, (census_FieldSlice){corrections, count}));
+  census_U8ListOrProblem corrected = census_Layout_encode(layout, record, (census_FieldSlice){corrections, count});
   free(corrections);
   if (corrected.kind == census_U8ListOrProblem_failed) die_of(&corrected.failed);
   fwrite(corrected.ok.data, 1, corrected.ok.size, stdout);

@@ -12,6 +12,8 @@
 
 static census_Bytes bytes_of(const char *text) { return (census_Bytes){(const uint8_t *)text, strlen(text)}; }
 
+static census_U8List list_of(const char *text) { return (census_U8List){(uint8_t *)text, strlen(text), 0}; }
+
 static census_Layout parse(const char *description) {
   census_LayoutOrLayoutError parsed = census_Layout_parse(bytes_of(description));
   EXPECT(parsed.kind == census_LayoutOrLayoutError_ok);
@@ -40,7 +42,7 @@ static void expect_round_trip(const census_Layout *layout, census_Bytes record, 
 }
 
 static census_Field number_field(const char *name, int64_t units, int64_t places) {
-  return (census_Field){{name, strlen(name), 0}, {.kind = census_Value_number, .number = {units, places}}};
+  return (census_Field){list_of(name), {.kind = census_Value_number, .number = {units, places}}};
 }
 
 static void test_a_refusal_names_its_field_and_reason(void) {
@@ -85,6 +87,15 @@ static void test_no_correction_stops_the_job(void) {
     census_drop_Text(&logged);
   }
 
+  // Latin-1, a character that's cut short, an overlong one, and half of a surrogate pair.
+  const char *texts[] = {"Zo\xEB", "Zo\xC3", "\xC1\x81", "\xED\xA0\x80"};
+  for (int i = 0; i < 4; i++) {
+    census_Field correction = {list_of("holder"), {.kind = census_Value_text, .text = list_of(texts[i])}};
+    expect_refusal(&layout, record, correction, "holder: the text isn't UTF-8");
+    EXPECT(!census_Number_parse(bytes_of(texts[i])).is_some);
+  }
+
+  expect_refusal(&layout, record, number_field("caf\xE9", 1, 0), "caf\xEF\xBF\xBD: the record has no such field");
   expect_round_trip(&layout, record, 2);
   census_drop_Layout(&layout);
 }
