@@ -44,9 +44,9 @@ pub fn Picture.holds(self, units: i128) -> Bool {
 pub fn Picture.read(self, bytes: [u8]) -> Int? {
   require bytes.size == @size()
 
-  claim if result is some(units) { @holds(units) }
+  claim if result is some(units) { @holds(units) and @means(bytes, units) }
   claim every units: Int {
-    if @holds(units) and @spells(bytes, units) { result == units }
+    if @holds(units) and @means(bytes, units) { result == units }
   }
 
   last = bytes[bytes.size - 1]
@@ -77,13 +77,15 @@ pub fn Picture.write(self, units: Int) -> List<u8> {
 // Reads all of a number's bytes but the last.
 fn Storage.read_leading(self, bytes: [u8]) -> Int? {
   claim if result is some(total) { 0 <= total < leading_limit }
-  claim if @all_digits(bytes) and @value_of(bytes) < leading_limit { result == @value_of(bytes) }
+  claim if result is some(total) { @padded_digits(bytes) and total == @value_of(bytes) }
+  claim if @padded_digits(bytes) and @value_of(bytes) < leading_limit { result is not none }
 
   // Keypunch operators often skipped a number's leading zeros.
   var total = 0, is_padding = self == :zoned
   for at, byte in bytes {
-    invariant if is_padding { self == :zoned }
-    invariant if @all_digits(bytes) { total == @value_of(bytes[..at]) }
+    invariant is_padding == (self == :zoned and every earlier in bytes[..at] { earlier == 0x40 })
+    invariant if is_padding { total == 0 }
+    invariant @padded_digits(bytes[..at]) and total == @value_of(bytes[..at])
 
     is_padding = is_padding and byte == space
     if is_padding { continue }
@@ -155,23 +157,37 @@ fn Storage.last_byte(self, digit: Nibble, sign: Nibble) -> u8 {
   }
 }
 
-// Whether the bytes are a way to write `units`. A, C, E and F are plus, and B and D are minus.
+// Whether the bytes are a way to write `units` that has all of its digits.
 pub spec fn Picture.spells(self, bytes: [u8], units: Int) -> Bool {
+  @means(bytes, units) and @storage.all_digits(bytes[..bytes.size - 1])
+}
+
+// Whether the bytes stand for `units`. A, C, E and F are plus, and B and D are minus.
+pub spec fn Picture.means(self, bytes: [u8], units: Int) -> Bool {
   last = bytes.last() else return false
   leading = bytes[..bytes.size - 1]
   (digit, sign) = if @storage == :packed { (last / 16, last % 16) } else { (last % 16, last / 16) }
   magnitude = @storage.value_of(leading) * 10 + digit
 
-  @storage.all_digits(leading)
+  @storage.padded_digits(leading)
     and digit <= 9
     and sign >= 0xA
     and units == if sign == 0xB or sign == 0xD { -magnitude } else { magnitude }
 }
 
 spec fn Storage.all_digits(self, bytes: [u8]) -> Bool {
-  every byte in bytes {
-    byte % 16 <= 9 and if self == :packed { byte < 0xA0 } else { byte >= 0xF0 }
+  every byte in bytes { @has_digits(byte) }
+}
+
+// A zoned number may begin with spaces, which are worth nothing.
+spec fn Storage.padded_digits(self, bytes: [u8]) -> Bool {
+  every at, byte in bytes {
+    @has_digits(byte) or (self == :zoned and every up_to in 0..=at { bytes[up_to] == 0x40 })
   }
+}
+
+spec fn Storage.has_digits(self, byte: u8) -> Bool {
+  byte % 16 <= 9 and if self == :packed { byte < 0xA0 } else { byte >= 0xF0 }
 }
 
 spec fn Storage.value_of(self, bytes: [u8]) -> Int {

@@ -72,8 +72,17 @@ pub fn Format.read(self, bytes: [u8]) -> Value {
   // Only padding is blank, and no way of writing zero is blank or refused.
   claim if result is :blank { bytes.all(byte => byte == 0x40 or byte == 0) }
   claim if bytes.all(byte => byte == 0x40) or bytes.all(byte => byte == 0) { result is :blank }
-  claim if @kind is :numeric(picture) and picture.spells(bytes, 0) {
+  claim if @kind is :numeric(picture) and picture.means(bytes, 0) {
     result is :number(number) and number.units == 0
+  }
+
+  // Unless it's the mark, a number with any valid sign digit reads as itself, and nothing else
+  // does.
+  claim if @kind is :numeric(picture) and result is not :refused {
+    every units: Int {
+      (result == :number(Number { units, places: picture.places }))
+        == (picture.holds(units) and picture.means(bytes, units))
+    }
   }
 
   // A mark hides no answer but its own, and is never taken for an answer.
@@ -195,6 +204,30 @@ pub fn Kind.size(self) -> Width {
 
 fn Kind.read(self, bytes: [u8]) -> Value {
   require bytes.size == @size()
+
+  claim match result {
+    :blank => bytes.all(byte => byte == 0x40 or byte == 0)
+    :refused => false
+    :number(number) => self is :numeric(picture)
+      and number.places == picture.places
+      and picture.holds(number.units)
+      and picture.means(bytes, number.units)
+    :text(_) => self is :text(_, _)
+    :damaged(raw) => raw == bytes
+  }
+
+  claim if self is :numeric(picture) {
+    every units: Int {
+      if picture.holds(units) and picture.means(bytes, units) { result is :number(_) }
+    }
+  }
+
+  // Text is damaged just when it has a control code before its padding.
+  claim if self is :text(_, _) {
+    (result is :damaged(_)) == any at, byte in bytes {
+      not 0x40 <= byte < 0xFF and any later in at..bytes.size { bytes[later] is not 0x40 | 0 }
+    }
+  }
 
   match self {
     :text(_, page) => {
