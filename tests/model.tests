@@ -1,24 +1,22 @@
 // Makes up layouts, and records for them whose values are known. The model builds each record from
 // README.md's words, and calls none of the library's code.
 
-import codec
 import random { Rng }
 
 import /census { Layout }
 import /src/formats { Value }
 import /src/numbers { Number }
 import /src/shapes { Field }
+import ./answers { Question, made_up_count, made_up_number, made_up_word }
 
 type Spacing = slots | up_to
 
 // A repeat or an overlay comes straight after the field that controls it.
 type Part =
-  | word
-  | packed(Int)
-  | zoned(Int)
+  | answer(Question)
   | filler(Int)
-  | repeat(Spacing, List<Part>)
-  | overlay(List<Part>, List<Part>)
+  | repeat(Question, Spacing, List<Part>)
+  | overlay(Question, List<Part>, List<Part>)
 
 const slots = 2
 
@@ -26,13 +24,17 @@ fn made_up_parts(edit rng: Rng, depth: Int) -> List<Part> {
   var parts = List<Part>()
   for _ in 0..=rng.below(4) {
     parts.push(match rng.below(if depth < 3 { 7 } else { 4 }) {
-      0 => :word
-      1 => :packed(1 + rng.below(18))
-      2 => :zoned(1 + rng.below(18))
+      0 => :answer(made_up_word(edit rng))
+      1 | 2 => :answer(made_up_number(edit rng))
       3 => :filler(1 + rng.below(3))
-      4 => :overlay(made_up_parts(edit rng, depth + 1), made_up_parts(edit rng, depth + 1))
-      5 if depth == 0 => :repeat(:up_to, made_up_parts(edit rng, depth + 1))
-      else => :repeat(:slots, made_up_parts(edit rng, depth + 1))
+      4 => :overlay(
+        made_up_count(edit rng),
+        made_up_parts(edit rng, depth + 1),
+        made_up_parts(edit rng, depth + 1),
+      )
+      5 if depth == 0 =>
+        :repeat(made_up_count(edit rng), :up_to, made_up_parts(edit rng, depth + 1))
+      else => :repeat(made_up_count(edit rng), :slots, made_up_parts(edit rng, depth + 1))
     })
   }
 
@@ -43,17 +45,15 @@ fn description_of(parts: [Part]) -> Text {
   var text = ""
   for i, part in parts {
     text.add(match part {
-      :word => "f{i}: text 2 refused all \"*\"\n"
-      :packed(digits) => "f{i}: packed SV9({digits}) refused all hex \"FF\"\n"
-      :zoned(digits) => "f{i}: zoned S9({digits}) refused all hex \"FF\"\n"
+      :answer(question) => "f{i}: {question.description()}\n"
       :filler(size) => "filler {size}\n"
-      :repeat(spacing, group) => {
+      :repeat(control, spacing, group) => {
         room = if spacing == :slots { "{slots} slots" } else { "up to {slots}" }
-        "f{i}: packed 9 repeat r{i} {room} counted by f{i} \{ {description_of(group)} }\n"
+        "f{i}: {control.description()} repeat r{i} {room} counted by f{i} \{ {description_of(group)} }\n"
       }
-      :overlay(crop, herd) => {
+      :overlay(control, crop, herd) => {
         readings = "c{i} when 0 \{ {description_of(crop)} } h{i} when 1 \{ {description_of(herd)} }"
-        "f{i}: packed 9 overlay by f{i} \{ {readings} }\n"
+        "f{i}: {control.description()} overlay by f{i} \{ {readings} }\n"
       }
     })
   }
@@ -63,20 +63,19 @@ fn description_of(parts: [Part]) -> Text {
 
 fn size_of(parts: [Part]) -> Int {
   parts.sum(part => match part {
-    :word => 2
-    :packed(digits) => (digits + 1).ceil_div(2)
-    :zoned(size) | :filler(size) => size
-    :repeat(_, group) => 1 + slots * size_of(group)
-    :overlay(crop, herd) => 1 + max(size_of(crop), size_of(herd))
+    :answer(question) => question.size()
+    :filler(size) => size
+    :repeat(control, _, group) => control.size() + slots * size_of(group)
+    :overlay(control, crop, herd) => control.size() + max(size_of(crop), size_of(herd))
   })
 }
 
-// `answers` has the position in `fields`, the offset and the size of each field that's no control.
+// `answers` has the position in `fields`, the offset and the kind of each field that's no control.
 type Farm {
   rng: Rng,
   bytes: List<u8> = [],
   fields: List<Field> = [],
-  answers: List<(Int, Int, Int)> = [],
+  answers: List<(Int, Int, Question)> = [],
 }
 
 fn made_up_farm(parts: [Part], seed: u64) -> Farm {
@@ -89,20 +88,19 @@ fn Farm.add_parts(edit self, parts: [Part], prefix: Str) {
   for i, part in parts {
     name = "{prefix}f{i}"
     match part {
-      :word | :packed(_) | :zoned(_) => {
-        (value, hex) = made_up_answer(edit @rng, part)
-        @answers.push((@fields.size, @bytes.size, hex.size / 2))
-        @add_field(name, value, hex)
+      :answer(question) => {
+        @answers.push((@fields.size, @bytes.size, question))
+        @add_field(name, question, question.made_up_value(edit @rng))
       }
       :filler(size) => @add_noise(size)
-      :repeat(spacing, group) => {
-        count = @add_control(name, slots)
+      :repeat(control, spacing, group) => {
+        count = @add_control(name, control, slots)
         for number in 1..=count { @add_parts(group, "{prefix}r{i}[{number}].") }
         if spacing == :slots { @add_noise((slots - count) * size_of(group)) }
       }
-      :overlay(crop, herd) => {
+      :overlay(control, crop, herd) => {
         end = @bytes.size + size_of([part])
-        if @add_control(name, 1) == 0 {
+        if @add_control(name, control, 1) == 0 {
           @add_parts(crop, "{prefix}c{i}.")
         } else {
           @add_parts(herd, "{prefix}h{i}.")
@@ -114,49 +112,19 @@ fn Farm.add_parts(edit self, parts: [Part], prefix: Str) {
   }
 }
 
-fn Farm.add_control(edit self, name: Str, most: Int) -> Int {
+fn Farm.add_control(edit self, name: Str, question: Question, most: Int) -> Int {
   units = @rng.below(most + 1)
-  sign = ["a", "c", "e", "f"][@rng.below(4)]
-  @add_field(name, :number(Number { units, places: 0 }), "{units}{sign}")
+  @add_field(name, question, :number(Number { units, places: 0 }))
   units
 }
 
-fn Farm.add_field(edit self, name: Str, value: Value, hex: Str) {
+fn Farm.add_field(edit self, name: Str, question: Question, value: Value) {
   @fields.push(Field { name: name.bytes, value })
-  @bytes.extend(codec.from_hex(hex) else panic("bad hex"))
+  @bytes.extend(question.keyed(value, edit @rng))
 }
 
 fn Farm.add_noise(edit self, size: Int) {
   for _ in 0..size { @bytes.push(u8(@rng.below(256))) }
-}
-
-// Returns a value, and one of the ways to write it, in hex.
-fn made_up_answer(edit rng: Rng, part: Part) -> (Value, Text) {
-  size = size_of([part])
-  match rng.below(7) {
-    0 => return (:blank, "40".repeat(size))
-    1 => return (:blank, "00".repeat(size))
-    2 => return (:refused, (if part is :word { "5c" } else { "ff" }).repeat(size))
-    else => {}
-  }
-
-  :packed(digits) | :zoned(digits) = part else {
-    return if rng.below(2) == 0 { (:text("A"), "c100") } else { (:text("0b"), "f082") }
-  }
-
-  magnitude = if rng.below(4) == 0 { 0 } else { rng.below(Int(10).pow(digits)) }
-  sign = ["a", "b", "c", "d", "e", "f"][rng.below(6)]
-  units = if sign is "b" | "d" { -magnitude } else { magnitude }
-  if part is :packed(_) {
-    return (:number(Number { units, places: digits }), magnitude.zero_pad(2 * size - 1) + sign)
-  }
-
-  var hex = ""
-  for at, digit in magnitude.zero_pad(digits).bytes {
-    hex.add("{if at == digits - 1 { sign } else { "f" }}{Char(digit)}")
-  }
-
-  (:number(Number { units, places: 0 }), hex)
 }
 
 // Returns a layout, and two farms that follow it.
@@ -177,9 +145,10 @@ test "a record decodes to its values, and they encode to its bytes" (seed: u32) 
 
 test "one correction changes only its own field" (seed: u32) {
   (layout, farm, _) = made_up_census(seed)
-  for (position, offset, size) in farm.answers {
+  for (position, offset, question) in farm.answers {
+    size = question.size()
     var expected = copy farm.fields
-    expected[position].value = :refused
+    expected[position].value = if question.can_be_refused() { :refused } else { :blank }
     corrected = layout.encode(farm.bytes, [expected[position]])
     expect layout.decode(corrected) == expected
     expect corrected[..offset] == farm.bytes[..offset]

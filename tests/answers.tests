@@ -1,0 +1,124 @@
+// Makes up fields and their answers, for model.tests. The bytes come from the words of README.md
+// and NOTES.md, and none of the library's code is called.
+
+import codec
+import random { Rng }
+
+import /src/formats { Value }
+import /src/numbers { Number }
+
+data Digits { is_packed: Bool, is_signed: Bool, whole: Int, places: Int }
+
+// `nines` is a number, so it matches with any plus sign. A word has `stars` or no mark.
+type Mark = unmarked | stars | high_values | nines
+
+// A field that has no digits is a word of two letters.
+pub type Question { digits: Digits?, mark: Mark }
+
+pub fn made_up_word(edit rng: Rng) -> Question {
+  Question { digits: none, mark: if rng.below(2) == 0 { :stars } else { :unmarked } }
+}
+
+pub fn made_up_number(edit rng: Rng) -> Question {
+  count = 1 + rng.below(18)
+  places = if rng.below(2) == 0 { 0 } else { rng.below(count + 1) }
+  with_digits(edit rng, count - places, places)
+}
+
+pub fn made_up_count(edit rng: Rng) -> Question { with_digits(edit rng, 1 + rng.below(3), 0) }
+
+fn with_digits(edit rng: Rng, whole: Int, places: Int) -> Question {
+  digits = Digits { is_packed: rng.below(2) == 0, is_signed: rng.below(2) == 0, whole, places }
+  Question { digits, mark: [Mark.unmarked, :high_values, :nines][rng.below(3)] }
+}
+
+fn Digits.largest(self) -> Int { Int(10).pow(@whole + @places) - 1 }
+
+pub fn Question.can_be_refused(self) -> Bool { @mark != :unmarked }
+
+pub fn Question.size(self) -> Int {
+  digits = @digits else return 2
+  count = digits.whole + digits.places
+  if digits.is_packed { (count + 1).ceil_div(2) } else { count }
+}
+
+// Returns what follows the field's name in a layout.
+pub fn Question.description(self) -> Text {
+  digits = @digits else return if @mark == :stars { `text 2 refused all "*"` } else { "text 2" }
+
+  var text: Text = if digits.is_packed { "packed " } else { "zoned " }
+  if digits.is_signed { text.add("S") }
+  text.add("9".repeat(digits.whole))
+  if digits.places > 0 { text.add("V9({digits.places})") }
+
+  if @mark == :high_values { text.add(` refused all hex "FF"`) }
+  if @mark == :nines {
+    text.add(" refused 0{"9".repeat(digits.whole)}")
+    if digits.places > 0 { text.add(".{"9".repeat(digits.places)}") }
+  }
+
+  text
+}
+
+pub fn Question.made_up_value(self, edit rng: Rng) -> Value {
+  match rng.below(7) {
+    0 | 1 => return :blank
+    2 if @can_be_refused() => return :refused
+    else => {}
+  }
+
+  digits = @digits else return if rng.below(2) == 0 { :text("A") } else { :text("0b") }
+  magnitude = match rng.below(5) {
+    0 => 0
+    1 => digits.largest()
+    else => rng.below(digits.largest())
+  }
+
+  units = if digits.is_signed and rng.below(2) == 0 { -magnitude } else { magnitude }
+  if @mark == :nines and units == digits.largest() { return :refused }
+  :number(Number { units, places: digits.places })
+}
+
+// How a value is written, where there's a choice.
+data Hand { padding: u8, plus: Text, minus: Text, has_minus_zero: Bool, skips_zeros: Bool }
+
+// Returns any of the ways to write a value.
+pub fn Question.keyed(self, value: Value, edit rng: Rng) -> List<u8> {
+  hand = Hand {
+    padding: if rng.below(2) == 0 { 0x40 } else { 0 },
+    plus: ["a", "c", "e", "f"][rng.below(4)],
+    minus: ["b", "d"][rng.below(2)],
+    has_minus_zero: rng.below(3) == 0,
+    skips_zeros: rng.below(3) == 0,
+  }
+
+  @written(value, hand)
+}
+
+fn Question.written(self, value: Value, hand: Hand) -> List<u8> {
+  match (value, @digits) {
+    (:blank, _) => List.filled(@size(), hand.padding)
+    (:refused, some(digits)) if @mark == :nines => digits.written(digits.largest(), hand)
+    (:refused, _) => List.filled(@size(), if @mark == :stars { u8(0x5C) } else { 0xFF })
+    (:number(number), some(digits)) => digits.written(number.units, hand)
+    (:text(text), none) => if text == "A".bytes { [0xC1, hand.padding] } else { [0xF0, 0x82] }
+    else => panic("the model made up a value that doesn't fit")
+  }
+}
+
+fn Digits.written(self, units: Int, hand: Hand) -> List<u8> {
+  sign = if units < 0 or (units == 0 and hand.has_minus_zero) { hand.minus } else { hand.plus }
+  count = @whole + @places
+  var hex = ""
+  if @is_packed {
+    hex = units.abs().zero_pad(if count % 2 == 0 { count + 1 } else { count }) + sign
+  } else {
+    shown = "{units.abs()}".pad_start(count, if hand.skips_zeros { ' ' } else { '0' })
+    for at, digit in shown.bytes {
+      zone = if at == count - 1 { sign } else { "f" }
+      hex.add(if digit == ' ' { "40" } else { "{zone}{Char(digit)}" })
+    }
+  }
+
+  codec.from_hex(hex) else panic("bad hex")
+}
