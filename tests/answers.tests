@@ -34,6 +34,8 @@ fn with_digits(edit rng: Rng, whole: Int, places: Int) -> Question {
 
 fn Digits.largest(self) -> Int { Int(10).pow(@whole + @places) - 1 }
 
+pub fn Question.is_word(self) -> Bool { @digits is none }
+
 pub fn Question.can_be_refused(self) -> Bool { @mark != :unmarked }
 
 pub fn Question.size(self) -> Int {
@@ -77,6 +79,33 @@ pub fn Question.made_up_value(self, edit rng: Rng) -> Value {
   units = if digits.is_signed and rng.below(2) == 0 { -magnitude } else { magnitude }
   if @mark == :nines and units == digits.largest() { return :refused }
   :number(Number { units, places: digits.places })
+}
+
+// Returns the values that the field has when it's a control. No number is above `most`.
+pub fn Question.codes(self, most: Int) -> List<Value> {
+  var codes: List<Value> = [:blank]
+  if @can_be_refused() { codes.push(:refused) }
+  if @is_word() { return codes + [:text("A"), :text("0b")] }
+
+  for units in 0..=most { codes.push(:number(Number { units, places: 0 })) }
+  codes
+}
+
+// It leans toward the last of `codes`, or most repeats would be empty.
+pub fn Question.made_up_code(self, most: Int, edit rng: Rng) -> Value {
+  codes = @codes(most)
+  codes[max(rng.below(codes.size), rng.below(codes.size))]
+}
+
+// Returns a code as a layout gives it.
+pub fn shown(code: Value) -> Text {
+  match code {
+    :blank => "blank"
+    :refused => "refused"
+    :number(number) => "{number.units}"
+    :text(text) => "\"{text.utf8_lossy()}\""
+    :damaged(_) => panic("no code is damaged")
+  }
 }
 
 // How a value is written, where there's a choice.

@@ -5,55 +5,123 @@ import random { Rng }
 
 import /census { Layout }
 import /src/formats { Value }
-import /src/numbers { Number }
 import /src/shapes { Field }
-import ./answers { Question, made_up_count, made_up_number, made_up_word }
+import ./answers { Question, made_up_count, made_up_number, made_up_word, shown }
 
-type Spacing = slots | up_to
+// A Text is the name of a count or a type code.
+type Spacing = times | slots(Text) | up_to(Text)
 
-// A repeat or an overlay comes straight after the field that controls it.
+// The last reading may be written as `otherwise`, and `codes` is then what the others leave.
+data Reading { codes: List<Value>, is_default: Bool, parts: List<Part> }
+
+// A `control` is a field whose values all make sense as a type code, and as a count if it's a
+// number.
 type Part =
   | answer(Question)
+  | control(Question)
   | filler(Int)
-  | repeat(Question, Spacing, List<Part>)
-  | overlay(Question, List<Part>, List<Part>)
+  | repeat(Spacing, List<Part>)
+  | overlay(Text, List<Reading>)
 
 const slots = 2
 
-fn made_up_parts(edit rng: Rng, depth: Int) -> List<Part> {
-  var parts = List<Part>()
+// A name comes from a position in a block, so an inner control often hides an outer one.
+fn name_of(part: Part, position: Int) -> Text {
+  match part {
+    :control(question) => if question.is_word() { "k{position}" } else { "n{position}" }
+    else => "f{position}"
+  }
+}
+
+// `outer` has the controls of the blocks around these parts.
+fn made_up_parts(edit rng: Rng, depth: Int, outer: Map<Text, Question>) -> List<Part> {
+  var parts = List<Part>(), scope = copy outer
   for _ in 0..=rng.below(4) {
-    parts.push(match rng.below(if depth < 3 { 7 } else { 4 }) {
+    part: Part = match rng.below(if depth < 3 { 8 } else { 4 }) {
       0 => :answer(made_up_word(edit rng))
       1 | 2 => :answer(made_up_number(edit rng))
       3 => :filler(1 + rng.below(3))
-      4 => :overlay(
-        made_up_count(edit rng),
-        made_up_parts(edit rng, depth + 1),
-        made_up_parts(edit rng, depth + 1),
-      )
-      5 if depth == 0 =>
-        :repeat(made_up_count(edit rng), :up_to, made_up_parts(edit rng, depth + 1))
-      else => :repeat(made_up_count(edit rng), :slots, made_up_parts(edit rng, depth + 1))
-    })
+      4 => {
+        name = some_control(edit rng, edit parts, edit scope, is_word: rng.below(2) == 0)
+        :overlay(name, made_up_readings(edit rng, scope[name], depth + 1, scope))
+      }
+      5 => :repeat(:times, made_up_parts(edit rng, depth + 1, scope))
+      else => {
+        name = some_control(edit rng, edit parts, edit scope, is_word: false)
+        spacing: Spacing = if depth == 0 and rng.below(3) > 0 { :up_to(name) } else { :slots(name) }
+        :repeat(spacing, made_up_parts(edit rng, depth + 1, scope))
+      }
+    }
+
+    parts.push(part)
   }
 
   parts
 }
 
+// Names a control that's in scope, and may add one for the purpose.
+fn some_control(
+  edit rng: Rng,
+  edit parts: List<Part>,
+  edit scope: Map<Text, Question>,
+  is_word: Bool,
+) -> Text {
+  known = scope.keys().filter(name => scope[name].is_word() == is_word)
+  if rng.below(3) > 0 and rng.choice(known) is some(name) { return name }
+
+  question = if is_word { made_up_word(edit rng) } else { made_up_count(edit rng) }
+  name = name_of(:control(question), parts.size)
+  parts.push(:control(question))
+  scope[name] = question
+  name
+}
+
+// Shares out the control's values among two or three readings.
+fn made_up_readings(
+  edit rng: Rng,
+  control: Question,
+  depth: Int,
+  scope: Map<Text, Question>,
+) -> List<Reading> {
+  var codes = control.codes(slots), readings = List<Reading>()
+  rng.shuffle(edit codes)
+  count = 2 + rng.below(2)
+  for i in 0..count {
+    readings.push(Reading {
+      codes: codes[i * codes.size / count..(i + 1) * codes.size / count],
+      is_default: i == count - 1 and rng.below(2) == 0,
+      parts: made_up_parts(edit rng, depth, scope),
+    })
+  }
+
+  readings
+}
+
 fn description_of(parts: [Part]) -> Text {
   var text = ""
   for i, part in parts {
+    name = name_of(part, i)
     text.add(match part {
-      :answer(question) => "f{i}: {question.description()}\n"
+      :answer(question) | :control(question) => "{name}: {question.description()}\n"
       :filler(size) => "filler {size}\n"
-      :repeat(control, spacing, group) => {
-        room = if spacing == :slots { "{slots} slots" } else { "up to {slots}" }
-        "f{i}: {control.description()} repeat r{i} {room} counted by f{i} \{ {description_of(group)} }\n"
+      :repeat(spacing, group) => {
+        room = match spacing {
+          :times => "{slots} times"
+          :slots(count) => "{slots} slots counted by {count}"
+          :up_to(count) => "up to {slots} counted by {count}"
+        }
+
+        "repeat {name} {room} \{ {description_of(group)} }\n"
       }
-      :overlay(control, crop, herd) => {
-        readings = "c{i} when 0 \{ {description_of(crop)} } h{i} when 1 \{ {description_of(herd)} }"
-        "f{i}: {control.description()} overlay by f{i} \{ {readings} }\n"
+      :overlay(type_code, readings) => {
+        var listed = ""
+        for r, reading in readings {
+          codes = reading.codes.map(code => shown(code)).join(", ")
+          when = if reading.is_default { "otherwise" } else { "when {codes}" }
+          listed.add("{name}-{r} {when} \{ {description_of(reading.parts)} } ")
+        }
+
+        "overlay by {type_code} \{ {listed}}\n"
       }
     })
   }
@@ -63,10 +131,10 @@ fn description_of(parts: [Part]) -> Text {
 
 fn size_of(parts: [Part]) -> Int {
   parts.sum(part => match part {
-    :answer(question) => question.size()
+    :answer(question) | :control(question) => question.size()
     :filler(size) => size
-    :repeat(control, _, group) => control.size() + slots * size_of(group)
-    :overlay(control, crop, herd) => control.size() + max(size_of(crop), size_of(herd))
+    :repeat(_, group) => slots * size_of(group)
+    :overlay(_, readings) => readings.map(reading => size_of(reading.parts)).max() else 0
   })
 }
 
@@ -80,42 +148,44 @@ type Farm {
 
 fn made_up_farm(parts: [Part], seed: u64) -> Farm {
   var farm = Farm { rng: random.new(seed) }
-  farm.add_parts(parts, "")
+  farm.add_parts(parts, "", Map())
   farm
 }
 
-fn Farm.add_parts(edit self, parts: [Part], prefix: Str) {
+// `outer` has the values of the controls in the blocks around these parts.
+fn Farm.add_parts(edit self, parts: [Part], prefix: Str, outer: Map<Text, Value>) {
+  var scope = copy outer
   for i, part in parts {
-    name = "{prefix}f{i}"
+    name = "{prefix}{name_of(part, i)}"
     match part {
       :answer(question) => {
         @answers.push((@fields.size, @bytes.size, question))
         @add_field(name, question, question.made_up_value(edit @rng))
       }
-      :filler(size) => @add_noise(size)
-      :repeat(control, spacing, group) => {
-        count = @add_control(name, control, slots)
-        for number in 1..=count { @add_parts(group, "{prefix}r{i}[{number}].") }
-        if spacing == :slots { @add_noise((slots - count) * size_of(group)) }
+      :control(question) => {
+        value = question.made_up_code(slots, edit @rng)
+        scope[name_of(part, i)] = value
+        @add_field(name, question, value)
       }
-      :overlay(control, crop, herd) => {
-        end = @bytes.size + size_of([part])
-        if @add_control(name, control, 1) == 0 {
-          @add_parts(crop, "{prefix}c{i}.")
-        } else {
-          @add_parts(herd, "{prefix}h{i}.")
+      :filler(size) => @add_noise(size)
+      :repeat(spacing, group) => {
+        used = match spacing {
+          :times => slots
+          :slots(count) | :up_to(count) => if scope[count] is :number(n) { n.units } else { 0 }
         }
 
-        @add_noise(end - @bytes.size)
+        for number in 1..=used { @add_parts(group, "{name}[{number}].", scope) }
+        if spacing is not :up_to(_) { @add_noise((slots - used) * size_of(group)) }
+      }
+      :overlay(type_code, readings) => {
+        r = readings.find_where(reading => reading.codes.has(scope[type_code]))
+          else panic("each code has a reading")
+
+        @add_parts(readings[r].parts, "{name}-{r}.", scope)
+        @add_noise(size_of([part]) - size_of(readings[r].parts))
       }
     }
   }
-}
-
-fn Farm.add_control(edit self, name: Str, question: Question, most: Int) -> Int {
-  units = @rng.below(most + 1)
-  @add_field(name, question, :number(Number { units, places: 0 }))
-  units
 }
 
 fn Farm.add_field(edit self, name: Str, question: Question, value: Value) {
@@ -127,12 +197,62 @@ fn Farm.add_noise(edit self, size: Int) {
   for _ in 0..size { @bytes.push(u8(@rng.below(256))) }
 }
 
+fn made_up_layout(seed: u32) -> List<Part> {
+  var rng = random.new(u64(seed))
+  made_up_parts(edit rng, 0, Map())
+}
+
 // Returns a layout, and two farms that follow it.
 fn made_up_census(seed: u32) -> (Layout, Farm, Farm) {
-  var rng = random.new(u64(seed))
-  parts = made_up_parts(edit rng, 0)
+  parts = made_up_layout(seed)
   first = made_up_farm(parts, u64(seed) + 1)
   (Layout.parse(description_of(parts)), first, made_up_farm(parts, u64(seed) + 2))
+}
+
+fn Part.control_name(self) -> Text? {
+  match self {
+    :repeat(:slots(name) | :up_to(name), _) | :overlay(name, _) => name
+    else => none
+  }
+}
+
+// Names the ways in which these parts use controls. `outer` has the names from the blocks around.
+fn uses_of_controls(parts: [Part], outer: [Text]) -> List<Text> {
+  var uses = List<Text>(), own = List<Text>()
+  for i, part in parts {
+    if part is :control(_) { own.push(name_of(part, i)) }
+    if part.control_name() is some(name) {
+      role = if part is :overlay(_, _) { "type code" } else { "count" }
+      if not own.has(name) { uses.push("outer {role}") }
+      if own.has(name) and outer.has(name) { uses.push("hiding {role}") }
+      if parts[..i].any(earlier => earlier.control_name() == name) { uses.push("shared {role}") }
+    }
+
+    if part is :repeat(_, group) { uses += uses_of_controls(group, outer + own) }
+    if part is :overlay(_, readings) {
+      uses += readings.flat_map(reading => uses_of_controls(reading.parts, outer + own))
+    }
+  }
+
+  uses
+}
+
+// The tests below show little if the model stops making one of these.
+test "the made-up layouts have every kind of part" {
+  layouts = List.filled_by(100, seed => made_up_layout(u32(seed)))
+  uses = Set.of(layouts.flat_map(parts => uses_of_controls(parts, [])))
+  for role in ["count", "type code"] {
+    for way in ["outer", "hiding", "shared"] { expect uses.has("{way} {role}") }
+  }
+
+  text = layouts.map(parts => description_of(parts)).join("")
+  for words in ["times", "slots", "up to", "otherwise", "when blank", "when refused", `when "A"`] {
+    expect text.contains(words)
+  }
+
+  for words in ["packed 9", "packed S", "zoned 9", "zoned S", "V9", "refused 09", "refused all"] {
+    expect text.contains(words)
+  }
 }
 
 test "a record decodes to its values, and they encode to its bytes" (seed: u32) {
