@@ -9,8 +9,8 @@
 - **Does a blank or refused count mean "no groups"?** We take it so. The count itself still reads as
   blank or refused, and never as zero.
 - **Does a field that `encode` adds "already read as" its leftover bytes?** We take it that it doesn't.
-  So a number that would be written as the mark for a refusal is always turned away there. `repair`
-  does go by the bytes that are there.
+  So it's always written afresh, and a number that would be written as the mark for a refusal is
+  always turned away there. `repair` does go by the bytes that are there.
 - **Which EBCDIC?** Code page 037, unless the layout names another.
 
 ## Rules that must always hold

@@ -6,6 +6,7 @@
 must only panic explicitly
 
 import ./src/corrections { Corrections }
+import ./src/ebcdic { space }
 import ./src/formats { Value }
 import ./src/items { Block }
 import ./src/parser
@@ -48,11 +49,13 @@ export fn Layout.encode(self, record: [u8], corrections: [Field]) -> List<u8> fa
   })
 
   // A new field's bytes are leftovers, which mustn't pass for an answer.
+  var corrected = before.move_to(after, record)
   for place in after.places {
-    if not old_places.has(place.name) { changes.check_new_field(place) }
+    if old_places.has(place.name) { continue }
+    if not changes.has(place.name) { fail :missing_value(place.name) }
+    corrected[place.offset..place.end()].fill(space)
   }
 
-  var corrected = before.move_to(after, record)
   changes.apply(after, edit corrected)
   corrected
 }

@@ -358,6 +358,17 @@ test "leftover bytes don't let an added field take a number that would be writte
     == "years[1].change: the value would be read as a refusal"
 }
 
+test "an added field is written afresh, even if its leftover bytes read as its value" {
+  expect encoded(slotted, "f0 00aa 2cbb 3fcc", "n=2 crops[1].ha=blank crops[2].ha=2")
+    == bytes("c2 40aa 2fbb 3fcc")
+
+  leftover = Field { name: "crops[1].ha", value: :damaged([0x11]) }
+  expect Layout.parse(slotted)
+    .encode(bytes("f0 11aa 2cbb 3fcc"), fields_of("n=1") + [leftover]) fails Problem.bad_value(
+      BadValue { field: "crops[1].ha", reason: :wrong_kind }
+    )
+}
+
 test "a number with impossible places is refused, in an answer or a count" {
   layout = Layout.parse(slotted)
   name: Text = each("n", "crops[1].ha")

@@ -17,6 +17,8 @@ pub fn Corrections.new(fields: [Field]) -> Corrections fails Problem {
   Corrections { values }
 }
 
+pub fn Corrections.has(self, name: Str) -> Bool { @values.has(name) }
+
 // Returns what a field will read as once it's corrected, or none if it has no correction.
 // `current` is what it reads as now, if the record has it.
 pub fn Corrections.value_for(self, place: Place, current: Value?) -> Value? fails Problem {
@@ -28,14 +30,6 @@ pub fn Corrections.value_for(self, place: Place, current: Value?) -> Value? fail
   place.format.as_stored(value) catch reason {
     fail :bad_value(BadValue { field: place.name, reason })
   }
-}
-
-// Fails unless a field that the record didn't have is given a value.
-pub fn Corrections.check_new_field(self, place: Place) fails Problem {
-  value = @values.get(place.name) else fail :missing_value(place.name)
-
-  // Even if the number can't be written, `apply` would keep leftover bytes that read as it.
-  if place.format.resembles_mark(value) { _ = @value_for(place, none) }
 }
 
 // Writes each correction into a record, and fails if one has no field to go in.

@@ -191,7 +191,7 @@ pub fn Format.as_found(self, value: Value) -> Value fails Misfit {
 }
 
 // Whether the mark is matched by its bytes, and those are one way to spell this number.
-pub fn Format.resembles_mark(self, value: Value) -> Bool {
+fn Format.resembles_mark(self, value: Value) -> Bool {
   @refusal is some(mark) and mark.matching == :by_bytes and mark.value.is_same_number(value)
 }
 

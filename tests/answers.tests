@@ -124,6 +124,18 @@ pub fn Question.keyed(self, value: Value, edit rng: Rng) -> List<u8> {
   @written(value, hand)
 }
 
+// Returns the bytes that a correction has to write.
+pub fn Question.corrected(self, value: Value) -> List<u8> {
+  plus: Text = if @digits is some(digits) and digits.is_signed { "c" } else { "f" }
+  @written(value, Hand {
+    padding: 0x40,
+    plus,
+    minus: "d",
+    has_minus_zero: false,
+    skips_zeros: false,
+  })
+}
+
 fn Question.written(self, value: Value, hand: Hand) -> List<u8> {
   match (value, @digits) {
     (:blank, _) => List.filled(@size(), hand.padding)

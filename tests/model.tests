@@ -138,18 +138,51 @@ fn size_of(parts: [Part]) -> Int {
   })
 }
 
-// `answers` has the position in `fields`, the offset and the kind of each field that's no control.
+// Where a field is in its farm's `spread`.
+data Cell { offset: Int, question: Question, is_control: Bool }
+
+// `spread` is the record with spaces for the groups that an `up to` lacks, and `absent` has the
+// offsets of those. So a field has the same offset in any farm.
 type Farm {
   rng: Rng,
-  bytes: List<u8> = [],
+  given: List<Field>,
+  spread: List<u8> = [],
+  absent: Set<Int> = Set(),
   fields: List<Field> = [],
-  answers: List<(Int, Int, Question)> = [],
+  cells: List<Cell> = [],
 }
 
-fn made_up_farm(parts: [Part], seed: u64) -> Farm {
-  var farm = Farm { rng: random.new(seed) }
+// A field that's in `given` has that value, and the others are made up.
+fn made_up_farm(parts: [Part], seed: u64, given: [Field] = []) -> Farm {
+  var farm = Farm { rng: random.new(seed), given }
   farm.add_parts(parts, "", Map())
   farm
+}
+
+fn Farm.bytes(self) -> List<u8> { @closed_up(@spread) }
+
+fn Farm.closed_up(self, spread: [u8]) -> List<u8> {
+  var bytes = List<u8>()
+  for at, byte in spread {
+    if not @absent.has(at) { bytes.push(byte) }
+  }
+
+  bytes
+}
+
+// Returns what the record has to be once it's corrected to the other farm's values. Every byte is
+// its own, apart from the fields that are added or changed.
+fn Farm.corrected_to(self, other: Farm) -> List<u8> {
+  var spread = copy @spread
+  for i, field in other.fields {
+    if not @fields.has(field) { other.cells[i].put(edit spread, field.value) }
+  }
+
+  other.closed_up(spread)
+}
+
+fn Cell.put(self, edit spread: [u8], value: Value) {
+  spread[@offset..@offset + @question.size()].copy_from(@question.corrected(value))
 }
 
 // `outer` has the values of the controls in the blocks around these parts.
@@ -158,15 +191,8 @@ fn Farm.add_parts(edit self, parts: [Part], prefix: Str, outer: Map<Text, Value>
   for i, part in parts {
     name = "{prefix}{name_of(part, i)}"
     match part {
-      :answer(question) => {
-        @answers.push((@fields.size, @bytes.size, question))
-        @add_field(name, question, question.made_up_value(edit @rng))
-      }
-      :control(question) => {
-        value = question.made_up_code(slots, edit @rng)
-        scope[name_of(part, i)] = value
-        @add_field(name, question, value)
-      }
+      :answer(question) => _ = @add_field(name, question, is_control: false)
+      :control(question) => scope[name_of(part, i)] = @add_field(name, question, is_control: true)
       :filler(size) => @add_noise(size)
       :repeat(spacing, group) => {
         used = match spacing {
@@ -175,7 +201,8 @@ fn Farm.add_parts(edit self, parts: [Part], prefix: Str, outer: Map<Text, Value>
         }
 
         for number in 1..=used { @add_parts(group, "{name}[{number}].", scope) }
-        if spacing is not :up_to(_) { @add_noise((slots - used) * size_of(group)) }
+        unused = (slots - used) * size_of(group)
+        if spacing is :up_to(_) { @add_absent(unused) } else { @add_noise(unused) }
       }
       :overlay(type_code, readings) => {
         r = readings.find_where(reading => reading.codes.has(scope[type_code]))
@@ -188,13 +215,34 @@ fn Farm.add_parts(edit self, parts: [Part], prefix: Str, outer: Map<Text, Value>
   }
 }
 
-fn Farm.add_field(edit self, name: Str, question: Question, value: Value) {
+fn Farm.add_field(edit self, name: Str, question: Question, is_control: Bool) -> Value {
+  value = if @given.first_where(field => field.name == name.bytes) is some(field) {
+    field.value
+  } else if is_control {
+    question.made_up_code(slots, edit @rng)
+  } else {
+    question.made_up_value(edit @rng)
+  }
+
   @fields.push(Field { name: name.bytes, value })
-  @bytes.extend(question.keyed(value, edit @rng))
+  @cells.push(Cell { offset: @spread.size, question, is_control })
+  @spread.extend(question.keyed(value, edit @rng))
+  value
 }
 
+// A run of low values is common in real files, and would read as a blank.
 fn Farm.add_noise(edit self, size: Int) {
-  for _ in 0..size { @bytes.push(u8(@rng.below(256))) }
+  is_low = @rng.below(4) == 0
+  for _ in 0..size {
+    @spread.push(if is_low { 0 } else { u8(@rng.below(256)) })
+  }
+}
+
+fn Farm.add_absent(edit self, size: Int) {
+  for _ in 0..size {
+    @absent.add(@spread.size)
+    @spread.push(0x40)
+  }
 }
 
 fn made_up_layout(seed: u32) -> List<Part> {
@@ -257,40 +305,81 @@ test "the made-up layouts have every kind of part" {
 
 test "a record decodes to its values, and they encode to its bytes" (seed: u32) {
   (layout, farm, _) = made_up_census(seed)
-  expect layout.decode(farm.bytes) == farm.fields
-  expect layout.encode(farm.bytes, farm.fields) == farm.bytes
-  expect layout.encode(farm.bytes, []) == farm.bytes
-  expect layout.repair(farm.bytes, farm.fields) == farm.bytes
+  expect layout.decode(farm.bytes()) == farm.fields
+  expect layout.encode(farm.bytes(), farm.fields) == farm.bytes()
+  expect layout.encode(farm.bytes(), []) == farm.bytes()
+  expect layout.repair(farm.bytes(), farm.fields) == farm.bytes()
 }
 
 test "one correction changes only its own field" (seed: u32) {
   (layout, farm, _) = made_up_census(seed)
-  for (position, offset, question) in farm.answers {
-    size = question.size()
-    var expected = copy farm.fields
-    expected[position].value = if question.can_be_refused() { :refused } else { :blank }
-    corrected = layout.encode(farm.bytes, [expected[position]])
-    expect layout.decode(corrected) == expected
-    expect corrected[..offset] == farm.bytes[..offset]
-    expect corrected[offset + size..] == farm.bytes[offset + size..]
+  for i, cell in farm.cells {
+    if cell.is_control { continue }
+
+    var expected = copy farm
+    expected.fields[i].value = if cell.question.can_be_refused() { :refused } else { :blank }
+    corrected = layout.encode(farm.bytes(), [expected.fields[i]])
+    expect layout.decode(corrected) == expected.fields
+    expect corrected == farm.corrected_to(expected)
   }
+}
+
+test "a corrected count or type code keeps the filler and the other fields' bytes" (seed: u32) {
+  (layout, farm, _) = made_up_census(seed)
+  controls = farm.cells.count(cell => cell.is_control)
+  var rng = random.new(u64(seed) + 3)
+  for i, cell in farm.cells {
+    // About four are tried, since a farm can have hundreds.
+    if not cell.is_control or rng.below(controls) >= 4 { continue }
+
+    for code in cell.question.codes(slots) {
+      var given = copy farm.fields
+      given[i].value = code
+      other = made_up_farm(made_up_layout(seed), u64(seed) + 2, given)
+      differences = other.fields.filter(field => not farm.fields.has(field))
+      corrected = layout.encode(farm.bytes(), differences)
+      expect corrected == farm.corrected_to(other)
+      expect layout.decode(corrected) == other.fields
+
+      // Naming a field makes no difference, if it's given the value that it has.
+      expect layout.encode(farm.bytes(), other.fields) == corrected
+    }
+  }
+}
+
+test "a repair of garbled counts and type codes changes no other byte" (seed: u32) {
+  (layout, farm, _) = made_up_census(seed)
+  var garbled = copy farm.spread, expected = copy farm.spread, repairs = List<Field>()
+  for i, cell in farm.cells {
+    if not cell.is_control { continue }
+
+    garbled[cell.offset..cell.offset + cell.question.size()].fill(0xEE)
+    cell.put(edit expected, farm.fields[i].value)
+    repairs.push(farm.fields[i])
+  }
+
+  repaired = layout.repair(farm.closed_up(garbled), repairs)
+  expect repaired == farm.closed_up(expected)
+  expect layout.decode(repaired) == farm.fields
 }
 
 test "correcting what differs turns one farm into another" (seed: u32) {
   (layout, farm, other) = made_up_census(seed)
   differences = other.fields.filter(field => not farm.fields.has(field))
-  expect layout.decode(layout.encode(farm.bytes, differences.reversed())) == other.fields
+  corrected = layout.encode(farm.bytes(), differences.reversed())
+  expect layout.decode(corrected) == other.fields
+  expect corrected == farm.corrected_to(other)
 
   // A field that the first farm lacks can't be left to whatever its bytes hold.
   for added in differences.filter(field => farm.fields.all(own => own.name != field.name)) {
     rest = differences.filter(field => field != added)
-    expect layout.encode(farm.bytes, rest) fails :missing_value(added.name.utf8_lossy())
+    expect layout.encode(farm.bytes(), rest) fails :missing_value(added.name.utf8_lossy())
   }
 }
 
 test "a damaged record is either refused or written back exactly" (seed: u32, at: u16, byte: u8) {
   (layout, farm, _) = made_up_census(seed)
-  var record = copy farm.bytes
+  var record = copy farm.bytes()
   record[at % record.size] = byte
   fields = layout.decode(record) catch problem {
     expect problem is :wrong_size(_) | :bad_count(_) | :unknown_code(_)
