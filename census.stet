@@ -19,6 +19,7 @@ pub data LayoutError { line: Int, column: Int, message: Text }
 
 // A layout never changes, so one serves any number of records and threads.
 pub type Layout { root: Block }
+  claim @root.is_sound()
 
 // Reads a layout's description, which is UTF-8. Its comments can have any bytes.
 export fn Layout.parse(description: [u8]) -> Layout fails LayoutError {

@@ -19,3 +19,57 @@ pub data Overlay { type_code: Control, readings: List<Reading>, size: Size }
 
 // One with no codes is the last, and is for any code that the others don't have.
 pub data Reading { name: Text, codes: List<Value>, block: Block }
+
+// Whether the names in a block tell its fields apart, and the sizes of its inner blocks are right.
+pub spec fn Block.is_sound(self) -> Bool {
+  every later, item in @items {
+    item.is_sound() and every earlier in 0..later {
+      every name in item.names() { not @items[earlier].names().has(name) }
+    }
+  }
+}
+
+pub spec fn Item.is_sound(self) -> Bool {
+  (every name in @names() { is_word(name) }) and match self {
+    :field(_, _) | :filler(_) => true
+    :repeat(repeat) => repeat.group.is_sound() and repeat.group.is_rigid()
+    :overlay(overlay) => every later, reading in overlay.readings {
+      reading.block.is_sound()
+        and reading.block.is_rigid()
+        and reading.block.size <= overlay.size
+        and every earlier in 0..later { overlay.readings[earlier].name != reading.name }
+    }
+  }
+}
+
+// Whether the block takes `size` bytes in every record.
+pub spec fn Block.is_rigid(self) -> Bool {
+  @size == @items.sum(item => item.size()) and every item in @items { not item.is_elastic() }
+}
+
+pub spec fn Item.is_elastic(self) -> Bool { self is :repeat(repeat) and repeat.is_elastic }
+
+// The most bytes that the item can take.
+pub spec fn Item.size(self) -> Int {
+  match self {
+    :field(_, format) => format.size()
+    :filler(size) => size
+    :repeat(repeat) => repeat.slots * repeat.group.size
+    :overlay(overlay) => overlay.size
+  }
+}
+
+// The names that the item takes in its block.
+pub spec fn Item.names(self) -> [Text] {
+  match self {
+    :field(name, _) => [name]
+    :filler(_) => []
+    :repeat(repeat) => [repeat.name]
+    :overlay(overlay) => overlay.readings.map(reading => reading.name)
+  }
+}
+
+// Whether there's none of the punctuation that joins the parts of a name such as `crops[1].code`.
+pub spec fn is_word(bytes: [u8]) -> Bool {
+  every byte in bytes { byte is not '.' | '[' | ']' }
+}

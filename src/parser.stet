@@ -6,7 +6,7 @@ import scan { ParseError, Scanner }
 import ./digits { Picture, Storage }
 import ./ebcdic { CodePage, is_digit_or_space, space }
 import ./formats { Format, Kind, Matching, Value, Width, max_record_size }
-import ./items { Block, Control, Item, Overlay, Reading, Repeat }
+import ./items { Block, Control, Item, Overlay, Reading, Repeat, is_word }
 import ./numbers { DigitCount, Number, max_digits }
 
 const name_bytes = ascii_set_where(c => c is 'a'..='z' | 'A'..='Z' | '0'..='9' | '_' | '-')
@@ -27,6 +27,8 @@ type Parser {
 }
 
 pub fn parse(description: Str) -> Block fails ParseError {
+  claim if succeeds { result.is_sound() }
+
   var parser = Parser { input: scan.new(description, scan.Comments { line: "#" }) }
   if parser.eat("code_page") { parser.page = parser.code_page() }
 
@@ -43,9 +45,18 @@ fn Parser.code_page(edit self) -> CodePage fails ParseError {
 }
 
 fn Parser.block(edit self) -> Block fails ParseError {
+  claim if succeeds {
+    result.is_sound() and @depth == old @depth and (@depth == 0 or result.is_rigid())
+  }
+
   var block = Block { items: [], size: 0 }, names = Set<Text>()
   outer_scope = @scope.size
   while @input.skip_to_token() is some(next) and next != '}' {
+    invariant block.is_sound() and @depth == old @depth and (@depth == 0 or block.is_rigid())
+    invariant every item in block.items {
+      every name in item.names() { names.has(name) }
+    }
+
     start = @input.offset()
     (item, size) = @item(edit names)
     if size > max_record_size - block.size {
@@ -62,6 +73,10 @@ fn Parser.block(edit self) -> Block fails ParseError {
 }
 
 fn Parser.inner_block(edit self) -> Block fails ParseError {
+  claim if succeeds {
+    result.is_sound() and result.is_rigid() and @depth == old @depth
+  }
+
   @input.expect_token("\{")
   depth = @depth
   if depth >= max_nesting {
@@ -77,6 +92,10 @@ fn Parser.inner_block(edit self) -> Block fails ParseError {
 
 // Returns the item, and the most bytes that it can take.
 fn Parser.item(edit self, edit names: Set<Text>) -> (Item, Size) fails ParseError {
+  claim if succeeds {
+    result.1 == result.0.size() and @is_new(result.0, old self, old names, names)
+  }
+
   if @eat("filler") {
     size = @width()
     return (:filler(size), size)
@@ -102,7 +121,24 @@ fn Parser.item(edit self, edit names: Set<Text>) -> (Item, Size) fails ParseErro
   (:field(name, format), format.size())
 }
 
+// Whether an item that was just read can go in its block, whose names were `taken` until then.
+spec fn Parser.is_new(
+  self,
+  item: Item,
+  before: Parser,
+  taken: Set<Text>,
+  names: Set<Text>,
+) -> Bool {
+  item.is_sound()
+    and @depth == before.depth
+    and (@depth == 0 or not item.is_elastic())
+    and (every name in taken { names.has(name) })
+    and every name in item.names() { names.has(name) and not taken.has(name) }
+}
+
 fn Parser.repeat(edit self, edit names: Set<Text>) -> Repeat fails ParseError {
+  claim if succeeds { @is_new(:repeat(result), old self, old names, names) }
+
   name = @new_name(edit names)
   start = @next_offset()
   is_elastic = @eat("up")
@@ -134,12 +170,16 @@ fn Parser.count(edit self) -> Control fails ParseError {
 }
 
 fn Parser.overlay(edit self, edit names: Set<Text>) -> Overlay fails ParseError {
+  claim if succeeds { @is_new(:overlay(result), old self, old names, names) }
+
   @expect_keyword("by")
   (type_code, format) = @control()
   @input.expect_token("\{")
 
   var overlay = Overlay { type_code, readings: [], size: 0 }, taken = List<Value>()
   loop {
+    invariant @is_new(:overlay(overlay), old self, old names, names)
+
     name = @new_name(edit names)
     is_default = @eat("otherwise")
     codes: List<Value> = if is_default { [] } else { @codes(format, edit taken) }
@@ -188,6 +228,8 @@ fn Parser.control(edit self) -> (Control, Format) fails ParseError {
 }
 
 fn Parser.new_name(edit self, edit names: Set<Text>) -> Text fails ParseError {
+  claim if succeeds { is_word(result) }
+
   start = @next_offset()
   name: Text = @input.eat_word(name_bytes)
   if name.is_empty() { fail @input.error("expected a name") }
