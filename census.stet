@@ -11,8 +11,9 @@ import ./src/formats { Value }
 import ./src/items { Block }
 import ./src/parser
 import ./src/problems { Problem, Sizes }
+import ./src/samples { Sample }
 import ./src/shapes { Field, Place, Shape }
-import ./src/walk
+import ./src/walk { is_guided, is_turned_away }
 
 // A mistake in a layout's description. Lines and columns count from 1.
 pub data LayoutError { line: Int, column: Int, message: Text }
@@ -32,7 +33,16 @@ export fn Layout.parse(description: [u8]) -> Layout fails LayoutError {
 
 // Returns one record's values, in the order of their bytes.
 export fn Layout.decode(self, record: [u8]) -> List<Field> fails Problem {
-  @measure(record, Corrections([])).read(record)
+  // A record decodes just when it follows the layout, and then to the fields that the layout gives.
+  claim if succeeds {
+    any shape: Shape { @gives(shape, record) }
+  }
+
+  claim every shape: Shape {
+    if @gives(shape, record) { succeeds and shape.reads_as(record, result) }
+  }
+
+  @shape_of(record).read(record)
 }
 
 // Returns the record with its corrections, or fails if any of them is refused. A field that isn't
@@ -40,7 +50,7 @@ export fn Layout.decode(self, record: [u8]) -> List<Field> fails Problem {
 //
 // If a corrected count or type code adds fields, each of those needs a correction too.
 export fn Layout.encode(self, record: [u8], corrections: [Field]) -> List<u8> fails Problem {
-  before = @measure(record, Corrections([]))
+  before = @shape_of(record)
   changes = Corrections(corrections)
   old_places = Map.of(before.places, place => (place.name[..], place))
 
@@ -74,15 +84,47 @@ export fn Layout.repair(self, record: [u8], corrections: [Field]) -> List<u8> fa
 
 // Finds where a record's fields lie, with `overrides` in place of its own counts and type codes.
 fn Layout.measure(self, record: [u8], overrides: Corrections) -> Shape fails Problem {
+  from self
+
   claim if succeeds { result.size == record.size }
+  claim every sample: Sample {
+    if sample.record.size == record.size
+        and is_guided(sample, place => overridden(place, record, overrides)) {
+      if succeeds {
+        sample.follows(@root) == identical(sample.shape, result)
+      } else {
+        not sample.follows(@root)
+          or is_turned_away(sample, place => overridden(place, record, overrides))
+      }
+    }
+  }
 
-  shape = walk.shape_of(@root, place => {
-    current = read_control(place, record)
-    overrides.value_for(place, current) else current else fail wrong_size(place.end(), record)
-  })
-
+  shape = walk.shape_of(@root, place => overridden(place, record, overrides))
   if shape.size != record.size { fail wrong_size(shape.size, record) }
   shape
+}
+
+// Returns a count or a type code as it is in the record, or as it will be if it's overridden.
+fn overridden(place: Place, record: [u8], overrides: Corrections) -> Value fails Problem {
+  current = read_control(place, record)
+  overrides.value_for(place, current) else current else fail wrong_size(place.end(), record)
+}
+
+// Finds where a record's fields lie.
+fn Layout.shape_of(self, record: [u8]) -> Shape fails Problem {
+  from self
+
+  claim if succeeds { @gives(result, record) }
+  claim every shape: Shape {
+    if @gives(shape, record) { succeeds and identical(shape, result) }
+  }
+
+  @measure(record, Corrections([]))
+}
+
+// Whether this is the shape that the layout gives the record.
+spec fn Layout.gives(self, shape: Shape, record: [u8]) -> Bool {
+  Sample { shape, record }.follows(@root)
 }
 
 // A count or a type code is read before the record is known to be long enough, so this may be none.

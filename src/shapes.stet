@@ -7,7 +7,11 @@ import ./problems { BadValue, Problem }
 // A named value, which was read from a record or is a correction to one.
 pub data Field { name: List<u8>, value: Value }
 
-pub data Place { name: Text, offset: Size, format: read Format }
+// A position that no count can change. A record is cut into segments at the end of each elastic
+// repeat, and `offset` is from the start of its segment.
+pub spec data Position { segment: Int, offset: Int }
+
+pub data Place { name: Text, offset: Size, format: read Format, position: ProofOnly<Position> }
 
 pub fn Place.end(self) -> Int { @offset + @format.size() }
 
@@ -18,12 +22,12 @@ pub fn Place.read(self, record: [u8]) -> Value {
 }
 
 // The bytes of a repeat whose size depends on its count.
-type Span { start: Size, end: Size }
+pub data Span { start: Size, end: Size }
 
 pub type Shape {
   pub readonly places: List<Place> = [],
   pub readonly size: Size = 0,
-  elastic: List<Span> = [],
+  pub readonly elastic: List<Span> = [],
 }
   claim every place in @places { place.end() <= @size }
   // No two fields share a byte.
@@ -31,14 +35,33 @@ pub type Shape {
     every earlier in 0..later { @places[earlier].end() <= @places[later].offset }
   }
 
+pub spec fn Shape.segment_start(self, segment: Int) -> Int {
+  if @elastic.get(segment - 1) is some(span) { span.end } else { 0 }
+}
+
+pub spec fn Shape.segment_end(self, segment: Int) -> Int {
+  if @elastic.get(segment) is some(span) { span.end } else { @size }
+}
+
+// Where the next field would go.
+pub spec fn Shape.end(self) -> Position {
+  Position { segment: @elastic.size, offset: @size - @segment_start(@elastic.size) }
+}
+
+// Whether the other shape has all of this one's fields and elastic repeats, before any of its own.
+pub spec fn Shape.leads_to(self, other: Shape) -> Bool {
+  @places.is_prefix_of(other.places) and @elastic.is_prefix_of(other.elastic)
+}
+
 pub fn Shape.new() -> Shape { Shape {} }
 
 pub fn Shape.add_field(edit self, take name: Text, format: read Format) {
   from format
 
   offset = @size
+  spec position = @end()
   @add_filler(format.size())
-  @places.push(Place { name, offset, format })
+  @places.push(Place { name, offset, format, position: proof_only(position) })
 }
 
 pub fn Shape.add_filler(edit self, size: Size) {
@@ -75,12 +98,16 @@ pub fn Shape.move_to(self, other: Shape, record: [u8]) -> List<u8> {
 pub fn Shape.read(self, record: [u8]) -> List<Field> {
   require record.size == @size
 
-  claim result.size == @places.size
-  claim every i, place in @places {
-    result[i].name == place.name.bytes and result[i].value == place.read(record)
-  }
+  claim @reads_as(record, result)
 
   @places.map(place => Field { name: place.name.bytes, value: place.read(record) })
+}
+
+// Whether `fields` has the name and the value of each place, in order.
+pub spec fn Shape.reads_as(self, record: [u8], fields: [Field]) -> Bool {
+  record.size == @size and fields.size == @places.size and every i, place in @places {
+    fields[i].name == place.name.bytes and fields[i].value == place.read(record)
+  }
 }
 
 // Writes each field that `values` names. If that fails, some of them may have been written.

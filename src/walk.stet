@@ -1,8 +1,9 @@
 // Follows a layout to find the shape of one record.
 
 import ./formats { Value, Width }
-import ./items { Block, Control, Overlay, Reading, Repeat }
+import ./items { Block, Control, Item, Overlay, Reading, Repeat }
 import ./problems { Problem }
+import ./samples { Cursor, Sample, after, after_all, plus }
 import ./shapes { Place, Shape }
 
 // `scope` has the position in the shape of each field that a Control can refer to.
@@ -10,6 +11,21 @@ type Walk { shape: Shape, scope: List<Size> = [] }
 
 // `value_of` is asked for each count and type code that the shape depends on.
 pub fn shape_of(root: Block, value_of: fn(Place) -> Value fails Problem) -> Shape fails Problem {
+  from root
+  proved require root.is_sound()
+
+  // It finds the one shape that follows the layout, for any record that has those values.
+  claim every sample: Sample {
+    if is_guided(sample, value_of) {
+      if succeeds {
+        sample.follows(root)
+          == (identical(sample.shape, result) and result.size == sample.record.size)
+      } else {
+        not sample.follows(root) or is_turned_away(sample, value_of)
+      }
+    }
+  }
+
   var walk = Walk { shape: Shape.new() }
   walk.block(root, "", value_of)
   walk.shape
@@ -18,26 +34,81 @@ pub fn shape_of(root: Block, value_of: fn(Place) -> Value fails Problem) -> Shap
 fn Walk.block(edit self, block: Block, prefix: Str, value_of: fn(Place) -> Value fails Problem)
     fails Problem {
   from block
+  proved require block.is_sound()
+
+  claim (old @shape).leads_to(@shape)
+  claim if succeeds {
+    @scope == old @scope and @shape.end() == after_all((old @shape).end(), block.items)
+  }
+
+  claim every sample: Sample {
+    expected = sample.after_items(block, 0, prefix, (old self).cursor())
+    @went_as(expected, old self, succeeds, sample, value_of)
+  }
 
   outer_scope = @scope.size
-  for item in block.items {
-    match item {
-      :field(name, format) => {
-        @scope.push(@shape.places.size)
-        @shape.add_field("{prefix}{name}", format)
+  for i, item in block.items {
+    invariant (old @shape).leads_to(@shape) and (old @scope).is_prefix_of(@scope)
+    invariant @shape.end() == after_all((old @shape).end(), block.items[..i])
+    invariant every sample: Sample {
+      if is_guided(sample, value_of) and (old self).is_on_way_to(sample) {
+        sample.after_items(block, 0, prefix, (old self).cursor())
+          == if @is_on_way_to(sample) {
+            sample.after_items(block, i, prefix, @cursor())
+          } else {
+            none
+          }
       }
-      :filler(size) => @shape.add_filler(size)
-      :repeat(repeat) => @repeat(repeat, prefix, value_of)
-      :overlay(overlay) => @overlay(overlay, prefix, value_of)
     }
+
+    @item(item, prefix, value_of)
   }
 
   @scope.truncate(outer_scope)
 }
 
+fn Walk.item(edit self, item: Item, prefix: Str, value_of: fn(Place) -> Value fails Problem)
+    fails Problem {
+  from item
+  proved require item.is_sound()
+
+  claim (old @shape).leads_to(@shape)
+  claim if succeeds {
+    @shape.end() == after((old @shape).end(), item)
+      and @scope
+        == if item is :field(_, _) { old @scope + [old @shape.places.size] } else { old @scope }
+  }
+
+  claim every sample: Sample {
+    expected = sample.after_item(item, prefix, (old self).cursor())
+    @went_as(expected, old self, succeeds, sample, value_of)
+  }
+
+  match item {
+    :field(name, format) => {
+      @scope.push(@shape.places.size)
+      @shape.add_field("{prefix}{name}", format)
+    }
+    :filler(size) => @shape.add_filler(size)
+    :repeat(repeat) => @repeat(repeat, prefix, value_of)
+    :overlay(overlay) => @overlay(overlay, prefix, value_of)
+  }
+}
+
 fn Walk.repeat(edit self, repeat: Repeat, prefix: Str, value_of: fn(Place) -> Value fails Problem)
     fails Problem {
   from repeat
+  proved require Item.repeat(repeat).is_sound()
+
+  claim (old @shape).leads_to(@shape)
+  claim if succeeds {
+    @scope == old @scope and @shape.end() == after((old @shape).end(), :repeat(repeat))
+  }
+
+  claim every sample: Sample {
+    expected = sample.after_item(:repeat(repeat), prefix, (old self).cursor())
+    @went_as(expected, old self, succeeds, sample, value_of)
+  }
 
   var used: Size = repeat.slots
   if repeat.count is some(control) {
@@ -46,7 +117,20 @@ fn Walk.repeat(edit self, repeat: Repeat, prefix: Str, value_of: fn(Place) -> Va
   }
 
   start = @shape.size
-  for number in 1..=used {
+  for number in 1..used + 1 {
+    invariant (old @shape).leads_to(@shape) and @scope == old @scope
+    invariant @shape.end() == plus((old @shape).end(), (number - 1) * repeat.group.size)
+    invariant every sample: Sample {
+      if is_guided(sample, value_of) and (old self).is_on_way_to(sample) {
+        sample.after_groups(repeat, 1, used, prefix, (old self).cursor())
+          == if @is_on_way_to(sample) {
+            sample.after_groups(repeat, number, used, prefix, @cursor())
+          } else {
+            none
+          }
+      }
+    }
+
     @block(repeat.group, "{prefix}{repeat.name}[{number}].", value_of)
   }
 
@@ -73,6 +157,17 @@ fn Walk.overlay(
   value_of: fn(Place) -> Value fails Problem,
 ) fails Problem {
   from overlay
+  proved require Item.overlay(overlay).is_sound()
+
+  claim (old @shape).leads_to(@shape)
+  claim if succeeds {
+    @scope == old @scope and @shape.end() == after((old @shape).end(), :overlay(overlay))
+  }
+
+  claim every sample: Sample {
+    expected = sample.after_item(:overlay(overlay), prefix, (old self).cursor())
+    @went_as(expected, old self, succeeds, sample, value_of)
+  }
 
   place = @place_of(overlay.type_code)
   code = value_of(place)
@@ -92,4 +187,39 @@ fn is_for(reading: Reading, code: Value) -> Bool {
 fn Walk.place_of(self, control: Control) -> read Place {
   position = @scope.get(control) else panic("the parser only refers to a field that's in scope")
   @shape.places.get(position) else panic("a field that's in scope has a place")
+}
+
+// Whether each value that `value_of` gives is the one that the sample's record has there.
+pub spec fn is_guided(sample: Sample, value_of: fn(Place) -> Value fails Problem) -> Bool {
+  every place in sample.shape.places {
+    if value_of(place) returns value { sample.value_at(place) == value }
+  }
+}
+
+pub spec fn is_turned_away(sample: Sample, value_of: fn(Place) -> Value fails Problem) -> Bool {
+  // Only in an `if` does `fails` leave out a call that never returns.
+  not every place in sample.shape.places {
+    if value_of(place) fails _ { false }
+  }
+}
+
+spec fn Walk.cursor(self) -> Cursor {
+  Cursor { next: @shape.places.size, scope: @scope, position: @shape.end() }
+}
+
+spec fn Walk.is_on_way_to(self, sample: Sample) -> Bool { @shape.leads_to(sample.shape) }
+
+// Whether a walk that began as `before` has kept to the sample just if the layout says that it has.
+// `expected` is what the sample says of the part that was walked.
+spec fn Walk.went_as(
+  self,
+  expected: Int?,
+  before: Walk,
+  has_succeeded: Bool,
+  sample: Sample,
+  value_of: fn(Place) -> Value fails Problem,
+) -> Bool {
+  if not (is_guided(sample, value_of) and before.is_on_way_to(sample)) { return true }
+  if not has_succeeded { return expected is none or is_turned_away(sample, value_of) }
+  expected == if @is_on_way_to(sample) { @shape.places.size } else { none }
 }

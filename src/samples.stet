@@ -1,0 +1,134 @@
+// Says where a layout puts a record's fields, in the terms of README.md. Only claims use this.
+
+import ./formats { Value }
+import ./items { Block, Control, Item, Overlay, Repeat }
+import ./shapes { Place, Position, Shape }
+
+// A record, and a shape that it may have.
+pub data Sample { shape: Shape, record: [u8] }
+
+// How far a layout has been followed. `next` and `scope` are indexes of the shape's places.
+pub spec data Cursor { next: Int, scope: [Int], position: Position }
+
+// Whether the shape has just the fields that the layout gives this record, by its own counts and
+// type codes, with their names, formats and positions.
+pub spec fn Sample.follows(self, root: Block) -> Bool {
+  start = Cursor { next: 0, scope: [], position: Position { segment: 0, offset: 0 } }
+  @after_items(root, 0, [], start) == @shape.places.size
+    and @shape.end() == after_all(start.position, root.items)
+    and @shape.size == @record.size
+}
+
+// Follows a block from its item `first` on. Like the functions below, it returns the index of the
+// next place, or none if the shape's places aren't the ones that the layout calls for.
+pub spec fn Sample.after_items(self, block: Block, first: Int, prefix: [u8], at: Cursor) -> Int? {
+  if not 0 <= first < block.items.size { return at.next }
+
+  item = block.items[first]
+  @after_items(block, first + 1, prefix, Cursor {
+    next: try @after_item(item, prefix, at),
+    scope: if item is :field(_, _) { at.scope + [at.next] } else { at.scope },
+    position: after(at.position, item),
+  })
+}
+
+pub spec fn Sample.after_item(self, item: Item, prefix: [u8], at: Cursor) -> Int? {
+  match item {
+    :field(name, format) => {
+      place = try @shape.places.get(at.next)
+      is_right = place.name.bytes == prefix + name.bytes
+        and place.format == format
+        and place.position == at.position
+        and place.offset == @offset_of(at.position)
+
+      if is_right { at.next + 1 } else { none }
+    }
+    :filler(_) => at.next
+    :repeat(repeat) => {
+      used = try @groups_in(repeat, at)
+      if repeat.is_elastic {
+        span = try @shape.elastic.get(at.position.segment)
+        start = @offset_of(at.position)
+        if span.start != start or span.end != start + used * repeat.group.size { return none }
+      }
+
+      @after_groups(repeat, 1, used, prefix, at)
+    }
+    :overlay(overlay) => {
+      chosen = try @reading_in(overlay, at)
+      if not 0 <= chosen < overlay.readings.size { return none }
+
+      reading = overlay.readings[chosen]
+      @after_items(reading.block, 0, prefix + reading.name.bytes + ['.'], at)
+    }
+  }
+}
+
+// Follows the groups from `number` to `used`.
+pub spec fn Sample.after_groups(
+  self,
+  repeat: Repeat,
+  number: Int,
+  used: Int,
+  prefix: [u8],
+  at: Cursor,
+) -> Int? {
+  if number > used { return at.next }
+
+  @after_groups(repeat, number + 1, used, prefix, Cursor {
+    next: try @after_items(repeat.group, 0, group_prefix(prefix, repeat, number), at),
+    scope: at.scope,
+    position: plus(at.position, repeat.group.size),
+  })
+}
+
+pub spec fn group_prefix(prefix: [u8], repeat: Repeat, number: Int) -> [u8] {
+  prefix + repeat.name.bytes + ['['] + signed_decimal(number) + [']', '.']
+}
+
+pub spec fn Sample.groups_in(self, repeat: Repeat, at: Cursor) -> Int? {
+  control = repeat.count else return repeat.slots
+  count = try @value_of(control, at)
+  if count is :blank | :refused { return 0 }
+  if count is :number(number) and 0 <= number.units <= repeat.slots { number.units } else { none }
+}
+
+pub spec fn Sample.reading_in(self, overlay: Overlay, at: Cursor) -> Int? {
+  code = try @value_of(overlay.type_code, at)
+  overlay.readings.find_where(reading => {
+    reading.codes.has(code) or (reading.codes.is_empty() and code is not :damaged(_))
+  })
+}
+
+pub spec fn Sample.value_of(self, control: Control, at: Cursor) -> Value? {
+  @value_at(try @shape.places.get(try at.scope.get(control)))
+}
+
+pub spec fn Sample.value_at(self, place: Place) -> Value? {
+  if place.end() <= @record.size { place.read(@record) } else { none }
+}
+
+pub spec fn Sample.offset_of(self, position: Position) -> Int {
+  @shape.segment_start(position.segment) + position.offset
+}
+
+pub spec fn after(position: Position, item: Item) -> Position {
+  if item.is_elastic() {
+    Position { segment: position.segment + 1, offset: 0 }
+  } else {
+    plus(position, item.size())
+  }
+}
+
+pub spec fn after_all(position: Position, items: [Item]) -> Position {
+  claim if every item in items { not item.is_elastic() } {
+    result == plus(position, items.sum(item => item.size()))
+  }
+
+  last = items.last() else return position
+  after(after_all(position, items[..items.size - 1]), last)
+}
+
+pub spec fn plus(position: Position, size: Int) -> Position {
+  Position { ..position, offset: position.offset + size }
+}
