@@ -9,6 +9,7 @@ import ./src/corrections { Corrections }
 import ./src/ebcdic { space }
 import ./src/formats { Value }
 import ./src/items { Block }
+import ./src/names
 import ./src/parser
 import ./src/problems { Problem, Sizes }
 import ./src/samples { Sample }
@@ -41,6 +42,8 @@ export fn Layout.decode(self, record: [u8]) -> List<Field> fails Problem {
   claim every shape: Shape {
     if @gives(shape, record) { succeeds and shape.reads_as(record, result) }
   }
+
+  claim if succeeds { result.all_distinct(field => field.name) }
 
   @shape_of(record).read(record)
 }
@@ -114,12 +117,17 @@ fn overridden(place: Place, record: [u8], overrides: Corrections) -> Value fails
 fn Layout.shape_of(self, record: [u8]) -> Shape fails Problem {
   from self
 
-  claim if succeeds { @gives(result, record) }
+  claim if succeeds {
+    @gives(result, record) and result.places.all_distinct(place => place.name)
+  }
+
   claim every shape: Shape {
     if @gives(shape, record) { succeeds and identical(shape, result) }
   }
 
-  @measure(record, Corrections([]))
+  shape = @measure(record, Corrections([]))
+  proof names.names_are_distinct(@root, Sample { shape, record })
+  shape
 }
 
 // Whether this is the shape that the layout gives the record.

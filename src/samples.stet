@@ -1,7 +1,7 @@
 // Says where a layout puts a record's fields, in the terms of README.md. Only claims use this.
 
 import ./formats { Value }
-import ./items { Block, Control, Item, Overlay, Repeat }
+import ./items { Block, Control, Item, Overlay, Reading, Repeat }
 import ./shapes { Place, Position, Shape }
 
 // A record, and a shape that it may have.
@@ -10,12 +10,24 @@ pub data Sample { shape: Shape, record: [u8] }
 // How far a layout has been followed. `next` and `scope` are indexes of the shape's places.
 pub spec data Cursor { next: Int, scope: [Int], position: Position }
 
+pub spec fn beginning() -> Cursor {
+  Cursor { next: 0, scope: [], position: Position { segment: 0, offset: 0 } }
+}
+
+pub spec fn Cursor.past_item(self, item: Item, next: Int) -> Cursor {
+  scope = if item is :field(_, _) { @scope + [@next] } else { @scope }
+  Cursor { next, scope, position: after(@position, item) }
+}
+
+pub spec fn Cursor.past_group(self, repeat: Repeat, next: Int) -> Cursor {
+  Cursor { ..self, next, position: plus(@position, repeat.group.size) }
+}
+
 // Whether the shape has just the fields that the layout gives this record, by its own counts and
 // type codes, with their names, formats and positions.
 pub spec fn Sample.follows(self, root: Block) -> Bool {
-  start = Cursor { next: 0, scope: [], position: Position { segment: 0, offset: 0 } }
-  @after_items(root, 0, [], start) == @shape.places.size
-    and @shape.end() == after_all(start.position, root.items)
+  @after_items(root, 0, [], beginning()) == @shape.places.size
+    and @shape.end() == after_all(beginning().position, root.items)
     and @shape.size == @record.size
 }
 
@@ -25,11 +37,7 @@ pub spec fn Sample.after_items(self, block: Block, first: Int, prefix: [u8], at:
   if not 0 <= first < block.items.size { return at.next }
 
   item = block.items[first]
-  @after_items(block, first + 1, prefix, Cursor {
-    next: try @after_item(item, prefix, at),
-    scope: if item is :field(_, _) { at.scope + [at.next] } else { at.scope },
-    position: after(at.position, item),
-  })
+  @after_items(block, first + 1, prefix, at.past_item(item, try @after_item(item, prefix, at)))
 }
 
 pub spec fn Sample.after_item(self, item: Item, prefix: [u8], at: Cursor) -> Int? {
@@ -39,7 +47,7 @@ pub spec fn Sample.after_item(self, item: Item, prefix: [u8], at: Cursor) -> Int
       is_right = place.name.bytes == prefix + name.bytes
         and place.format == format
         and place.position == at.position
-        and place.offset == @offset_of(at.position)
+        and place.offset == @shape.offset_of(at.position)
 
       if is_right { at.next + 1 } else { none }
     }
@@ -48,7 +56,7 @@ pub spec fn Sample.after_item(self, item: Item, prefix: [u8], at: Cursor) -> Int
       used = try @groups_in(repeat, at)
       if repeat.is_elastic {
         span = try @shape.elastic.get(at.position.segment)
-        start = @offset_of(at.position)
+        start = @shape.offset_of(at.position)
         if span.start != start or span.end != start + used * repeat.group.size { return none }
       }
 
@@ -59,7 +67,7 @@ pub spec fn Sample.after_item(self, item: Item, prefix: [u8], at: Cursor) -> Int
       if not 0 <= chosen < overlay.readings.size { return none }
 
       reading = overlay.readings[chosen]
-      @after_items(reading.block, 0, prefix + reading.name.bytes + ['.'], at)
+      @after_items(reading.block, 0, reading_prefix(prefix, reading), at)
     }
   }
 }
@@ -75,15 +83,16 @@ pub spec fn Sample.after_groups(
 ) -> Int? {
   if number > used { return at.next }
 
-  @after_groups(repeat, number + 1, used, prefix, Cursor {
-    next: try @after_items(repeat.group, 0, group_prefix(prefix, repeat, number), at),
-    scope: at.scope,
-    position: plus(at.position, repeat.group.size),
-  })
+  next = try @after_items(repeat.group, 0, group_prefix(prefix, repeat, number), at)
+  @after_groups(repeat, number + 1, used, prefix, at.past_group(repeat, next))
 }
 
 pub spec fn group_prefix(prefix: [u8], repeat: Repeat, number: Int) -> [u8] {
   prefix + repeat.name.bytes + ['['] + signed_decimal(number) + [']', '.']
+}
+
+pub spec fn reading_prefix(prefix: [u8], reading: Reading) -> [u8] {
+  prefix + reading.name.bytes + ['.']
 }
 
 pub spec fn Sample.groups_in(self, repeat: Repeat, at: Cursor) -> Int? {
@@ -106,10 +115,6 @@ pub spec fn Sample.value_of(self, control: Control, at: Cursor) -> Value? {
 
 pub spec fn Sample.value_at(self, place: Place) -> Value? {
   if place.end() <= @record.size { place.read(@record) } else { none }
-}
-
-pub spec fn Sample.offset_of(self, position: Position) -> Int {
-  @shape.segment_start(position.segment) + position.offset
 }
 
 pub spec fn after(position: Position, item: Item) -> Position {

@@ -34,6 +34,12 @@ pub type Shape {
   claim every later in 0..@places.size {
     every earlier in 0..later { @places[earlier].end() <= @places[later].offset }
   }
+  claim every place in @places {
+    @holds(place.position, place.format.size()) and place.offset == @offset_of(place.position)
+  }
+  claim every later, span in @elastic {
+    span.end <= @size and every earlier in 0..later { @elastic[earlier].end <= span.end }
+  }
 
 pub spec fn Shape.segment_start(self, segment: Int) -> Int {
   if @elastic.get(segment - 1) is some(span) { span.end } else { 0 }
@@ -41,6 +47,17 @@ pub spec fn Shape.segment_start(self, segment: Int) -> Int {
 
 pub spec fn Shape.segment_end(self, segment: Int) -> Int {
   if @elastic.get(segment) is some(span) { span.end } else { @size }
+}
+
+pub spec fn Shape.offset_of(self, position: Position) -> Int {
+  @segment_start(position.segment) + position.offset
+}
+
+// Whether a record of this shape has `size` bytes at a position.
+pub spec fn Shape.holds(self, position: Position, size: Int) -> Bool {
+  0 <= position.segment <= @elastic.size
+    and position.offset >= 0
+    and @offset_of(position) + size <= @segment_end(position.segment)
 }
 
 // Where the next field would go.
