@@ -5,13 +5,16 @@
 // A panic would end the batch job, so every index and sum has to be proved safe.
 must only panic explicitly
 
-import ./src/corrections { Corrections }
+part proofs/census
+
+import ./src/corrections { Corrections, has_just }
 import ./src/ebcdic { space }
 import ./src/formats { Value }
 import ./src/items { Block }
 import ./src/names
 import ./src/parser
 import ./src/problems { Problem, Sizes }
+import ./src/rules { changes_nothing, only_changes, reads_back }
 import ./src/samples { Sample }
 import ./src/shapes { Field, Place, Shape }
 import ./src/walk { is_guided, is_turned_away }
@@ -78,10 +81,25 @@ export fn Layout.encode(self, record: [u8], corrections: [Field]) -> List<u8> fa
 // even decode. Nothing moves, and the bytes that are there are read as the corrections say.
 export fn Layout.repair(self, record: [u8], corrections: [Field]) -> List<u8> fails Problem {
   claim if succeeds { result.size == record.size }
+  claim if @decode(record) returns fields and changes_nothing(corrections, fields) {
+    succeeds and result == record
+  }
+
+  claim if succeeds and @decode(result) returns fields { reads_back(corrections, fields) }
+  claim if succeeds {
+    any shape: Shape {
+      @gives(shape, result) and only_changes(corrections, shape, record, result)
+    }
+  }
 
   changes = Corrections(corrections)
+  proof unchanged_overrides(record, corrections, changes)
+  shape = @measure(record, changes)
   var repaired = copy record
-  changes.apply(@measure(record, changes), edit repaired)
+  changes.apply(shape, edit repaired)
+  proof overrides_come_true(record, changes, shape, repaired)
+  prove @gives(shape, repaired)
+  proof corrections_read_back(corrections, changes, shape, record, repaired)
   repaired
 }
 

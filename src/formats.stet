@@ -116,16 +116,25 @@ pub fn Format.write(self, edit bytes: [u8], value: Value) fails Misfit {
   }
 
   claim if @bytes_for(value) returns _ { succeeds }
+  claim if succeeds and @as_corrected(@read(old bytes), value) returns new { @read(bytes) == new }
 
   current = @read(bytes)
-  if current == value or current.is_same_number(value) { return }
+  if current.is_already(value) { return }
 
   replacement = @bytes_for(value)
   if @read(replacement) != current { bytes.copy_from(replacement) }
 }
 
+// Returns what a field that reads as `current` will read as once it's given `value`.
+pub fn Format.as_corrected(self, current: Value, value: Value) -> Value fails Misfit {
+  // This writes nothing, so it doesn't matter if a number would be written as a refusal.
+  if current.is_already(value) { current } else { @as_stored(value) }
+}
+
+fn Value.is_already(self, value: Value) -> Bool { self == value or @is_same_number(value) }
+
 // Whether both are numbers that are worth the same, as 12.5 and 12.50 are.
-pub fn Value.is_same_number(self, other: Value) -> Bool {
+fn Value.is_same_number(self, other: Value) -> Bool {
   self is :number(own)
     and other is :number(number)
     and own.has_valid_places()
@@ -182,7 +191,7 @@ pub fn Format.bytes_for(self, value: Value) -> List<u8> fails Misfit {
 }
 
 // Returns what the field would read as if `value` were written to it.
-pub fn Format.as_stored(self, value: Value) -> Value fails Misfit { @read(@bytes_for(value)) }
+fn Format.as_stored(self, value: Value) -> Value fails Misfit { @read(@bytes_for(value)) }
 
 // Returns what the field reads as if it already holds `value`. A mark that's matched by its bytes
 // may stop a number from being written, but that number can still be found with another sign digit.

@@ -2,7 +2,7 @@
 
 import ./formats { Value }
 import ./items { Block, Control, Item, Overlay, Reading, Repeat }
-import ./shapes { Place, Position, Shape }
+import ./shapes { Position, Shape }
 
 // A record, and a shape that it may have.
 pub data Sample { shape: Shape, record: [u8] }
@@ -110,11 +110,8 @@ pub spec fn Sample.reading_in(self, overlay: Overlay, at: Cursor) -> Int? {
 }
 
 pub spec fn Sample.value_of(self, control: Control, at: Cursor) -> Value? {
-  @value_at(try @shape.places.get(try at.scope.get(control)))
-}
-
-pub spec fn Sample.value_at(self, place: Place) -> Value? {
-  if place.end() <= @record.size { place.read(@record) } else { none }
+  place = try @shape.places.get(try at.scope.get(control))
+  place.value_in(@record)
 }
 
 pub spec fn after(position: Position, item: Item) -> Position {

@@ -21,6 +21,16 @@ pub fn Place.read(self, record: [u8]) -> Value {
   @format.read(record[@offset..@end()])
 }
 
+// What `read` returns, or none if the record is too short.
+pub spec fn Place.value_in(self, record: [u8]) -> Value? {
+  if @end() <= record.size <= Size.max_items() and @read(record) returns value { return value }
+  none
+}
+
+pub spec fn Place.bytes(self, record: [u8]) -> [u8] {
+  if @end() <= record.size { record[@offset..@end()] } else { [] }
+}
+
 // The bytes of a repeat whose size depends on its count.
 pub data Span { start: Size, end: Size }
 
@@ -123,7 +133,7 @@ pub fn Shape.read(self, record: [u8]) -> List<Field> {
 // Whether `fields` has the name and the value of each place, in order.
 pub spec fn Shape.reads_as(self, record: [u8], fields: [Field]) -> Bool {
   record.size == @size and fields.size == @places.size and every i, place in @places {
-    fields[i].name == place.name.bytes and fields[i].value == place.read(record)
+    fields[i].name == place.name.bytes and place.value_in(record) == fields[i].value
   }
 }
 
@@ -135,6 +145,10 @@ pub fn Shape.write(self, edit record: [u8], values: Map<Text, Value>) fails Prob
     every place in @places {
       if values.get(place.name) is some(value) { place.read(record).says(value) }
     }
+  }
+
+  claim if succeeds {
+    every place in @places { place.is_written(old record, record, values) }
   }
 
   // It only fails if one of the values is refused.
@@ -155,7 +169,15 @@ pub fn Shape.write(self, edit record: [u8], values: Map<Text, Value>) fails Prob
     succeeds and record == old record
   }
 
-  for place in @places {
+  for i, place in @places {
+    invariant record.size == @size
+    invariant every done in @places[..i] { done.is_written(old record, record, values) }
+    invariant every done in @places[..i] {
+      if values.get(done.name) is some(value) { done.read(record).says(value) }
+    }
+
+    invariant every left in @places[i..] { left.bytes(record) == left.bytes(old record) }
+
     value = values.get(place.name) else continue
     place.format.write(edit record[place.offset..place.end()], value) catch reason {
       fail :bad_value(BadValue { field: place.name, reason })
@@ -163,6 +185,15 @@ pub fn Shape.write(self, edit record: [u8], values: Map<Text, Value>) fails Prob
   }
 }
 
-spec fn Place.is_changed(self, record: [u8], values: Map<Text, Value>) -> Bool {
-  @end() <= record.size and values.get(@name) is some(value) and value != @read(record)
+pub spec fn Place.is_changed(self, record: [u8], values: Map<Text, Value>) -> Bool {
+  values.get(@name) is some(value) and @value_in(record) != value
+}
+
+// Whether the field reads as `as_corrected` foretold, or has kept its bytes if it had no value.
+pub spec fn Place.is_written(self, before: [u8], after: [u8], values: Map<Text, Value>) -> Bool {
+  value = values.get(@name) else return @bytes(after) == @bytes(before)
+  if not (@value_in(after) is some(found) and found.says(value)) { return false }
+  if @value_in(before) is some(current) and @format.as_corrected(current, value) returns foretold {
+    @value_in(after) == foretold
+  }
 }

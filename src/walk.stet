@@ -192,8 +192,13 @@ fn Walk.place_of(self, control: Control) -> read Place {
 // Whether each value that `value_of` gives is the one that the sample's record has there.
 pub spec fn is_guided(sample: Sample, value_of: fn(Place) -> Value fails Problem) -> Bool {
   every place in sample.shape.places {
-    if value_of(place) returns value { sample.value_at(place) == value }
+    if answer_for(place, value_of) returns some(value) { place.value_in(sample.record) == value }
   }
+}
+
+// This is ordinary code, so that a proof knows that the calls inside `value_of` have returned.
+fn answer_for(place: Place, value_of: fn(Place) -> Value fails Problem) -> Value? {
+  value_of(place) catch _ { return none }
 }
 
 pub spec fn is_turned_away(sample: Sample, value_of: fn(Place) -> Value fails Problem) -> Bool {
