@@ -15,7 +15,7 @@ import ./src/names
 import ./src/parser
 import ./src/problems { Problem, Sizes }
 import ./src/rules { changes_nothing, only_changes, reads_back }
-import ./src/samples { Sample }
+import ./src/samples { Sample, sample_of }
 import ./src/shapes { Field, Place, Shape }
 import ./src/walk { is_guided, is_turned_away }
 
@@ -109,7 +109,7 @@ fn Layout.measure(self, record: [u8], overrides: Corrections) -> Shape fails Pro
 
   claim if succeeds { result.size == record.size }
   claim every sample: Sample {
-    if sample.record.size == record.size
+    if sample.shape.size == record.size
         and is_guided(sample, place => overridden(place, record, overrides)) {
       if succeeds {
         sample.follows(@root) == identical(sample.shape, result)
@@ -144,13 +144,13 @@ fn Layout.shape_of(self, record: [u8]) -> Shape fails Problem {
   }
 
   shape = @measure(record, Corrections([]))
-  proof names.names_are_distinct(@root, Sample { shape, record })
+  proof names.names_are_distinct(@root, sample_of(shape, record))
   shape
 }
 
 // Whether this is the shape that the layout gives the record.
 spec fn Layout.gives(self, shape: Shape, record: [u8]) -> Bool {
-  Sample { shape, record }.follows(@root)
+  shape.size == record.size and sample_of(shape, record).follows(@root)
 }
 
 // A count or a type code is read before the record is known to be long enough, so this may be none.

@@ -10,7 +10,7 @@ proof fn overrides_come_true(
 ) {
   require record.size <= Size.max_items(), changes.are_made(shape, record, repaired)
 
-  claim is_guided(Sample { shape, record: repaired }, place => overridden(place, record, changes))
+  claim is_guided(sample_of(shape, repaired), place => overridden(place, record, changes))
 
   prove every place in shape.places {
     if overridden(place, record, changes) returns value { place.value_in(repaired) == value }
@@ -40,9 +40,9 @@ proof fn unchanged_overrides(record: List<u8>, corrections: List<Field>, changes
         and fields.all_distinct(field => field.name)
         and changes_nothing(corrections, fields) {
       changes.are_held(shape, record)
-        and is_guided(Sample { shape, record }, place => overridden(place, record, changes))
+        and is_guided(sample_of(shape, record), place => overridden(place, record, changes))
         and not is_turned_away(
-          Sample { shape, record },
+          sample_of(shape, record),
           place => overridden(place, record, changes),
         )
     }

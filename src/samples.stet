@@ -4,8 +4,12 @@ import ./formats { Value }
 import ./items { Block, Control, Item, Overlay, Reading, Repeat }
 import ./shapes { Position, Shape }
 
-// A record, and a shape that it may have.
-pub data Sample { shape: Shape, record: [u8] }
+// A shape that a record may have, and what each of its places reads as.
+pub spec data Sample { shape: Shape, values: [Value?] }
+
+pub spec fn sample_of(shape: Shape, record: [u8]) -> Sample {
+  Sample { shape, values: shape.places.map(place => place.value_in(record)) }
+}
 
 // How far a layout has been followed. `next` and `scope` are indexes of the shape's places.
 pub spec data Cursor { next: Int, scope: [Int], position: Position }
@@ -23,12 +27,11 @@ pub spec fn Cursor.past_group(self, repeat: Repeat, next: Int) -> Cursor {
   Cursor { ..self, next, position: plus(@position, repeat.group.size) }
 }
 
-// Whether the shape has just the fields that the layout gives this record, by its own counts and
+// Whether the shape has just the fields that the layout calls for, by the sample's counts and
 // type codes, with their names, formats and positions.
 pub spec fn Sample.follows(self, root: Block) -> Bool {
   @after_items(root, 0, [], beginning()) == @shape.places.size
     and @shape.end() == after_all(beginning().position, root.items)
-    and @shape.size == @record.size
 }
 
 // Follows a block from its item `first` on. Like the functions below, it returns the index of the
@@ -110,8 +113,7 @@ pub spec fn Sample.reading_in(self, overlay: Overlay, at: Cursor) -> Int? {
 }
 
 pub spec fn Sample.value_of(self, control: Control, at: Cursor) -> Value? {
-  place = try @shape.places.get(try at.scope.get(control))
-  place.value_in(@record)
+  try @values.get(try at.scope.get(control))
 }
 
 pub spec fn after(position: Position, item: Item) -> Position {

@@ -107,9 +107,18 @@ pub fn Shape.mark_elastic(edit self, start: Size) { @elastic.push(Span { start, 
 // dropped from the end of a repeat, or added there as spaces.
 pub fn Shape.move_to(self, other: Shape, record: [u8]) -> List<u8> {
   claim result.size == other.size
+  claim if record.size == @size and other.elastic.size == @elastic.size {
+    every position: Position { @has_moved(position, record, other, result) }
+  }
 
   var moved = List<u8>(), at = 0
   for i, span in @elastic {
+    invariant i <= other.elastic.size
+    invariant at == @segment_start(i) and moved.size == other.segment_start(i)
+    invariant every position: Position {
+      if position.segment < i { @has_moved(position, record, other, moved) }
+    }
+
     target = other.elastic.get(i) else panic("both shapes have each elastic repeat")
     moved.extend(record.slice(at, span.end) else panic("spans are in order"))
     moved.truncate(target.end)
@@ -120,6 +129,20 @@ pub fn Shape.move_to(self, other: Shape, record: [u8]) -> List<u8> {
   moved.extend(record.slice(at, record.size) else panic("spans are inside the record"))
   if moved.size != other.size { panic("only elastic repeats change a record's size") }
   moved
+}
+
+// Whether `moved` has this shape's byte at a position, or a space if only the other shape has one.
+pub spec fn Shape.has_moved(
+  self,
+  position: Position,
+  record: [u8],
+  other: Shape,
+  moved: [u8],
+) -> Bool {
+  if not other.holds(position, 1) { return true }
+
+  byte = moved.get(other.offset_of(position)) else return false
+  if @holds(position, 1) { record.get(@offset_of(position)) == byte } else { byte == 0x40 }
 }
 
 pub fn Shape.read(self, record: [u8]) -> List<Field> {

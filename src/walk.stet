@@ -18,13 +18,14 @@ pub fn shape_of(root: Block, value_of: fn(Place) -> Value fails Problem) -> Shap
   claim every sample: Sample {
     if is_guided(sample, value_of) {
       if succeeds {
-        sample.follows(root)
-          == (identical(sample.shape, result) and result.size == sample.record.size)
+        sample.follows(root) == identical(sample.shape, result)
       } else {
         not sample.follows(root) or is_turned_away(sample, value_of)
       }
     }
   }
+
+  claim if succeeds { sample_by(result, value_of).follows(root) }
 
   var walk = Walk { shape: Shape.new() }
   walk.block(root, "", value_of)
@@ -189,11 +190,20 @@ fn Walk.place_of(self, control: Control) -> read Place {
   @shape.places.get(position) else panic("a field that's in scope has a place")
 }
 
-// Whether each value that `value_of` gives is the one that the sample's record has there.
+// Whether each value that `value_of` gives is the one that the sample has there.
 pub spec fn is_guided(sample: Sample, value_of: fn(Place) -> Value fails Problem) -> Bool {
-  every place in sample.shape.places {
-    if answer_for(place, value_of) returns some(value) { place.value_in(sample.record) == value }
+  sample.values.size == sample.shape.places.size and every i, place in sample.shape.places {
+    if given_for(place, value_of) is some(value) { sample.values[i] == value }
   }
+}
+
+pub spec fn sample_by(shape: Shape, value_of: fn(Place) -> Value fails Problem) -> Sample {
+  Sample { shape, values: shape.places.map(place => given_for(place, value_of)) }
+}
+
+spec fn given_for(place: Place, value_of: fn(Place) -> Value fails Problem) -> Value? {
+  if answer_for(place, value_of) returns some(value) { return value }
+  none
 }
 
 // This is ordinary code, so that a proof knows that the calls inside `value_of` have returned.
