@@ -14,10 +14,12 @@ import ./src/items { Block }
 import ./src/names
 import ./src/parser
 import ./src/problems { Problem, Sizes }
-import ./src/rules { changes_nothing, only_changes, reads_back }
+import ./src/rules {
+  changes_nothing, invents_nothing, is_given_anew, keeps_other_bytes, only_changes, reads_back,
+}
 import ./src/samples { Sample, sample_of }
-import ./src/shapes { Field, Place, Shape }
-import ./src/walk { is_guided, is_turned_away }
+import ./src/shapes { Field, Place, Position, Shape }
+import ./src/walk { is_guided, is_turned_away, sample_by }
 
 // A mistake in a layout's description. Lines and columns count from 1.
 pub data LayoutError { line: Int, column: Int, message: Text }
@@ -56,25 +58,89 @@ export fn Layout.decode(self, record: [u8]) -> List<Field> fails Problem {
 //
 // If a corrected count or type code adds fields, each of those needs a correction too.
 export fn Layout.encode(self, record: [u8], corrections: [Field]) -> List<u8> fails Problem {
+  claim if @decode(record) returns fields and changes_nothing(corrections, fields) {
+    succeeds and result == record
+  }
+
+  claim if succeeds and @decode(record) returns found and @decode(result) returns fields {
+    reads_back(corrections, fields) and invents_nothing(corrections, found, fields)
+  }
+
+  claim if succeeds {
+    any before: Shape, after: Shape {
+      @gives(before, record)
+        and @gives(after, result)
+        and keeps_other_bytes(corrections, before, record, after, result)
+    }
+  }
+
   before = @shape_of(record)
   changes = Corrections(corrections)
   old_places = Map.of(before.places, place => (place.name[..], place))
+  prove is_index(old_places, before)
+  proof unchanged_plans(record, corrections, changes, before, old_places)
 
-  after = walk.shape_of(@root, place => {
-    current = if old_places.get(place.name) is some(was) { read_control(was, record) } else { none }
-    changes.value_for(place, current) else current else fail :missing_value(place.name)
-  })
+  after = walk.shape_of(@root, place => planned(place, record, old_places, changes))
+  proof names.names_decide_places(
+    @root,
+    sample_of(before, record),
+    sample_by(after, place => planned(place, record, old_places, changes)),
+  )
+  prove before.elastic.size == after.elastic.size and are_aligned(before, after)
 
-  // A new field's bytes are leftovers, which mustn't pass for an answer.
   var corrected = before.move_to(after, record)
-  for place in after.places {
-    if old_places.has(place.name) { continue }
-    if not changes.has(place.name) { fail :missing_value(place.name) }
-    corrected[place.offset..place.end()].fill(space)
-  }
+  spec moved = corrected
+  clear_added_fields(after, old_places, changes, edit corrected)
+  spec cleared = corrected
+  proof nothing_moves(before, record, old_places, after, moved, cleared)
+  proof fields_are_carried(before, record, old_places, after, moved, cleared)
 
   changes.apply(after, edit corrected)
+  proof plans_come_true(record, old_places, changes, after, cleared, corrected)
+  prove @gives(after, corrected)
+  proof corrections_read_back(corrections, changes, after, cleared, corrected)
+  proof answers_are_kept(
+    before, record, old_places, corrections, changes, after, cleared, corrected,
+  )
+  proof bytes_are_kept(
+    before, record, old_places, corrections, changes, after, moved, cleared, corrected,
+  )
   corrected
+}
+
+// SPEC.md's round trip: writing back all that was decoded isn't refused, and changes no byte.
+pub proof fn round_trip(layout: Layout, record: [u8]) {
+  claim if layout.decode(record) returns fields {
+    (if layout.encode(record, fields) fails _ { false })
+      and if layout.encode(record, fields) returns written { written == record }
+  }
+}
+
+type Places = Map<Str, Place>
+
+// Returns what a count or a type code will be once `encode` has made its changes.
+fn planned(place: Place, record: [u8], old_places: Places, changes: Corrections) -> Value
+    fails Problem {
+  current = if old_places.get(place.name) is some(was) { read_control(was, record) } else { none }
+  changes.value_for(place, current) else current else fail :missing_value(place.name)
+}
+
+// A new field's bytes are leftovers, which mustn't pass for an answer.
+fn clear_added_fields(shape: Shape, old_places: Places, changes: Corrections, edit record: [u8])
+    fails Problem {
+  require record.size == shape.size
+
+  claim succeeds
+    == every place in shape.places { old_places.has(place.name) or changes.has(place.name) }
+  claim if succeeds { is_cleared(shape.places, old_places, old record, record) }
+
+  for i, place in shape.places {
+    invariant is_cleared(shape.places[..i], old_places, old record, record)
+
+    if old_places.has(place.name) { continue }
+    if not changes.has(place.name) { fail :missing_value(place.name) }
+    record[place.offset..place.end()].fill(space)
+  }
 }
 
 // Like `encode`, but for a count or a type code that was keyed wrongly, so that the record may not

@@ -48,3 +48,216 @@ proof fn unchanged_overrides(record: List<u8>, corrections: List<Field>, changes
     }
   }
 }
+
+spec fn is_index(old_places: Places, shape: Shape) -> Bool {
+  (every place in shape.places {
+    old_places.get(place.name) is some(was) and identical(was, place)
+  })
+    and every name, was in old_places {
+      was.name == name and any place in shape.places { identical(was, place) }
+    }
+}
+
+spec fn are_aligned(before: Shape, after: Shape) -> Bool {
+  every was in before.places {
+    every place in after.places {
+      if was.name == place.name {
+        was.format == place.format and was.position == place.position
+      }
+    }
+  }
+}
+
+// Whether just the bytes of the places that are new have become spaces.
+spec fn is_cleared(places: [Place], old_places: Places, moved: [u8], cleared: [u8]) -> Bool {
+  cleared.size == moved.size and every at in 0..moved.size {
+    is_added = any place in places {
+      place.offset <= at < place.end() and not old_places.has(place.name)
+    }
+
+    cleared[at] == if is_added { 0x40 } else { moved[at] }
+  }
+}
+
+spec fn is_moved(before: Shape, record: [u8], after: Shape, moved: [u8]) -> Bool {
+  record.size == before.size
+    and moved.size == after.size
+    and moved.size <= Size.max_items()
+    and record.size <= Size.max_items()
+    and every position: Position { before.has_moved(position, record, after, moved) }
+}
+
+// Whether each field has the bytes that it had, or is blank if it's new.
+spec fn is_carried(record: [u8], old_places: Places, after: Shape, cleared: [u8]) -> Bool {
+  every place in after.places {
+    if old_places.get(place.name) is some(was) {
+      was.end() <= record.size
+        and place.format == was.format
+        and place.value_in(cleared) == was.value_in(record)
+    } else {
+      place.value_in(cleared) == :blank
+    }
+  }
+}
+
+proof fn unchanged_plans(
+  record: List<u8>,
+  corrections: List<Field>,
+  changes: Corrections,
+  shape: Shape,
+  old_places: Places,
+) {
+  require record.size <= Size.max_items(),
+    has_just(changes.values, corrections),
+    is_index(old_places, shape)
+
+  claim every fields: List<Field> {
+    if shape.reads_as(record, fields)
+        and fields.all_distinct(field => field.name)
+        and changes_nothing(corrections, fields) {
+      changes.are_held(shape, record)
+        and is_guided(
+          sample_of(shape, record),
+          place => planned(place, record, old_places, changes),
+        )
+        and not is_turned_away(
+          sample_of(shape, record),
+          place => planned(place, record, old_places, changes),
+        )
+    }
+  }
+}
+
+proof fn nothing_moves(
+  before: Shape,
+  record: List<u8>,
+  old_places: Places,
+  after: Shape,
+  moved: List<u8>,
+  cleared: List<u8>,
+) {
+  require is_index(old_places, before), is_moved(before, record, after, moved)
+  require is_cleared(after.places, old_places, moved, cleared)
+
+  claim if identical(before, after) { cleared == record }
+
+  if identical(before, after) {
+    prove every at in 0..record.size { moved[at] == record[at] } by {
+      segment = before.elastic.find_where(span => at < span.end) else before.elastic.size
+      prove before.has_moved(
+        Position { segment, offset: at - before.segment_start(segment) },
+        record,
+        after,
+        moved,
+      )
+    }
+  }
+}
+
+proof fn fields_are_carried(
+  before: Shape,
+  record: List<u8>,
+  old_places: Places,
+  after: Shape,
+  moved: List<u8>,
+  cleared: List<u8>,
+) {
+  require is_index(old_places, before),
+    are_aligned(before, after),
+    is_moved(before, record, after, moved)
+  require is_cleared(after.places, old_places, moved, cleared)
+
+  claim is_carried(record, old_places, after, cleared)
+
+  prove every place in after.places {
+    if old_places.get(place.name) is some(was) {
+      place.format == was.format and place.bytes(cleared) == was.bytes(record)
+    }
+  } by {
+    if old_places.get(place.name) is some(was) {
+      prove was.format == place.format and was.position == place.position
+      prove every i in 0..place.format.size() {
+        moved[place.offset + i] == record[was.offset + i]
+      } by {
+        prove before.has_moved(
+          Position { ..place.position, offset: place.position.offset + i },
+          record,
+          after,
+          moved,
+        )
+      }
+
+      prove place.bytes(cleared) == place.bytes(moved)
+    }
+  }
+
+  prove every place in after.places {
+    if not old_places.has(place.name) {
+      every byte in place.bytes(cleared) { byte == 0x40 }
+    }
+  }
+}
+
+proof fn plans_come_true(
+  record: List<u8>,
+  old_places: Places,
+  changes: Corrections,
+  after: Shape,
+  cleared: List<u8>,
+  corrected: List<u8>,
+) {
+  require record.size <= Size.max_items(), cleared.size <= Size.max_items()
+  require is_carried(record, old_places, after, cleared),
+    changes.are_made(after, cleared, corrected)
+
+  claim is_guided(sample_of(after, corrected), place => planned(place, record, old_places, changes))
+}
+
+proof fn answers_are_kept(
+  before: Shape,
+  record: List<u8>,
+  old_places: Places,
+  corrections: List<Field>,
+  changes: Corrections,
+  after: Shape,
+  cleared: List<u8>,
+  corrected: List<u8>,
+) {
+  require is_index(old_places, before), has_just(changes.values, corrections)
+  require is_carried(record, old_places, after, cleared),
+    changes.are_made(after, cleared, corrected)
+  require every place in after.places { old_places.has(place.name) or changes.has(place.name) }
+
+  claim every found: List<Field>, fields: List<Field> {
+    if before.reads_as(record, found) and after.reads_as(corrected, fields) {
+      invents_nothing(corrections, found, fields)
+    }
+  }
+}
+
+proof fn bytes_are_kept(
+  before: Shape,
+  record: List<u8>,
+  old_places: Places,
+  corrections: List<Field>,
+  changes: Corrections,
+  after: Shape,
+  moved: List<u8>,
+  cleared: List<u8>,
+  corrected: List<u8>,
+) {
+  require is_index(old_places, before), has_just(changes.values, corrections)
+  require is_moved(before, record, after, moved),
+    is_cleared(after.places, old_places, moved, cleared)
+  require is_carried(record, old_places, after, cleared),
+    changes.are_made(after, cleared, corrected)
+  require every place in after.places { old_places.has(place.name) or changes.has(place.name) }
+
+  claim keeps_other_bytes(corrections, before, record, after, corrected)
+
+  prove every place in after.places {
+    if not old_places.has(place.name) or place.is_changed(cleared, changes.values) {
+      is_given_anew(place, corrections, before, record)
+    }
+  }
+}
