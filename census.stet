@@ -134,9 +134,7 @@ fn clear_added_fields(shape: Shape, old_places: Places, changes: Corrections, ed
     == every place in shape.places { old_places.has(place.name) or changes.has(place.name) }
   claim if succeeds { is_cleared(shape.places, old_places, old record, record) }
 
-  for i, place in shape.places {
-    invariant is_cleared(shape.places[..i], old_places, old record, record)
-
+  for place in shape.places {
     if old_places.has(place.name) { continue }
     if not changes.has(place.name) { fail :missing_value(place.name) }
     record[place.offset..place.end()].fill(space)

@@ -1,7 +1,9 @@
-// Lemmas for the claims of `encode` and `repair`.
+// Lemmas for the claims of `encode` and `repair`. In `encode`, a `record` of the shape `before` is
+// `moved` to the shape `after`, has its new fields `cleared`, and is then `corrected`.
 
 part of census
 
+// The repaired record has the counts and type codes that its shape was found by.
 proof fn overrides_come_true(
   record: List<u8>,
   changes: Corrections,
@@ -11,10 +13,6 @@ proof fn overrides_come_true(
   require record.size <= Size.max_items(), changes.are_made(shape, record, repaired)
 
   claim is_guided(sample_of(shape, repaired), place => overridden(place, record, changes))
-
-  prove every place in shape.places {
-    if overridden(place, record, changes) returns value { place.value_in(repaired) == value }
-  }
 }
 
 proof fn corrections_read_back(
@@ -32,6 +30,7 @@ proof fn corrections_read_back(
   }
 }
 
+// Corrections that change nothing give `repair` the counts and type codes that the record has.
 proof fn unchanged_overrides(record: List<u8>, corrections: List<Field>, changes: Corrections) {
   require record.size <= Size.max_items(), has_just(changes.values, corrections)
 
@@ -49,6 +48,7 @@ proof fn unchanged_overrides(record: List<u8>, corrections: List<Field>, changes
   }
 }
 
+// Whether `old_places` has just the shape's places, by name.
 spec fn is_index(old_places: Places, shape: Shape) -> Bool {
   (every place in shape.places {
     old_places.get(place.name) is some(was) and identical(was, place)
@@ -100,6 +100,7 @@ spec fn is_carried(record: [u8], old_places: Places, after: Shape, cleared: [u8]
   }
 }
 
+// Corrections that change nothing give `encode` the counts and type codes that the record has.
 proof fn unchanged_plans(
   record: List<u8>,
   corrections: List<Field>,
@@ -175,7 +176,6 @@ proof fn fields_are_carried(
     }
   } by {
     if old_places.get(place.name) is some(was) {
-      prove was.format == place.format and was.position == place.position
       prove every i in 0..place.format.size() {
         moved[place.offset + i] == record[was.offset + i]
       } by {
@@ -186,18 +186,11 @@ proof fn fields_are_carried(
           moved,
         )
       }
-
-      prove place.bytes(cleared) == place.bytes(moved)
-    }
-  }
-
-  prove every place in after.places {
-    if not old_places.has(place.name) {
-      every byte in place.bytes(cleared) { byte == 0x40 }
     }
   }
 }
 
+// The corrected record has the counts and type codes that its shape was found by.
 proof fn plans_come_true(
   record: List<u8>,
   old_places: Places,

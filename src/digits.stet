@@ -68,7 +68,6 @@ pub fn Picture.write(self, units: Int) -> List<u8> {
   magnitude = units.abs()
   sign = if not @is_signed { no_sign } else if units < 0 { minus } else { plus }
 
-  prove magnitude / 10 < @storage.radix.power(@size() - 1) by { has_room(self) }
   var bytes = @storage.write_leading(magnitude / 10, @size() - 1)
   bytes.push(@storage.last_byte(magnitude % 10, sign))
   bytes
@@ -220,8 +219,4 @@ proof fn spelling_has_its_value(storage: Storage, number: Int, size: Int) {
   if size > 0 {
     spelling_has_its_value(storage, number / storage.radix, size - 1)
   }
-}
-
-proof fn has_room(picture: Picture) {
-  claim Int(10).power(picture.digits) <= 10 * picture.storage.radix.power(picture.size() - 1)
 }

@@ -35,11 +35,7 @@ pub fn CodePage.write(self, text: Str) -> List<u8>? {
 
   chars = text.char_list()
   var bytes = List<u8>()
-  for at, char in chars {
-    invariant bytes.size == at
-
-    bytes.push(space + u8(try @chars().find(char)))
-  }
+  for char in chars { bytes.push(space + u8(try @chars().find(char))) }
 
   bytes
 }

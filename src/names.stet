@@ -133,7 +133,6 @@ proof fn names_in_item(item: Item, prefix: [u8], pick: Pick) {
     :filler(_) => {}
     :repeat(repeat) => {
       names_in_groups(repeat, 1, pick.sample.groups_in(repeat, pick.at) else 0, prefix, pick)
-      finds_word(pick.name(), prefix, repeat.name.bytes, ['['])
     }
     :overlay(overlay) => if pick.sample.reading_in(overlay, pick.at) is some(chosen) {
       prove item.names()[chosen] == overlay.readings[chosen].name
@@ -150,7 +149,6 @@ proof fn names_in_reading(reading: Reading, prefix: [u8], pick: Pick) {
   claim appears_at(pick.name(), prefix, 0) and word_after(pick.name(), prefix) == reading.name.bytes
 
   names_in_items(reading.block, 0, reading_prefix(prefix, reading), pick)
-  finds_word(pick.name(), prefix, reading.name.bytes, ['.'])
 }
 
 proof fn names_in_groups(repeat: Repeat, number: Int, used: Int, prefix: [u8], pick: Pick) {
@@ -183,7 +181,6 @@ proof fn names_in_group(repeat: Repeat, number: Int, prefix: [u8], pick: Pick) {
 
   names_in_items(repeat.group, 0, group_prefix(prefix, repeat, number), pick)
   finds_word(pick.name(), stem, signed_decimal(number), [']', '.'])
-  int_reads_back(number, 0)
 }
 
 // The rest follow two samples in step. Two places with one name can't be in different parts.
@@ -202,6 +199,7 @@ proof fn items_agree(block: Block, first: Int, prefix: [u8], a: Pick, b: Pick) {
     names_in_items(block, first + 1, prefix, later_a)
   }
 
+  // The same goes for `b`, so both are in this item or neither is.
   if b.is_in_item(item, prefix) {
     names_in_item(item, prefix, b)
   } else {

@@ -52,7 +52,6 @@ fn Parser.block(edit self) -> Block fails ParseError {
   var block = Block { items: [], size: 0 }, names = Set<Text>()
   outer_scope = @scope.size
   while @input.skip_to_token() is some(next) and next != '}' {
-    invariant block.is_sound() and @depth == old @depth and (@depth == 0 or block.is_rigid())
     invariant every item in block.items {
       every name in item.names() { names.has(name) }
     }

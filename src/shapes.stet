@@ -113,7 +113,6 @@ pub fn Shape.move_to(self, other: Shape, record: [u8]) -> List<u8> {
 
   var moved = List<u8>(), at = 0
   for i, span in @elastic {
-    invariant i <= other.elastic.size
     invariant at == @segment_start(i) and moved.size == other.segment_start(i)
     invariant every position: Position {
       if position.segment < i { @has_moved(position, record, other, moved) }

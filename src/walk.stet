@@ -49,7 +49,6 @@ fn Walk.block(edit self, block: Block, prefix: Str, value_of: fn(Place) -> Value
 
   outer_scope = @scope.size
   for i, item in block.items {
-    invariant (old @shape).leads_to(@shape) and (old @scope).is_prefix_of(@scope)
     invariant @shape.end() == after_all((old @shape).end(), block.items[..i])
     invariant every sample: Sample {
       if is_guided(sample, value_of) and (old self).is_on_way_to(sample) {
