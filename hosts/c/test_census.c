@@ -155,7 +155,7 @@ static void test_a_code_page_agrees_with_iconv(const char *number) {
   census_drop_Layout(&layout);
 }
 
-static void test_the_largest_record(void) {
+static void *try_the_largest_record(void *unused) {
   static uint8_t bytes[census_max_record_size];
   for (size_t i = 0; i < sizeof bytes; i++) bytes[i] = (uint8_t)(i * 7);
   memcpy(bytes, "\x32\x75\x7F", 3);
@@ -175,6 +175,16 @@ static void test_the_largest_record(void) {
   layout = parse(description);
   expect_round_trip(&layout, full, 32760);
   census_drop_Layout(&layout);
+  return unused;
+}
+
+// The thread has just the stack that README.md asks for.
+static void test_the_largest_record(void) {
+  pthread_attr_t attributes;
+  pthread_t thread;
+  EXPECT(!pthread_attr_init(&attributes) && !pthread_attr_setstacksize(&attributes, 2 << 20));
+  EXPECT(!pthread_create(&thread, &attributes, try_the_largest_record, NULL) && !pthread_join(thread, NULL));
+  pthread_attr_destroy(&attributes);
 }
 
 static void *correct_many_farms(void *layout) {
