@@ -25,6 +25,9 @@ const no_sign = 0xF
 pub fn Picture.size(self) -> Int {
   claim 1 <= result <= @digits
 
+  // A packed number has half a byte for each digit, and half a byte for its sign.
+  claim result == if @storage == :packed { (@digits + 1).ceil_div(2) } else { @digits }
+
   match @storage {
     :packed => @digits / 2 + 1
     :zoned => @digits
