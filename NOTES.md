@@ -22,8 +22,8 @@
    corrected count or type code removes.
 5. Leftover bytes never turn into answers: not an unused crop slot, and not a crop's bytes read as
    livestock.
-6. A damaged record or a mistaken layout is reported. It's never guessed at, and never crashes the
-   batch job.
+6. A damaged record, a mistaken layout or a correction that makes no sense is reported. It's never
+   guessed at, and never crashes the batch job.
 7. An answer reads as refused only if it is the refusal that the layout describes.
 
 ## Other rules
@@ -46,3 +46,7 @@
 - Changing a type code to another one of the same reading keeps the reading's values.
 - Correcting a field twice in one call is refused, and so is naming one that the corrected record
   doesn't have.
+- A name that isn't UTF-8 is reported as a field that the record doesn't have, with U+FFFD for its bad
+  bytes.
+- A number whose `places` isn't from 0 to 18 is shown with an exponent, as in 125e-19, so that a
+  refused correction can be logged.

@@ -33,10 +33,13 @@ If a corrected count or type code adds fields, `encode` needs a value for each o
 `blank`, because their bytes are leftovers. `repair` instead moves nothing and reads the bytes that
 are there by the new count or code. It also takes a record that doesn't decode without the repair.
 
-A layout, a record, a name and a text can have any bytes, and a number any `units` and `places`. A
-correction is refused if its text isn't UTF-8, or its `places` isn't from 0 to 18. Running out of
-memory, or a `kind` that isn't one of the header's, aborts the process unless you make the call
-inside `census_TRY`. Give a thread that calls the library 2 MiB of stack.
+A layout and a record are each a `census_Bytes`, and a name and a text are each a `census_U8List`.
+They can have any bytes, and a number can have any `units` and `places`. A correction is refused if
+its name or text isn't UTF-8, or if its `places` isn't from 0 to 18.
+
+Running out of memory aborts the process, unless you make the call inside `census_TRY`. So does a
+`kind` that isn't one of the header's, or a broken `census_Problem` that the library didn't make.
+Give a thread that calls the library 2 MiB of stack.
 
 ## Layouts
 A layout lists a record's parts in order. examples/farm.layout is a whole one. `#` starts a comment.
@@ -69,26 +72,53 @@ A count or a type code is an earlier field of the same block or of one around it
 length prefix (RDW). Binary (COMP) fields and separate signs aren't supported.
 
 ## What's proved
-These hold for any bytes and any values, once a record's fields have been located:
-- A field of all spaces or all low values reads as blank, and one with any other byte doesn't. A zero
-  with any valid sign digit reads as zero, and never as blank or refused.
+These hold for any layout that parses, any record and any corrections.
+
+**Of `decode`, `encode` and `repair`:**
+- A record decodes just when its counts, type codes and size agree with the layout. It then has just
+  the fields that the layout gives it, each read from its own bytes, so an unused slot or another
+  reading is never read. No two of them share a name. src/samples.stet says where each field lies.
+- Writing back the decoded values, or any of them, succeeds and returns the record's own bytes.
+- A record that `encode` or `repair` returns decodes, and each correction reads back from it, apart
+  from a number's trailing zeros and a text's trailing spaces. So nothing is clipped or rounded, and
+  a blank, a refusal and a zero stay distinct.
+- After `encode`, each field that wasn't corrected was there before, with the same value. So leftover
+  bytes never become an answer, whatever happens to a count or a type code.
+- `encode` and `repair` only change the bytes of fields that are added or given other values, so
+  filler and the other fields' sign digits stay. If `encode` resizes an `up to`, the bytes after it
+  move unchanged, and a group that's added has spaces for filler.
+
+**Of one field:**
+- All spaces or all low values read as blank, and a field with any other byte doesn't.
+- A number that's in its picture reads as that number, at the picture's places, with any valid sign
+  digit and with any leading spaces if it's zoned, unless it matches the field's mark. No other bytes
+  read as a number. A zero is never blank or refused.
+- Text is damaged just when it has a control code before its padding, unless it matches the mark.
 - A field reads as refused just when it has a mark and matches it, by bytes or by value as the parser
   chose. Any other bytes read as they would with no mark.
-- A value that's written reads back as that value, apart from a number's trailing zeros and a text's
-  trailing spaces. So nothing is clipped or rounded, and a blank, a refusal and a zero stay distinct.
-- A number that fits its picture is accepted, unless the bytes for it would match the field's mark
-  for a refusal. A field that already reads as that number accepts it even then, and keeps its bytes.
-- Writing back the values that were read succeeds, and changes no byte. Otherwise only the bytes of
-  the fields that were given other values change.
+- A number that fits its picture, with `places` from 0 to 18, is accepted, unless the bytes for it
+  would match the field's mark. A field that already reads as that number accepts it even then, and
+  keeps its bytes.
 
 No index or sum in the library's own code can go out of range.
 
-**Only tested:** parsing layouts, locating fields by counts and type codes, matching corrections to
-them by name, resizing a record, and demanding values for added fields. So the round trip through
-`decode` and `encode` as a whole is tested, against a model that makes up layouts and records. Also
-only tested are a mark's bytes and the choice of how it's matched (against the same layout with no
-mark), which bytes count as damaged, numbers with leading spaces, that text which fits is accepted,
-the code pages (against iconv) and the C caller. No real census file was available to test with.
+**Where the proofs stop.** They start from the parsed layout. Of the parser, it's only proved that
+names are distinct, that inner blocks' sizes add up, and that `up to` is at the top level. They're
+about calls that return, and don't rule out the checks below or a lack of memory or stack.
+
+**Only tested:**
+- That the parser reads a description as this page says, including which field a count or a type
+  code names. tests/model.tests makes up layouts with every kind of part, and compares records byte
+  for byte with its own.
+- That `encode` and `repair` accept a correction that changes something and ought to be accepted,
+  including text that fits. Also which problem is reported, and which sign digit a correction writes.
+- A mark's bytes and the choice of how it's matched (against the same layout with no mark).
+- Which characters a text's bytes are (against iconv), and that a number which mixes spaces and low
+  values is damaged.
+- That no layout, name, text or `places` aborts a C caller, and that threads can share a layout.
+- `census_Number_parse`, `census_Number_to_text` and the C caller.
+
+No real census file was available to test with.
 
 **Checked at run time:** that the parser and the code that follows a layout agree on its fields and
-sizes. If they didn't, the call would stop.
+sizes, and that a resized record has the size that it should. If they didn't, the call would stop.
