@@ -78,7 +78,7 @@ These hold for any layout that parses, any record and any corrections.
 - A record decodes just when its counts, type codes and size agree with the layout. It then has just
   the fields that the layout gives it, each read from its own bytes, so an unused slot or another
   reading is never read. No two of them share a name. src/samples.stet says where each field lies.
-- Writing back the decoded values, or any of them, succeeds and returns the record's own bytes.
+- Writing back the decoded values, or just some of them, succeeds and returns the record's own bytes.
 - A record that `encode` or `repair` returns decodes, and each correction reads back from it, apart
   from a number's trailing zeros and a text's trailing spaces. So nothing is clipped or rounded, and
   a blank, a refusal and a zero stay distinct.

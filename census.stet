@@ -159,6 +159,18 @@ export fn Layout.repair(self, record: [u8], corrections: [Field]) -> List<u8> fa
   changes = Corrections(corrections)
   proof unchanged_overrides(record, corrections, changes)
   shape = @measure(record, changes)
+
+  // Without this step, the round trip takes a long search.
+  prove if @decode(record) returns fields and changes_nothing(corrections, fields) {
+    @gives(shape, record) and changes.are_held(shape, record)
+  } by {
+    if @decode(record) returns _ {
+      prove every own: Shape {
+        if @gives(own, record) { identical(own, shape) }
+      }
+    }
+  }
+
   var repaired = copy record
   changes.apply(shape, edit repaired)
   proof overrides_come_true(record, changes, shape, repaired)
