@@ -68,6 +68,14 @@ test latin_1_mistake {
   "caf?: text 1"                                       => "1:4 expected `:`"
 }
 
+test "a comment ends at a carriage return" {
+  expect decoded("workers: zoned 99  # full time\r  refused 99\r", "f9f9") == "workers=refused"
+
+  readings = "crop when \"C\" \{ ha: packed 9 }  # arable\r herd when \"L\" \{ head: packed 9 }\n"
+  overlay = "kind: text 1 overlay by kind \{ {readings} other otherwise \{ ha: packed 9 } }"
+  expect decoded(overlay, "d3 7f") == "kind='L' herd.head=7"
+}
+
 // Reads corrections such as "area=12.5 holder='Ann'", which is how `decoded` shows them.
 fn fields_of(text: Str) -> List<Field> {
   text.words().map(word => {
