@@ -3,7 +3,7 @@
 
 import random { Rng }
 
-import /census { Layout }
+import /census { Layout, LayoutError }
 import /src/formats { Value }
 import /src/shapes { Field }
 import ./answers { Question, made_up_count, made_up_number, made_up_word, shown }
@@ -309,6 +309,34 @@ test "a record decodes to its values, and they encode to its bytes" (seed: u32) 
   expect layout.encode(farm.bytes(), farm.fields) == farm.bytes()
   expect layout.encode(farm.bytes(), []) == farm.bytes()
   expect layout.repair(farm.bytes(), farm.fields) == farm.bytes()
+}
+
+// The last is the mainframe's own, as it is once a file has been converted to UTF-8.
+const line_ends = ["\n", "\r\n", "\r", "\u{85}"]
+
+// Returns the lines as a file that has been through several editors. Some get a comment.
+fn saved(lines: [Str], edit rng: Rng) -> Text {
+  var text = ""
+  for line in lines {
+    comment = [" ", "#", `  # "filler 1 }`][rng.below(3)]
+    text.add("{line}{comment}{line_ends[rng.below(line_ends.size)]}")
+  }
+
+  text
+}
+
+test "comments and line ends don't change a layout, or where its mistake is" (seed: u32) {
+  (_, farm, _) = made_up_census(seed)
+  plain = description_of(made_up_layout(seed))
+
+  // With one word to a line, a comment can come anywhere.
+  lines = plain.words().list()
+  var rng = random.new(u64(seed) + 3)
+  description = saved(lines, edit rng)
+  expect Layout.parse(description).decode(farm.bytes()) == farm.fields
+
+  mistake = LayoutError { line: lines.size + 1, column: 3, message: "expected a name" }
+  expect Layout.parse("{description}  ?") fails mistake
 }
 
 test "one correction changes only its own field" (seed: u32) {
