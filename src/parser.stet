@@ -29,12 +29,19 @@ type Parser {
 pub fn parse(description: Str) -> Block fails ParseError {
   claim if succeeds { result.is_sound() }
 
-  var parser = Parser { input: scan.new(description, scan.Comments { line: "#" }) }
+  text = with_line_feeds(description)
+  var parser = Parser { input: scan.new(text, scan.Comments { line: "#" }) }
   if parser.eat("code_page") { parser.page = parser.code_page() }
 
   block = parser.block()
   parser.input.expect_end()
   block
+}
+
+// The scanner only ends a comment at a line feed, so any other line end would hide the next line.
+// U+0085 is what a mainframe's own becomes in UTF-8.
+fn with_line_feeds(text: Str) -> Text {
+  text.replace("\r\n", "\n").replace("\r", "\n").replace("\u{85}", "\n")
 }
 
 fn Parser.code_page(edit self) -> CodePage fails ParseError {
