@@ -76,6 +76,12 @@ test "a comment ends at a carriage return" {
   expect decoded(overlay, "d3 7f") == "kind='L' herd.head=7"
 }
 
+test "a layout may begin with a byte-order mark" {
+  expect decoded("\u{feff}# Farms\r\nworkers: zoned 9\r\n", "f7") == "workers=7"
+  expect Layout.parse("\u{feff}a text 1") fails LayoutError { line: 1, column: 3, .. }
+  expect Layout.parse("a: text 1\n\u{feff}b: text 1") fails LayoutError { line: 2, column: 1, .. }
+}
+
 // Reads corrections such as "area=12.5 holder='Ann'", which is how `decoded` shows them.
 fn fields_of(text: Str) -> List<Field> {
   text.words().map(word => {
