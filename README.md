@@ -43,8 +43,8 @@ Give a thread that calls the library 2 MiB of stack.
 
 ## Layouts
 A layout lists a record's parts in order. examples/farm.layout is a whole one. `#` starts a comment.
-A layout is UTF-8, but its comments can have any bytes. A comment runs to the end of its line, which
-is LF, CR LF, CR or the mainframe's NEL (U+0085).
+A layout is UTF-8, with or without a byte-order mark, but its comments can have any bytes. A comment
+runs to the end of its line, which is LF, CR LF, CR or the mainframe's NEL (U+0085).
 
 | Part | Meaning |
 |-|-|

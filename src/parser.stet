@@ -13,6 +13,8 @@ const name_bytes = ascii_set_where(c => c is 'a'..='z' | 'A'..='Z' | '0'..='9' |
 const number_bytes = ascii_set_where(c => c is 'a'..='z' | 'A'..='Z' | '0'..='9' | '+' | '-' | '.')
 const string_ends = ascii_set("\"\n")
 
+const byte_order_mark = "\u{feff}"
+
 // This stands for bytes of the description that weren't UTF-8. No code page has it.
 const not_utf8 = "\u{fffd}"
 
@@ -29,7 +31,7 @@ type Parser {
 pub fn parse(description: Str) -> Block fails ParseError {
   claim if succeeds { result.is_sound() }
 
-  text = with_line_feeds(description)
+  text = with_line_feeds(description.trim_prefix(byte_order_mark))
   var parser = Parser { input: scan.new(text, scan.Comments { line: "#" }) }
   if parser.eat("code_page") { parser.page = parser.code_page() }
 
