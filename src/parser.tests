@@ -89,3 +89,12 @@ test overlay_mistake {
 test "nothing comes after the default reading" {
   expect overlay_mistake(`a otherwise { filler 1 } b when "C" { filler 1 } }`).starts_with("2:26 ")
 }
+
+// This reaches the test's time limit if each code is compared with all of those before it.
+test "a type code can have a long list of codes, such as every district's" {
+  codes = List.filled_by(100_000, district => "{district}").join(", ")
+  overlay = "district: zoned 9(5) overlay by district \{ upland when {codes} \{ filler 1 }\n"
+  expect mistake_in(overlay + "}") == "none"
+  expect mistake_in(overlay + "lowland when 00042.0 \{ filler 1 } }")
+    == "2:14 this code already has a reading"
+}
