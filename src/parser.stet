@@ -184,7 +184,7 @@ fn Parser.overlay(edit self, edit names: Set<Text>) -> Overlay fails ParseError 
   (type_code, format) = @control()
   @input.expect_token("\{")
 
-  var overlay = Overlay { type_code, readings: [], size: 0 }, taken = List<Value>()
+  var overlay = Overlay { type_code, readings: [], size: 0 }, taken = Set<Value>()
   loop {
     invariant @is_new(:overlay(overlay), old self, old names, names)
 
@@ -202,8 +202,7 @@ fn Parser.overlay(edit self, edit names: Set<Text>) -> Overlay fails ParseError 
 }
 
 // Returns each code as its field would read it, so that 01 matches 1 and "C " matches "C".
-fn Parser.codes(edit self, format: Format, edit taken: List<Value>) -> List<Value>
-    fails ParseError {
+fn Parser.codes(edit self, format: Format, edit taken: Set<Value>) -> List<Value> fails ParseError {
   @expect_keyword("when")
   var codes = List<Value>()
   loop {
@@ -214,7 +213,7 @@ fn Parser.codes(edit self, format: Format, edit taken: List<Value>) -> List<Valu
       fail @input.error_at(start, "this code already has a reading")
     }
 
-    taken.push(code)
+    taken.add(code)
     codes.push(code)
     if not @input.eat_token(",") { return codes }
   }
