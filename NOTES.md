@@ -3,6 +3,9 @@
 ## Open questions about the spec
 - **How do the old files mark a refusal?** SPEC.md doesn't say, so the layout gives each field's
   mark, such as all nines. A field with no mark is never read as refused, and can't be set to it.
+- **Should quoted digits mean a number where they don't spell one?** We take them as characters. So
+  `packed 9(3) refused all "9"` looks for F9 F9, and a refusal that was keyed as 999 reads as an
+  answer, with no warning. They could instead mean the number, or be a mistake in the layout.
 - **What does a layout look like?** A COBOL copybook says neither which type code picks which
   reading nor what a refusal looks like, so layouts have a small language of their own, which keeps
   COBOL's pictures.

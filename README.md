@@ -62,7 +62,13 @@ runs to the end of its line, which is LF, CR LF, CR or the mainframe's NEL (U+00
 On a packed or zoned field, a mark in quotes or in hex means those bytes and no others, so with
 `refused "X"` (E7), F7 is still 7. A mark that's a number, or quoted digits and spaces, is matched by
 value instead, so `refused 999` matches with the sign C or F. So is any mark on a text field. A mark
-can't be something that reads as a blank or a zero.
+can't be something that reads as a blank or a zero, and one that reads as damaged only matches its
+own bytes.
+
+**If a refusal was keyed as a number, give it without quotes.** Quoted digits are characters, and are
+padded on the right, so they only spell a number where they fill a zoned field. On `packed 9(3)`,
+`refused all "9"` means F9 F9, and 99 9F is still 999. On `zoned 9(3)`, `refused "99"` means
+F9 F9 40, and 099 is still 99.
 
 A mark's bytes may be the very ones that a correction would write for some number, as "R" (D9) is for
 -9 in `zoned S9`. Nothing can tell those apart. Those bytes read as refused, and correcting the field

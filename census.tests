@@ -335,6 +335,15 @@ test "a mark that's a number or quoted digits matches with any sign digit" {
   expect decoded(nines, "f9d9") == "change=-99"
 }
 
+// Quoted digits are characters, so here they don't spell a number.
+test decoded {
+  `area: packed 9(3) refused all "9"`, "f9f9" => "area=refused"
+  `area: packed 9(3) refused all "9"`, "999f" => "area=999"
+  `area: zoned 9(3) refused "99"`, "f9f940"   => "area=refused"
+  `area: zoned 9(3) refused "99"`, "f0f9f9"   => "area=99"
+  `area: zoned 9(3) refused " 99"`, "f0f9f9"  => "area=refused"
+}
+
 test "a letter that's also a zero can't be a mark" {
   expect Layout.parse(`w: zoned 9 refused "{"`) fails LayoutError {
     message: "a refusal can't be marked by a blank or a zero",
