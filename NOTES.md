@@ -10,7 +10,15 @@
   reading nor what a refusal looks like, so layouts have a small language of their own, which keeps
   COBOL's pictures.
 - **Does a blank or refused count mean "no groups"?** We take it so. The count itself still reads as
-  blank or refused, and never as zero.
+  blank or refused, and never as zero. So crops that were keyed under a blank count in `slots` go
+  unread, with no warning, and correcting an `up to`'s count to blank or refused removes its groups.
+- **May `repair` turn leftover bytes into answers?** We take it that the caller knows the true count
+  or code, so it may, even in a record that decodes. It could instead need each field that it uncovers
+  to be named, as `encode` does.
+- **Should a layout be turned away if a real answer has its mark's bytes?** We allow it, so with
+  `packed S9 refused all "*"`, a 5 that's written as 5C reads as refused.
+- **Is `otherwise` for a blank or refused type code too?** We take it so, unless another reading names
+  it. So the bytes of a farm that gave no type are read as that reading's answers.
 - **Does a field that `encode` adds "already read as" its leftover bytes?** We take it that it doesn't.
   So it's always written afresh, and a number that would be written as the mark for a refusal is
   always turned away there. `repair` does go by the bytes that are there.
@@ -22,9 +30,9 @@
    included.
 3. A correction reads back as the value that I gave, or it's refused. It's never clipped or rounded.
 4. A correction changes no other answer and no filler, apart from the groups or the reading that a
-   corrected count or type code removes.
+   corrected count or type code removes, or that `repair` reads anew.
 5. Leftover bytes never turn into answers: not an unused crop slot, and not a crop's bytes read as
-   livestock.
+   livestock. Only `repair` reads bytes anew, by the count or type code that I give it.
 6. A damaged record, a mistaken layout or a correction that makes no sense is reported. It's never
    guessed at, and never crashes the batch job.
 7. An answer reads as refused only if it is the refusal that the layout describes.
@@ -39,7 +47,7 @@
   has a control code, other than trailing low values.
 - A damaged field doesn't stop the rest of the record from decoding, and can be corrected. A damaged
   count or type code, a count above its limit, an unlisted code or a wrong record size does stop it.
-- A quoted mark is padded with spaces on the right, and a layout's quoted text can't contain a quote.
+- A layout's quoted text can't contain a quote.
 - A correction is refused if it would read back as something else: a number or a text that would be
   written as the mark for a refusal, or an empty text.
 - A reading can be for a number that would be written as the mark, as in `when -9` with the mark "R",

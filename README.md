@@ -32,14 +32,15 @@ values too, in any order. If one is refused, none is made.
 If a corrected count or type code adds fields, `encode` needs a value for each of them, even if it's
 `blank`, because their bytes are leftovers. `repair` instead moves nothing and reads the bytes that
 are there by the new count or code. It also takes a record that doesn't decode without the repair.
+It trusts you: if you raise a count too far, an unused slot's leftovers become answers.
 
 A layout and a record are each a `census_Bytes`, and a name and a text are each a `census_U8List`.
 They can have any bytes, and a number can have any `units` and `places`. A correction is refused if
 its name or text isn't UTF-8, or if its `places` isn't from 0 to 18.
 
-Running out of memory aborts the process, unless you make the call inside `census_TRY`. So does a
-`kind` that isn't one of the header's, or a broken `census_Problem` that the library didn't make.
-Give a thread that calls the library 2 MiB of stack.
+Running out of memory or stack aborts the process, unless you make the call inside `census_TRY`. So
+does a `kind` that isn't one of the header's, or a broken `census_Problem` that the library didn't
+make. Give a thread that calls the library 2 MiB of stack.
 
 ## Layouts
 A layout lists a record's parts in order. examples/farm.layout is a whole one. `#` starts a comment.
@@ -65,10 +66,10 @@ value instead, so `refused 999` matches with the sign C or F. So is any mark on 
 can't be something that reads as a blank or a zero, and one that reads as damaged only matches its
 own bytes.
 
-**If a refusal was keyed as a number, give it without quotes.** Quoted digits are characters, and are
-padded on the right, so they only spell a number where they fill a zoned field. On `packed 9(3)`,
-`refused all "9"` means F9 F9, and 99 9F is still 999. On `zoned 9(3)`, `refused "99"` means
-F9 F9 40, and 099 is still 99.
+**If a refusal was keyed as a number, give it without quotes.** A quoted mark is characters, padded
+with spaces on the right, so digits only spell a number where they fill a zoned field. On
+`packed 9(3)`, `refused all "9"` means F9 F9, and 99 9F is still 999. On `zoned 9(3)`, `refused "99"`
+means F9 F9 40, and 099 is still 99.
 
 A mark's bytes may be the very ones that a correction would write for some number, as "R" (D9) is for
 -9 in `zoned S9`. Nothing can tell those apart. Those bytes read as refused, and correcting the field
@@ -89,8 +90,9 @@ These hold for any layout that parses, any record and any corrections.
 - A record that `encode` or `repair` returns decodes, and each correction reads back from it, apart
   from a number's trailing zeros and a text's trailing spaces. So nothing is clipped or rounded, and
   a blank, a refusal and a zero stay distinct.
-- After `encode`, each field that wasn't corrected was there before, with the same value. So leftover
-  bytes never become an answer, whatever happens to a count or a type code.
+- After `encode`, each field that wasn't corrected was there before, with the same value. So `encode`
+  never turns leftover bytes into an answer, whatever happens to a count or a type code. This isn't
+  so for `repair`.
 - `encode` and `repair` only change the bytes of fields that are added or given other values, so
   filler and the other fields' sign digits stay. If `encode` resizes an `up to`, the bytes after it
   move unchanged, and a group that's added has spaces for filler.
@@ -119,9 +121,11 @@ about calls that return, and don't rule out the checks below or a lack of memory
   for byte with its own.
 - That `encode` and `repair` accept a correction that changes something and ought to be accepted,
   including text that fits. Also which problem is reported, and which sign digit a correction writes.
+- That they keep a field's sign digit and padding when it's given its own value in another form, such
+  as 12.5 for 12.50, or a text with trailing spaces. Their proofs count that as another value.
 - A mark's bytes and the choice of how it's matched (against the same layout with no mark).
-- Which characters a text's bytes are (against iconv), and that a number which mixes spaces and low
-  values is damaged.
+- Which characters a text's bytes are (against iconv), that a text which is padded with low values is
+  read whole, and that a number which mixes spaces and low values is damaged.
 - That no layout, name, text or `places` aborts a C caller, and that threads can share a layout.
 - `census_Number_parse`, `census_Number_to_text` and the C caller.
 
