@@ -56,10 +56,12 @@ test "a layout's comments needn't be UTF-8" {
   expect Layout.parse(description).decode(bytes("c1 c2")) == fields_of("a='A' b='B'")
 }
 
-fn latin_1_mistake(description: Str) -> Text {
-  _ = Layout.parse(latin_1(description)) catch e { return "{e.line}:{e.column} {e.message}" }
+fn mistake_in(description: [u8]) -> Text {
+  _ = Layout.parse(description) catch e { return "{e.line}:{e.column} {e.message}" }
   "none"
 }
+
+fn latin_1_mistake(description: Str) -> Text { mistake_in(latin_1(description)) }
 
 test latin_1_mistake {
   `a: text 4 refused "caf?"`                           => "1:23 the text isn't UTF-8"
@@ -335,13 +337,39 @@ test "a mark that's a number or quoted digits matches with any sign digit" {
   expect decoded(nines, "f9d9") == "change=-99"
 }
 
-// Quoted digits are characters, so here they don't spell a number.
+const unclear =
+  "the mark could be a number or characters: give the number without quotes, or the bytes in hex"
+
+test "a quoted mark that could be a number or characters is a mistake" {
+  mark = each(`all "9"`, `"99"`, `" 9"`, `"999"`)
+  expect mistake_in("area: packed 9(3) refused {mark}") == "1:27 {unclear}"
+}
+
+test mistake_in {
+  `workers: zoned 9(3) refused "99"`   => "1:29 {unclear}"
+  `workers: zoned 9(3) refused "9 9"`  => "1:29 {unclear}"
+  `workers: zoned 9(3) refused "9999"` => "1:29 {unclear}"
+  `change: packed S9(3) refused "-1"`  => "1:30 {unclear}"
+  `change: zoned S99 refused "-1"`     => "1:27 {unclear}"
+  `ha: zoned 9(3)V99 refused "99.99"`  => "1:27 {unclear}"
+}
+
+// These marks can only mean one thing.
 test decoded {
-  `area: packed 9(3) refused all "9"`, "f9f9" => "area=refused"
-  `area: packed 9(3) refused all "9"`, "999f" => "area=999"
-  `area: zoned 9(3) refused "99"`, "f9f940"   => "area=refused"
-  `area: zoned 9(3) refused "99"`, "f0f9f9"   => "area=99"
-  `area: zoned 9(3) refused " 99"`, "f0f9f9"  => "area=refused"
+  `area: packed 9(3) refused 999`, "999f"           => "area=refused"
+  `area: packed 9(3) refused 999`, "999c"           => "area=refused"
+  `area: packed 9(3) refused 999`, "f9f9"           => "area=damaged:f9f9"
+  `change: zoned S99 refused hex "60F1"`, "60f1"    => "change=refused"
+  `change: zoned S99 refused hex "60F1"`, "f0d1"    => "change=-1"
+  `workers: zoned 9(3) refused " 99"`, "f0f9f9"     => "workers=refused"
+  `workers: zoned 9(3) refused " 99"`, "40f9f9"     => "workers=refused"
+  `workers: zoned 9(3) refused " 99"`, "f0f9c9"     => "workers=refused"
+  `ha: zoned 9(3)V99 refused all "9"`, "f9f9f9f9f9" => "ha=refused"
+  `ha: zoned 9(3) refused all "-"`, "606060"        => "ha=refused"
+  `ha: zoned 99 refused "9X"`, "f9e7"               => "ha=refused"
+  `ha: zoned 99 refused "9X"`, "f9f7"               => "ha=97"
+  `code: text 3 refused "99"`, "f9f940"             => "code=refused"
+  `code: text 3 refused "99"`, "f0f9f9"             => "code='099'"
 }
 
 test "a letter that's also a zero can't be a mark" {
