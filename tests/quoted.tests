@@ -1,0 +1,139 @@
+// Tries every short mark that can be quoted from digits, signs, points, spaces and a letter. What
+// each one should do comes from README.md's words.
+
+import codec
+
+import /census { Layout }
+import /src/ebcdic { CodePage }
+import /src/formats { Value }
+
+table Sample  | kind: Str      | size: Int | digits: Int {
+  zoned       | "zoned 9"      | 1         | 1
+  zoned_sign  | "zoned S99"    | 2         | 2
+  zoned_point | "zoned 99V9"   | 3         | 3
+  packed      | "packed 9"     | 1         | 1
+  packed_sign | "packed S999"  | 2         | 3
+  packed_wide | "packed 999V9" | 3         | 4
+  text        | "text 3"       | 3         | 3
+}
+
+// Returns every text of just this size that can be made from `alphabet`.
+fn texts(alphabet: Str, size: Int) -> List<Text> {
+  var found: List<Text> = [""]
+  for _ in 0..size {
+    found = found.flat_map(text => alphabet.char_list().map(c => "{text}{c}"))
+  }
+
+  found
+}
+
+fn from_hex(hex: Str) -> List<u8> { codec.from_hex(hex) else panic("bad hex") }
+
+// Returns the numbers that are made of 0, 7 and 9, with three sign digits, and with leading spaces.
+fn Sample.spellings(self) -> List<List<u8>> {
+  var found = List<List<u8>>()
+  for digits in texts("079", @digits) {
+    for sign in "cdf".chars {
+      if @kind.starts_with("packed") {
+        found.push(from_hex("{digits}{sign}".pad_start(2 * @size, '0')))
+      } else {
+        leading = digits[..@size - 1].char_list().map(digit => "f{digit}").join("")
+        last = "{sign}{digits[@size - 1..]}"
+        found.push(from_hex(leading + last))
+        if leading.starts_with("f0") { found.push(from_hex("40" + leading[2..] + last)) }
+      }
+    }
+  }
+
+  found
+}
+
+data Quoted { text: Text, is_all: Bool }
+
+fn quoted_marks(is_all: Bool) -> List<Quoted> {
+  sizes = if is_all { [1, 2][..] } else { [1, 2, 3, 4][..] }
+  sizes.flat_map(size => texts("09 +-.X", size)).map(text => Quoted { text, is_all })
+}
+
+fn Quoted.looks_like_number(self) -> Bool {
+  @text.bytes.any(byte => byte.is_digit()) and not @text.has('X')
+}
+
+// Returns the characters that the mark stands for, where `all` has room for `count` of them.
+fn Quoted.filled(self, count: Int) -> Text {
+  if @is_all and @text.size == 1 { @text.repeat(count) } else { @text }
+}
+
+// The mark begins at line 2, column 1.
+fn Quoted.layout(self, sample: Sample, page: CodePage, is_hex: Bool = false) -> Text {
+  padded = if @is_all { @text } else { @text.pad_end(sample.size) }
+  bytes = page.write(padded) else panic("not in the code page")
+  given = if is_hex { "hex \"{codec.hex(bytes)}\"" } else { "\"{@text}\"" }
+  "code_page {page.number} n: {sample.kind} refused\n{if @is_all { "all " } else { "" }}{given}"
+}
+
+fn mistake_in(description: Str) -> Text? {
+  _ = Layout.parse(description) catch e { return "{e.line}:{e.column} {e.message}" }
+  none
+}
+
+fn read(layout: Layout, bytes: [u8]) -> Value { layout.decode(bytes)[0].value }
+
+test "a quoted number that's accepted finds each refusal that was keyed so, and nothing else" {
+  sample = each(Sample.all.filter(sample => sample != :text))
+  unmarked = Layout.parse("n: {sample.kind}")
+  for mark in quoted_marks(each(false, true)).filter(mark => mark.looks_like_number()) {
+    marked = Layout.parse(mark.layout(sample, :us_canada)) catch _ { continue }
+    keyed = mark.filled(sample.digits).trim().replace(".", "").to_int()
+    expect keyed is not none
+
+    for bytes in sample.spellings() {
+      answer = read(unmarked, bytes)
+      is_refusal = answer is :number(number) and keyed == number.units
+      expect read(marked, bytes) == if is_refusal { :refused } else { answer }
+    }
+  }
+}
+
+test "a quoted number is a mistake, unless its digits reach the end of a zoned field" {
+  sample = each(Sample.all.filter(sample => sample != :text))
+  page = each(CodePage.all)
+  for mark in quoted_marks(each(false, true)).filter(mark => mark.looks_like_number()) {
+    text = mark.filled(sample.size)
+    fills_zoned = sample.kind.starts_with("zoned")
+      and text.size == sample.size
+      and text.trim_start().bytes.all(byte => byte.is_digit())
+
+    expected: Text? = if not fills_zoned {
+      "2:1 the mark could be a number or characters: give the number without quotes, or the bytes"
+        + " in hex"
+    } else if mark.is_all and mark.text.size > 1 {
+      "2:1 expected one byte after all"
+    } else if not text.has('9') {
+      "2:1 a refusal can't be marked by a blank or a zero"
+    } else {
+      none
+    }
+
+    expect mistake_in(mark.layout(sample, page)) == expected
+  }
+}
+
+test "any other quoted mark means the same as its bytes in hex" {
+  sample = each(Sample.all)
+  page = each(CodePage.all)
+  spellings = sample.spellings()
+  for mark in quoted_marks(each(false, true)) {
+    if mark.looks_like_number() and sample != :text { continue }
+
+    (quoted, in_hex) = (mark.layout(sample, page), mark.layout(sample, page, is_hex: true))
+    mistake = mistake_in(quoted)
+    expect mistake == mistake_in(in_hex)
+    if mistake is not none { continue }
+
+    (marked, twin) = (Layout.parse(quoted), Layout.parse(in_hex))
+    own = page.write(mark.filled(sample.size).pad_end(sample.size)) else panic("not in the page")
+    expect read(marked, own) == :refused
+    for bytes in spellings { expect read(marked, bytes) == read(twin, bytes) }
+  }
+}
