@@ -3,9 +3,6 @@
 ## Open questions about the spec
 - **How do the old files mark a refusal?** SPEC.md doesn't say, so the layout gives each field's
   mark, such as all nines. A field with no mark is never read as refused, and can't be set to it.
-- **Should quoted digits mean a number where they don't spell one?** We take them as characters. So
-  `packed 9(3) refused all "9"` looks for F9 F9, and a refusal that was keyed as 999 reads as an
-  answer, with no warning. They could instead mean the number, or be a mistake in the layout.
 - **What does a layout look like?** A COBOL copybook says neither which type code picks which
   reading nor what a refusal looks like, so layouts have a small language of their own, which keeps
   COBOL's pictures.
@@ -36,6 +33,8 @@
 6. A damaged record, a mistaken layout or a correction that makes no sense is reported. It's never
    guessed at, and never crashes the batch job.
 7. An answer reads as refused only if it is the refusal that the layout describes.
+8. On a packed or zoned field, a quoted mark that looks like a number is either matched by its value
+   or reported as a mistake. It never lets that refusal pass as an answer.
 
 ## Other rules
 - A number is blank if it's all spaces or all low values (0x00). Text is blank with any mix of them.

@@ -61,15 +61,20 @@ runs to the end of its line, which is LF, CR LF, CR or the mainframe's NEL (U+00
 | `overlay by kind { crop when "C", "H" { … } other otherwise { … } }` | REDEFINES, as long as its longest reading. Names are like `crop.area`. A code is a text, a number, `blank` or `refused`, and `otherwise` is optional. |
 
 On a packed or zoned field, a mark in quotes or in hex means those bytes and no others, so with
-`refused "X"` (E7), F7 is still 7. A mark that's a number, or quoted digits and spaces, is matched by
-value instead, so `refused 999` matches with the sign C or F. So is any mark on a text field. A mark
-can't be something that reads as a blank or a zero, and one that reads as damaged only matches its
-own bytes.
+`refused "X"` (E7), F7 is still 7. A quoted mark is padded with spaces on the right. A mark that's a
+number is matched by value instead, so `refused 999` matches with the sign C or F. So is any mark on
+a text field. A mark can't be something that reads as a blank or a zero, and one that reads as
+damaged only matches its own bytes.
 
-**If a refusal was keyed as a number, give it without quotes.** A quoted mark is characters, padded
-with spaces on the right, so digits only spell a number where they fill a zoned field. On
-`packed 9(3)`, `refused all "9"` means F9 F9, and 99 9F is still 999. On `zoned 9(3)`, `refused "99"`
-means F9 F9 40, and 099 is still 99.
+**If a refusal was keyed as a number, give it without quotes.** A quoted mark *looks like a number*
+if it has a digit, and nothing but digits, spaces, `+`, `-` and `.`. It could mean the number or the
+characters, so on a packed or zoned field it's a mistake in the layout, with or without `all`. In
+place of `packed 9(3) refused all "9"`, write `refused 999`, or `refused hex "F9F9"` for the
+characters.
+
+The one exception is a zoned field that reads the mark's own bytes as a number, as `zoned 9(3)` does
+with `all "9"` or `" 99"`, but not with `"99"`. That mark is matched by value. The picture places its
+point, so on `zoned 9(3)V99`, `"  999"` is 9.99.
 
 A mark's bytes may be the very ones that a correction would write for some number, as "R" (D9) is for
 -9 in `zoned S9`. Nothing can tell those apart. Those bytes read as refused, and correcting the field
@@ -124,6 +129,8 @@ about calls that return, and don't rule out the checks below or a lack of memory
 - That they keep a field's sign digit and padding when it's given its own value in another form, such
   as 12.5 for 12.50, or a text with trailing spaces. Their proofs count that as another value.
 - A mark's bytes and the choice of how it's matched (against the same layout with no mark).
+- That a quoted mark which looks like a number is either matched by value or reported as a mistake.
+  tests/quoted.tests tries each short mark that it can make of digits, spaces, signs and points.
 - Which characters a text's bytes are (against iconv), that a text which is padded with low values is
   read whole, and that a number which mixes spaces and low values is damaged.
 - That no layout, name, text or `places` aborts a C caller, and that threads can share a layout.

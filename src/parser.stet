@@ -4,7 +4,7 @@ import codec
 import scan { ParseError, Scanner }
 
 import ./digits { Picture, Storage }
-import ./ebcdic { CodePage, is_digit_or_space, space }
+import ./ebcdic { CodePage, looks_like_number, space }
 import ./formats { Format, Kind, Matching, Value, Width, max_record_size }
 import ./items { Block, Control, Item, Overlay, Reading, Repeat, is_word }
 import ./numbers { DigitCount, Number, max_digits }
@@ -17,6 +17,9 @@ const byte_order_mark = "\u{feff}"
 
 // This stands for bytes of the description that weren't UTF-8. No code page has it.
 const not_utf8 = "\u{fffd}"
+
+const unclear_mark =
+  "the mark could be a number or characters: give the number without quotes, or the bytes in hex"
 
 // COBOL has this many levels. The limit keeps the recursion here and in walk.stet shallow.
 const max_nesting = 49
@@ -301,30 +304,35 @@ fn Parser.refusal(edit self, kind: Kind) -> Format fails ParseError {
     else fail @input.error_at(start, "a refusal can't be marked by a blank or a zero")
 }
 
-// Returns the mark's bytes, and whether it's given as a number or as quoted digits and spaces.
+// Returns the mark's bytes, and whether it's a number, with or without quotes.
 fn Parser.mark(edit self, kind: Kind) -> (List<u8>, Bool) fails ParseError {
   start = @next_offset()
-  if @eat("all") {
-    is_hex = @eat("hex")
-    bytes = if is_hex { @hex() } else { @ebcdic() }
-    [byte] = bytes else fail @input.error_at(start, "expected one byte after all")
-    return (List.filled(kind.size(), byte), not is_hex and is_digit_or_space(byte))
+  is_all = @eat("all")
+  is_hex = @eat("hex")
+  if not (is_all or is_hex or @input.skip_to_token() == '"') {
+    number = @number()
+    bytes = Format.new(kind).bytes_for(number) catch misfit {
+      fail @input.error_at(start, misfit.explanation)
+    }
+
+    return (bytes, true)
   }
 
-  if @eat("hex") { return (@hex(), false) }
-  if @input.skip_to_token() == '"' {
-    var bytes = @ebcdic()
-    bytes.grow_to(kind.size(), space)
-    is_numeral = bytes.all(byte => is_digit_or_space(byte))
-    return (bytes, is_numeral)
+  given = if is_hex { @hex() } else { @ebcdic() }
+  var bytes = if is_all and given is [byte] { List.filled(kind.size(), byte) } else { copy given }
+  if not is_hex { bytes.grow_to(kind.size(), space) }
+
+  // If the characters don't spell a number here, a refusal that was keyed as one would be missed.
+  // No digit's character is valid in a packed number, so they can only spell a zoned one.
+  is_numeral = not is_hex and looks_like_number(given)
+  if is_numeral and kind is :numeric(picture) {
+    if bytes.size != picture.size() or picture.read(bytes) is none {
+      fail @input.error_at(start, unclear_mark)
+    }
   }
 
-  number = @number()
-  bytes = Format.new(kind).bytes_for(number) catch misfit {
-    fail @input.error_at(start, misfit.explanation)
-  }
-
-  (bytes, true)
+  if is_all and given.size != 1 { fail @input.error_at(start, "expected one byte after all") }
+  (bytes, is_numeral)
 }
 
 fn Parser.hex(edit self) -> List<u8> fails ParseError {

@@ -60,3 +60,6 @@ refuses "livestock.cattle: the corrections add this field" farm $original kind=t
 refuses "holder: the text isn't UTF-8" farm $original "holder=text:$(printf '\377')"
 refuses "but it needs at least" farm /dev/null
 refuses "/dev/null:1:1: expected a field" "$work/farm" /dev/null $original
+
+echo 'area: packed 9(3) refused all "9"' > "$work/nines.layout"
+refuses "nines.layout:1:27: the mark could be a number" "$work/farm" "$work/nines.layout" $original
