@@ -80,6 +80,21 @@ A mark's bytes may be the very ones that a correction would write for some numbe
 -9 in `zoned S9`. Nothing can tell those apart. Those bytes read as refused, and correcting the field
 to that number is turned away, unless it already reads as that number, as B9 does.
 
+**A blank or refused count means no groups.** Any slots that were filled under that count go unread,
+with no warning, until `repair` gives the true count.
+
+**`otherwise` takes a blank or refused type code too,** unless another reading names it. So the bytes
+of a farm that gave no type are read as that reading's answers. To keep them from being read, give
+those codes a reading that's only filler. Leave out `refused` if the code's field has no mark.
+```
+kind: text 1 refused "*"
+overlay by kind {
+  crop when "C" { ha: packed 9 }
+  unsaid when blank, refused { filler 1 }
+  other otherwise { head: packed 9 }
+}
+```
+
 A count or a type code is an earlier field of the same block or of one around it. Blocks nest up to
 49 deep, but `up to` is only allowed at the top level. A record has at most 32,760 bytes, without its
 length prefix (RDW). Binary (COMP) fields and separate signs aren't supported.

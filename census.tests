@@ -231,6 +231,21 @@ test decoded {
   with_default, "0f c1"    => "kind=0 other.note='A'"
 }
 
+fn by_kind(field: Str, unsaid: Str, hex: Str) -> Text {
+  readings = `crop when "C" { ha: packed 9 } ` + unsaid + ` other otherwise { head: packed 9 }`
+  decoded("kind: {field}  overlay by kind \{ {readings} }", hex)
+}
+
+const starred = `text 1 refused "*"`
+
+// `otherwise` takes a blank or refused type code, unless another reading names it.
+test by_kind {
+  "text 1", "", "40 7f"                                       => "kind=blank other.head=7"
+  "text 1", `unsaid when blank { filler 1 }`, "40 7f"         => "kind=blank"
+  starred, `unsaid when blank { filler 1 }`, "5c 7f"          => "kind=refused other.head=7"
+  starred, `unsaid when blank, refused { filler 1 }`, "5c 7f" => "kind=refused"
+}
+
 test "a type code with no reading is never guessed at" {
   expect decoded(overlaid, each("e7", "40") + "012fee c1") fails Problem.unknown_code("kind")
   expect decoded(with_default, "11 c1") fails Problem.unknown_code("kind")
@@ -259,6 +274,15 @@ test repaired {
   overlaid, "c3 f12cee c1", "kind='L' clerk=blank" => bytes("d3 f12cee 40")
   slotted, "7b 1faa 2fbb 3fcc", "n=2"              => bytes("c2 1faa 2fbb 3fcc")
   elastic, "f3f1 1caa2cbb ee 7a c1", "n=2"         => bytes(mixed_farm)
+}
+
+test "slots that were filled under a blank or refused count go unread until it's repaired" {
+  (field, count, said) =
+    each(("zoned 9", "40", "n=blank"), ("zoned 9 refused 9", "f9", "n=refused"))
+  counted = "n: {field}  repeat crops 2 slots counted by n \{ ha: packed 9 }"
+  expect decoded(counted, "{count} 5f 6f") == said
+  expect repaired(counted, "{count} 5f 6f", "n=2") == bytes("f2 5f 6f")
+  expect decoded(counted, "f2 5f 6f") == "n=2 crops[1].ha=5 crops[2].ha=6"
 }
 
 test "a repair has to leave a record that decodes" {
