@@ -1,25 +1,7 @@
 # Notes
 
 ## Open questions about the spec
-- **How do the old files mark a refusal?** SPEC.md doesn't say, so the layout gives each field's
-  mark, such as all nines. A field with no mark is never read as refused, and can't be set to it.
-- **What does a layout look like?** A COBOL copybook says neither which type code picks which
-  reading nor what a refusal looks like, so layouts have a small language of their own, which keeps
-  COBOL's pictures.
-- **Does a blank or refused count mean "no groups"?** We take it so. The count itself still reads as
-  blank or refused, and never as zero. So crops that were keyed under a blank count in `slots` go
-  unread, with no warning, and correcting an `up to`'s count to blank or refused removes its groups.
-- **May `repair` turn leftover bytes into answers?** We take it that the caller knows the true count
-  or code, so it may, even in a record that decodes. It could instead need each field that it uncovers
-  to be named, as `encode` does.
-- **Should a layout be turned away if a real answer has its mark's bytes?** We allow it, so with
-  `packed S9 refused all "*"`, a 5 that's written as 5C reads as refused.
-- **Is `otherwise` for a blank or refused type code too?** We take it so, unless another reading names
-  it. So the bytes of a farm that gave no type are read as that reading's answers.
-- **Does a field that `encode` adds "already read as" its leftover bytes?** We take it that it doesn't.
-  So it's always written afresh, and a number that would be written as the mark for a refusal is
-  always turned away there. `repair` does go by the bytes that are there.
-- **Which EBCDIC?** Code page 037, unless the layout names another.
+None.
 
 ## Rules that must always hold
 1. A blank, a refusal and a zero are never mistaken for each other, when read or when written.
@@ -31,12 +13,29 @@
 5. Leftover bytes never turn into answers: not an unused crop slot, and not a crop's bytes read as
    livestock. Only `repair` reads bytes anew, by the count or type code that I give it.
 6. A damaged record, a mistaken layout or a correction that makes no sense is reported. It's never
-   guessed at, and never crashes the batch job.
+   guessed at, and never crashes the batch job. For a `kind` that isn't one of the header's, or a
+   lack of memory or stack, it's enough that `census_TRY` catches it.
 7. An answer reads as refused only if it is the refusal that the layout describes.
 8. On a packed or zoned field, a quoted mark that looks like a number is either matched by its value
    or reported as a mistake. It never lets that refusal pass as an answer.
 
 ## Other rules
+- A layout is in a small language of its own, which keeps COBOL's pictures. Its text is in code page
+  037, unless it names another.
+- The layout gives each field's mark for a refusal. A field with no mark is never read as refused,
+  and can't be set to it.
+- A layout is allowed even if a real answer can have its mark's bytes. With
+  `packed S9 refused all "*"`, a 5 that's written as 5C reads as refused.
+- A blank or refused count means no groups, but itself never reads as zero. Slots that were filled
+  under it go unread, and correcting an `up to`'s count to blank or refused removes its groups.
+- `otherwise` takes a blank or refused type code too, unless another reading names it.
+- `repair` may turn leftover bytes into answers, even in a record that decodes, and the fields that
+  it uncovers needn't be named.
+- A field that `encode` adds is always written afresh, whatever its leftover bytes read as. So a
+  number that would be written as the mark is always turned away there. `repair` goes by the bytes
+  that are there.
+- `all` takes one character. With more that look like a number, as in `all "99"`, the mistake is the
+  one about quoted numbers, unless a zoned field would read those characters as a number.
 - A number is blank if it's all spaces or all low values (0x00). Text is blank with any mix of them.
 - A corrected blank is written as spaces. A corrected number gets the sign C or D, or F if its
   picture has no S.
