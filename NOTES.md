@@ -1,7 +1,13 @@
 # Notes
 
 ## Open questions about the spec
-None.
+1. Can a repeat or an overlay that's inside an unread piece put a field that's outside it at fault?
+   Today it can, if the counts and codes around it lead to it: each is in the record, and suits the
+   repeat or overlay that it's inside. So `inspect` reports a bad type code even if the record ends
+   before its overlay, as `decode` does. But nothing in the slots of a damaged count, or in the
+   readings of an unknown code, has a say, so repairing one fault can bring another to light.
+2. Should an `up to`'s count be judged if it lies after an `up to` whose count is at fault? Today it
+   isn't, since there's no telling which bytes are its own.
 
 ## Rules that must always hold
 1. A blank, a refusal and a zero are never mistaken for each other, when read or when written.
@@ -18,6 +24,11 @@ None.
 7. An answer reads as refused only if it is the refusal that the layout describes.
 8. On a packed or zoned field, a quoted mark that looks like a number is either matched by its value
    or reported as a mistake. It never lets that refusal pass as an answer.
+9. When I inspect a record, every byte of it lies in exactly one piece.
+10. A record that decodes has no problems, and its answers are exactly what decoding gives. Any other
+    record has at least one problem.
+11. No answer rests on a count or code that's at fault. However I repair just those, every other
+    answer then decodes as it was inspected.
 
 ## Other rules
 - A layout is in a small language of its own, which keeps COBOL's pictures. Its text is in code page
@@ -27,7 +38,8 @@ None.
 - A layout is allowed even if a real answer can have its mark's bytes. With
   `packed S9 refused all "*"`, a 5 that's written as 5C reads as refused.
 - A blank or refused count means no groups, but itself never reads as zero. Slots that were filled
-  under it go unread, and correcting an `up to`'s count to blank or refused removes its groups.
+  under it aren't decoded, and only `inspect` shows them, as hidden. Correcting an `up to`'s count to
+  blank or refused removes its groups.
 - `otherwise` takes a blank or refused type code too, unless another reading names it.
 - `repair` may turn leftover bytes into answers, even in a record that decodes, and the fields that
   it uncovers needn't be named.
@@ -45,6 +57,11 @@ None.
   has a control code, other than trailing low values.
 - A damaged field doesn't stop the rest of the record from decoding, and can be corrected. A damaged
   count or type code, a count above its limit, an unlisted code or a wrong record size does stop it.
+  Nothing stops `inspect`.
+- A field that's both a count and a type code is reported once by `inspect`, as the first repeat or
+  overlay that can't use it would report it.
+- If a record ends before a count or a type code that it needs, its wrong size gives the end of that
+  field as the least that it needs, in `inspect` as in `decode`.
 - A layout's quoted text can't contain a quote.
 - A correction is refused if it would read back as something else: a number or a text that would be
   written as the mark for a refusal, or an empty text.
