@@ -13,12 +13,14 @@ import ./src/formats { Value }
 import ./src/items { Block }
 import ./src/names
 import ./src/parser
+import ./src/pieces { Inspection, Pieces }
 import ./src/problems { Problem, Sizes }
 import ./src/rules {
   changes_nothing, invents_nothing, is_given_anew, keeps_other_bytes, only_changes, reads_back,
 }
 import ./src/samples { Sample, sample_of }
 import ./src/shapes { Field, Place, Position, Shape }
+import ./src/survey
 import ./src/walk { is_guided, is_turned_away, sample_by }
 
 // A mistake in a layout's description. Lines and columns count from 1.
@@ -51,6 +53,17 @@ export fn Layout.decode(self, record: [u8]) -> List<Field> fails Problem {
   claim if succeeds { result.all_distinct(field => field.name) }
 
   @shape_of(record).read(record)
+}
+
+// Says what each of a record's bytes is, and what's wrong with the record. It takes any bytes.
+export fn Layout.inspect(self, record: [u8]) -> Inspection {
+  _ = @shape_of(record) catch problem {
+    var pieces = Pieces.new()
+    pieces.add(record.size, :unread(none))
+    return Inspection { pieces: pieces.list, problems: [problem] }
+  }
+
+  survey.inspect(@root, record)
 }
 
 // Returns the record with its corrections, or fails if any of them is refused. A field that isn't

@@ -142,7 +142,7 @@ fn Walk.repeat(edit self, repeat: Repeat, prefix: Str, value_of: fn(Place) -> Va
 }
 
 // Returns none if the count makes no sense.
-fn groups_for(count: Value, slots: Width) -> Size? {
+pub fn groups_for(count: Value, slots: Width) -> Size? {
   match count {
     :blank | :refused => 0
     :number(number) if 0 <= number.units <= slots => number.units
@@ -180,7 +180,7 @@ fn Walk.overlay(
 }
 
 // A damaged code could have been any of them, so not even the default reading is for it.
-fn is_for(reading: Reading, code: Value) -> Bool {
+pub fn is_for(reading: Reading, code: Value) -> Bool {
   if reading.codes.is_empty() { code is not :damaged(_) } else { reading.codes.has(code) }
 }
 

@@ -1,0 +1,28 @@
+// What `inspect` makes of a record's bytes.
+
+import ./problems { Problem }
+import ./shapes { Field }
+
+// What a piece is. `unused` is a slot beyond its count, and `hidden` is one that has something in
+// it though its count is blank or refused. Each has the slot's name. `unread` is bytes that can't
+// be given a meaning.
+pub type Content = answer(Field) | filler | unused(Text) | hidden(Text) | unread(Text?)
+
+// A run of a record's bytes. Offsets count from 0.
+pub data Piece { offset: Size, size: Size, content: Content }
+
+// The pieces are in byte order, and each of the record's bytes is in just one.
+pub data Inspection { pieces: List<Piece>, problems: List<Problem> }
+
+// The pieces of a record's first `end` bytes.
+pub type Pieces { pub readonly list: List<Piece> = [], pub readonly end: Size = 0 }
+
+pub fn Pieces.new() -> Pieces { Pieces {} }
+
+// Makes a piece of the bytes up to `end`, if there are any.
+pub fn Pieces.add(edit self, end: Size, take content: Content) {
+  if end <= @end { return }
+
+  @list.push(Piece { offset: @end, size: end - @end, content })
+  @end = end
+}

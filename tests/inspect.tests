@@ -1,0 +1,103 @@
+// Inspects records by hand-written cases.
+
+import codec
+
+import /census { Layout }
+import /src/formats { Value }
+import /src/pieces { Content }
+import /src/problems { Problem }
+
+// Spaces only separate the fields.
+fn bytes(hex: Str) -> List<u8> { codec.from_hex(hex.replace(" ", "")) else panic("bad hex") }
+
+fn shown(value: Value) -> Text {
+  match value {
+    :blank => "blank"
+    :refused => "refused"
+    :number(number) => number.to_text()
+    :text(text) => text.utf8_lossy()
+    :damaged(raw) => "damaged:{codec.hex(raw)}"
+  }
+}
+
+fn described(content: Content) -> Text {
+  match content {
+    :answer(field) => "answer {field.name.utf8_lossy()}={shown(field.value)}"
+    :filler => "filler"
+    :unused(slot) => "unused {slot}"
+    :hidden(slot) => "hidden {slot}"
+    :unread(some(control)) => "unread {control}"
+    :unread(none) => "unread"
+  }
+}
+
+// "3+2" is the offset 3 and the size 2.
+fn pieces(description: Str, hex: Str) -> Text {
+  inspection = Layout.parse(description).inspect(bytes(hex))
+  inspection.pieces
+    .map(piece => "{piece.offset}+{piece.size} {described(piece.content)}")
+    .join("; ")
+}
+
+fn problems(description: Str, hex: Str) -> List<Problem> {
+  Layout.parse(description).inspect(bytes(hex)).problems
+}
+
+const farm = `
+  farm: zoned 99
+  kind: text 1
+  overlay by kind { crop when "C" { ha: packed 999 } stock when "L" { head: packed 9 } }
+  n: zoned 9 refused 9
+  repeat crops 2 slots counted by n { area: packed 9 }
+  filler 1
+  hands: zoned 9
+  `
+
+const stock_farm = "f4f2 d3 7fee f1 5f6f aa f0"
+
+const stock_pieces = "0+2 answer farm=42; 2+1 answer kind=L; 3+1 answer stock.head=7; 4+1 filler;"
+  + " 5+1 answer n=1; 6+1 answer crops[1].area=5; 7+1 unused crops[2]; 8+1 filler;"
+  + " 9+1 answer hands=0"
+
+test "a sound record has answers, filler and unused slots" {
+  expect pieces(farm, stock_farm) == stock_pieces
+  expect problems(farm, stock_farm) == []
+}
+
+test "a slot that's filled under a blank or refused count is hidden" {
+  (count, said, first) =
+    each(("40", "blank", "hidden"), ("f9", "refused", "hidden"), ("f0", "0", "unused"))
+  record = "f4f2 c3 012f {count} 5f40 aa 1a"
+  expect pieces(farm, record)
+    == "0+2 answer farm=42; 2+1 answer kind=C; 3+2 answer crop.ha=12; 5+1 answer n={said};"
+      + " 6+1 {first} crops[1]; 7+1 unused crops[2]; 8+1 filler; 9+1 answer hands=damaged:1a"
+  expect problems(farm, record) == []
+}
+
+test "any mix of spaces and low values hides nothing, but one other byte does" {
+  nested = "repeat a 1 times \{ n: zoned 9  repeat b 3 slots counted by n \{ x: text 1 filler 1 } }"
+  expect pieces(nested, "00 4000 0000 4001")
+    == "0+1 answer a[1].n=blank; 1+2 unused a[1].b[1]; 3+2 unused a[1].b[2]; 5+2 hidden a[1].b[3]"
+}
+
+test "each filler is a piece of its own" {
+  padded = `k: text 1 overlay by k { a when "A" { filler 1 } b otherwise { filler 3 } } filler 2`
+  expect pieces(padded, "c1 000000 0000") == "0+1 answer k=A; 1+1 filler; 2+2 filler; 4+2 filler"
+  expect pieces(padded, "c2 000000 0000") == "0+1 answer k=B; 1+3 filler; 4+2 filler"
+}
+
+const elastic = `farm: zoned 99  n: zoned 9  repeat crops up to 3 counted by n { area: packed 9 }  hands: packed 9`
+
+test "an `up to` has just the groups that it counts" {
+  expect pieces(elastic, "f4f2 f2 5f6f 3f")
+    == "0+2 answer farm=42; 2+1 answer n=2; 3+1 answer crops[1].area=5; 4+1 answer crops[2].area=6;"
+      + " 5+1 answer hands=3"
+  expect problems(elastic, "f4f2 f2 5f6f 3f") == []
+  expect pieces(elastic, "f4f2 40 3f")
+    == "0+2 answer farm=42; 2+1 answer n=blank; 3+1 answer hands=3"
+}
+
+test "no bytes at all give a wrong size, and no pieces" {
+  expect pieces(farm, "") == ""
+  expect problems(farm, "") is [:wrong_size(_)]
+}
