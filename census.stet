@@ -13,8 +13,8 @@ import ./src/formats { Value }
 import ./src/items { Block }
 import ./src/names
 import ./src/parser
-import ./src/pieces { Inspection, Pieces }
-import ./src/problems { Problem, Sizes }
+import ./src/pieces { Inspection }
+import ./src/problems { Problem, wrong_size }
 import ./src/rules {
   changes_nothing, invents_nothing, is_given_anew, keeps_other_bytes, only_changes, reads_back,
 }
@@ -56,15 +56,7 @@ export fn Layout.decode(self, record: [u8]) -> List<Field> fails Problem {
 }
 
 // Says what each of a record's bytes is, and what's wrong with the record. It takes any bytes.
-export fn Layout.inspect(self, record: [u8]) -> Inspection {
-  _ = @shape_of(record) catch problem {
-    var pieces = Pieces.new()
-    pieces.add(record.size, :unread(none))
-    return Inspection { pieces: pieces.list, problems: [problem] }
-  }
-
-  survey.inspect(@root, record)
-}
+export fn Layout.inspect(self, record: [u8]) -> Inspection { survey.inspect(@root, record) }
 
 // Returns the record with its corrections, or fails if any of them is refused. A field that isn't
 // named, or is given the value that it has, keeps its bytes. So does filler.
@@ -246,8 +238,4 @@ spec fn Layout.gives(self, shape: Shape, record: [u8]) -> Bool {
 fn read_control(place: Place, record: [u8]) -> Value? {
   if place.end() > record.size { return none }
   place.read(record)
-}
-
-fn wrong_size(needed: Int, record: [u8]) -> Problem {
-  :wrong_size(Sizes { needed, given: record.size })
 }

@@ -1,7 +1,7 @@
 import codec
 
 import ./src/numbers { Number }
-import ./src/problems { BadValue }
+import ./src/problems { BadValue, Sizes }
 
 const plain = """
   farm:    zoned 9(3)

@@ -5,7 +5,8 @@ import ./shapes { Field }
 
 // What a piece is. `unused` is a slot beyond its count, and `hidden` is one that has something in
 // it though its count is blank or refused. Each has the slot's name. `unread` is bytes that can't
-// be given a meaning.
+// be given a meaning. It has the name of the count or type code that's at fault, or none if it's
+// the rest of a record whose size isn't confirmed.
 pub type Content = answer(Field) | filler | unused(Text) | hidden(Text) | unread(Text?)
 
 // A run of a record's bytes. Offsets count from 0.

@@ -15,6 +15,10 @@ pub type Problem =
   | named_twice(Text)
   | missing_value(Text)
 
+pub fn wrong_size(needed: Int, record: [u8]) -> Problem {
+  :wrong_size(Sizes { needed, given: record.size })
+}
+
 // Says what went wrong, in a line for the job's log.
 export fn Problem.message(self) -> Text {
   match self {

@@ -1,25 +1,65 @@
-// Follows a layout to cut a record into pieces.
+// Follows a layout to cut a record into pieces. Where walk.stet would stop at a count or a type
+// code, this goes on, since an overlay or a repeat of slots has the same size however it's read.
 
 import ./ebcdic { space }
 import ./formats { Format, Value }
 import ./items { Block, Control, Item, Overlay, Repeat }
 import ./pieces { Content, Inspection, Pieces }
+import ./problems { Problem, wrong_size }
 import ./shapes { Field, Place, Shape }
 import ./walk { groups_for, is_for }
 
-// `scope` has the position in the shape of each field that a Control can refer to.
+// The counts and type codes that are at fault, by name.
+type Faults = Map<Text, Problem>
+
+// One pass over a record. It goes by the `known` faults, and only notes those that it has `found`.
 type Survey {
   record: [u8],
+  known: read Faults,
+  found: Faults = Map(),
   shape: Shape = Shape.new(),
-  scope: List<Size> = [],
+  scope: List<Size> = [],  // The position in the shape of each field that a Control can refer to.
   pieces: Pieces = Pieces.new(),
+  elastic_counts: Set<Text> = Set(),
+  is_lost: Bool = false,       // An `up to` had no count to go by, so no later byte can be placed.
+  first_missing: Int? = none,  // The end of the first count or type code that the record lacks.
 }
 
-// The record has to be one that decodes.
 pub fn inspect(root: Block, record: [u8]) -> Inspection {
-  var survey = Survey { record }
-  survey.block(root, "")
-  Inspection { pieces: survey.pieces.list, problems: [] }
+  // A fault may only show after its field was used for something else, so the pass starts again.
+  // The second reaches no repeat or overlay that the first didn't, so it finds no more.
+  var known = Faults()
+  loop {
+    var survey = Survey { record, known }
+    survey.block(root, "")
+    if survey.found.is_empty() { return survey.inspection() }
+
+    found = take survey.found
+    for name, problem in found { known[name] = problem }
+  }
+}
+
+fn Survey.inspection(take self) -> Inspection {
+  if not @is_lost and @shape.size == @record.size {
+    problems = @faults_before(@record.size)
+    return Inspection { pieces: @pieces.list, problems }
+  }
+
+  var pieces = Pieces.new(), problems = @faults_before(0)
+  pieces.add(@record.size, :unread(none))
+  if not @elastic_counts.any(name => @known.has(name)) {
+    problems.push(wrong_size(@first_missing else @shape.size, @record))
+  }
+
+  Inspection { pieces: pieces.list, problems }
+}
+
+// Returns the faults of the fields before `end`, and of any later `up to`'s count that was read.
+fn Survey.faults_before(self, end: Size) -> List<Problem> {
+  @shape.places.filter_map(place => {
+    is_judged = place.end() <= end or (@elastic_counts.has(place.name) and @has_read(place))
+    if is_judged { @known.get(place.name) } else { none }
+  })
 }
 
 fn Survey.block(edit self, block: Block, prefix: Str) {
@@ -54,19 +94,32 @@ fn Survey.field(edit self, name: Str, format: read Format) {
 fn Survey.repeat(edit self, repeat: Repeat, prefix: Str) {
   from repeat
 
-  var used: Size = repeat.slots, is_unsaid = false
-  if repeat.count is some(control) {
-    count = @value_of(@place_of(control)) else panic("the record decodes")
-    used = groups_for(count, repeat.slots) else panic("the record decodes")
-    is_unsaid = count is :blank | :refused
+  control = repeat.count else return @groups(repeat, repeat.slots, prefix)
+  place = copy @place_of(control)
+  count = @consult(place)
+  used = if count is some(value) { groups_for(value, repeat.slots) } else { none }
+  if count is not none and used is none { @blame(place, :bad_count(place.name)) }
+
+  if repeat.is_elastic {
+    @elastic_counts.add(place.name)
+    start = @shape.size
+    if used is some(last) { @groups(repeat, last, prefix) } else { @is_lost = true }
+    @shape.mark_elastic(start)
+    return
   }
 
-  for number in 1..used + 1 { @block(repeat.group, "{prefix}{repeat.name}[{number}].") }
-  if repeat.is_elastic { return }
-
-  for number in used + 1..repeat.slots + 1 {
+  last = used else return @skip(repeat.slots * repeat.group.size, :unread(place.name))
+  @groups(repeat, last, prefix)
+  is_unsaid = count is some(:blank | :refused)
+  for number in last + 1..repeat.slots + 1 {
     @spare_slot("{prefix}{repeat.name}[{number}]", repeat.group.size, is_unsaid)
   }
+}
+
+fn Survey.groups(edit self, repeat: Repeat, used: Size, prefix: Str) {
+  from repeat
+
+  for number in 1..used + 1 { @block(repeat.group, "{prefix}{repeat.name}[{number}].") }
 }
 
 fn Survey.spare_slot(edit self, take name: Text, size: Size, is_unsaid: Bool) {
@@ -80,9 +133,12 @@ fn Survey.spare_slot(edit self, take name: Text, size: Size, is_unsaid: Bool) {
 fn Survey.overlay(edit self, overlay: Overlay, prefix: Str) {
   from overlay
 
-  code = @value_of(@place_of(overlay.type_code)) else panic("the record decodes")
-  reading =
-    overlay.readings.first_where(reading => is_for(reading, code)) else panic("the record decodes")
+  place = copy @place_of(overlay.type_code)
+  code = @consult(place) else return @skip(overlay.size, :unread(place.name))
+  reading = overlay.readings.first_where(reading => is_for(reading, code)) else {
+    @blame(place, :unknown_code(place.name))
+    return @skip(overlay.size, :unread(place.name))
+  }
 
   @block(reading.block, "{prefix}{reading.name}.")
   rest = Size.of(overlay.size - reading.block.size) else panic("the parser measured the block")
@@ -96,12 +152,26 @@ fn Survey.skip(edit self, size: Size, take content: Content) {
   if @bytes_since(start) is not none { @pieces.add(@shape.size, content) }
 }
 
-// Returns the bytes that were just passed, or none if the record lacks some of them.
-fn Survey.bytes_since(self, start: Size) -> [u8]? { @record.slice(start, @shape.size) }
+// Returns the bytes that were just passed, or none if they can't all be found in the record.
+fn Survey.bytes_since(self, start: Size) -> [u8]? {
+  if @is_lost { none } else { @record.slice(start, @shape.size) }
+}
 
-fn Survey.value_of(self, place: Place) -> Value? {
-  if place.end() > @record.size { return none }
-  place.read(@record)
+fn Survey.has_read(self, place: Place) -> Bool { place.end() <= min(@pieces.end, @record.size) }
+
+// Returns a count or a type code, or none if it can't be found or is known to be at fault.
+fn Survey.consult(edit self, place: Place) -> Value? {
+  if not @has_read(place) {
+    @first_missing = @first_missing else place.end()
+    return none
+  }
+
+  if @known.has(place.name) { none } else { place.read(@record) }
+}
+
+// A field that's both a count and a type code keeps its first problem, as in decoding.
+fn Survey.blame(edit self, place: Place, take problem: Problem) {
+  if not @found.has(place.name) { @found[place.name] = problem }
 }
 
 fn Survey.place_of(self, control: Control) -> read Place {

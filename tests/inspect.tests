@@ -101,3 +101,62 @@ test "no bytes at all give a wrong size, and no pieces" {
   expect pieces(farm, "") == ""
   expect problems(farm, "") is [:wrong_size(_)]
 }
+
+test "a bad type code and a bad count each lose only what they govern" {
+  record = "f4f2 e7 7fee f7 5f6f aa 40"
+  expect pieces(farm, record)
+    == "0+2 answer farm=42; 2+1 answer kind=X; 3+2 unread kind; 5+1 answer n=7; 6+2 unread n;"
+      + " 8+1 filler; 9+1 answer hands=blank"
+  expect problems(farm, record) == [:unknown_code("kind"), :bad_count("n")]
+}
+
+test "a count is at fault for every repeat if one of them can't use it" {
+  a = `repeat a 3 slots counted by n { x: packed 9 }`
+  b = `repeat b 2 slots counted by n { y: packed 9 }`
+  record = "f3 1f2f3f4f5f"
+  expect pieces("n: zoned 9 {a} {b}", record) == "0+1 answer n=3; 1+3 unread n; 4+2 unread n"
+  expect pieces("n: zoned 9 {b} {a}", record) == "0+1 answer n=3; 1+2 unread n; 3+3 unread n"
+  expect problems(each("n: zoned 9 {a} {b}", "n: zoned 9 {b} {a}"), record) == [:bad_count("n")]
+}
+
+test "a count is at fault if a repeat inside its own slots can't use it" {
+  nested =
+    `n: zoned 9  repeat a 2 slots counted by n { repeat b 1 slots counted by n { filler 1 } }`
+  expect pieces(nested, "f2 0000") == "0+1 answer n=2; 1+2 unread n"
+  expect problems(nested, "f2 0000") == [:bad_count("n")]
+}
+
+test "a fault in one group leaves the others alone" {
+  plots = `repeat plots 2 times { use: text 1  overlay by use { crop when "C" { ha: packed 9 } } }`
+  expect pieces(plots, "e7 5f c3 6f")
+    == "0+1 answer plots[1].use=X; 1+1 unread plots[1].use; 2+1 answer plots[2].use=C;"
+      + " 3+1 answer plots[2].crop.ha=6"
+  expect problems(plots, "e7 5f c3 6f") == [:unknown_code("plots[1].use")]
+}
+
+const by_n = `repeat r 1 slots counted by n { filler 1 }`
+const by_k = `overlay by k { c when "C" { filler 1 } }`
+
+// Faults are in the order of their fields, and each is listed once.
+test problems {
+  "n: zoned 9 k: text 1 {by_k} {by_n}", "f2 e7 0000"                      => [:bad_count("n"), :unknown_code("k")]
+  "n: zoned 9 repeat a 2 times \{ {by_n} }", "7b 0000"                    => [:bad_count("n")]
+  "n: zoned 9 {by_n} overlay by n \{ c when 1 \{ filler 1 } }", "f2 0000" => [:bad_count("n")]
+  "n: zoned 9 overlay by n \{ c when 1 \{ filler 1 } } {by_n}", "f2 0000" => [:unknown_code("n")]
+  "n: zoned 9 {by_n} overlay by n \{ c when 1 \{ filler 1 } }", "40 0000" => [:unknown_code("n")]
+}
+
+test "a field inside an unread piece isn't judged" {
+  inner = "n: zoned 9 repeat a 2 slots counted by n \{ k: text 1 {by_k} } {by_n}"
+  expect pieces(inner, "f2 e700 e700 00") == "0+1 answer n=2; 1+4 unread n; 5+1 unread n"
+  expect problems(inner, "f2 e700 e700 00") == [:bad_count("n")]
+}
+
+test "an overlay only has a say if the count around it leads to it" {
+  a = "repeat a 2 slots counted by n \{ {by_k} }"
+  outer = each("n: zoned 9 k: text 1 {a} {by_n}", "n: zoned 9 k: text 1 {by_n} {a}")
+  expect problems(outer, "f0 e7 000000") == []
+  expect problems(outer, "f1 e7 000000") == [:unknown_code("k")]
+  expect problems(outer, "f2 e7 000000") == [:bad_count("n"), :unknown_code("k")]
+  expect problems(outer, "f3 e7 000000") == [:bad_count("n")]
+}
