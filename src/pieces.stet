@@ -3,11 +3,18 @@
 import ./problems { Problem }
 import ./shapes { Field }
 
-// What a piece is. `unused` is a slot beyond its count, and `hidden` is one that has something in
-// it though its count is blank or refused. Each has the slot's name. `unread` is bytes that can't
-// be given a meaning. It has the name of the count or type code that's at fault, or none if it's
-// the rest of a record whose size isn't confirmed.
-pub type Content = answer(Field) | filler | unused(Text) | hidden(Text) | unread(Text?)
+// What a piece is. A `doubtful` field is in a record whose size isn't confirmed, so it's for
+// finding the farm and not for totals. `unused` is a slot beyond its count, and `hidden` is one
+// that has something in it though its count is blank or refused. Each has the slot's name. `unread`
+// is bytes that can't be given a meaning. It has the name of the count or type code that's at
+// fault, or none if it's the rest of a record whose size isn't confirmed.
+pub type Content =
+  | answer(Field)
+  | doubtful(Field)
+  | filler
+  | unused(Text)
+  | hidden(Text)
+  | unread(Text?)
 
 // A run of a record's bytes. Offsets count from 0.
 pub data Piece { offset: Size, size: Size, content: Content }
@@ -26,4 +33,16 @@ pub fn Pieces.add(edit self, end: Size, take content: Content) {
 
   @list.push(Piece { offset: @end, size: end - @end, content })
   @end = end
+}
+
+// Returns the pieces that end by `stop`, with each answer made doubtful.
+pub fn Pieces.doubted(self, stop: Size) -> Pieces {
+  var doubted = Pieces.new()
+  for piece in @list {
+    end = piece.offset + piece.size
+    if end > stop { break }
+    doubted.add(end, if piece.content is :answer(field) { :doubtful(field) } else { piece.content })
+  }
+
+  doubted
 }

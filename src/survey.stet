@@ -45,7 +45,9 @@ fn Survey.inspection(take self) -> Inspection {
     return Inspection { pieces: @pieces.list, problems }
   }
 
-  var pieces = Pieces.new(), problems = @faults_before(0)
+  // Bytes may have slipped anywhere, so not even a count that's in range places what follows it.
+  stop = if @shape.elastic.first() is some(span) { span.start } else { @record.size }
+  var pieces = @pieces.doubted(stop), problems = @faults_before(pieces.end)
   pieces.add(@record.size, :unread(none))
   if not @elastic_counts.any(name => @known.has(name)) {
     problems.push(wrong_size(@first_missing else @shape.size, @record))

@@ -5,7 +5,7 @@ import codec
 import /census { Layout }
 import /src/formats { Value }
 import /src/pieces { Content }
-import /src/problems { Problem }
+import /src/problems { Problem, Sizes }
 
 // Spaces only separate the fields.
 fn bytes(hex: Str) -> List<u8> { codec.from_hex(hex.replace(" ", "")) else panic("bad hex") }
@@ -23,6 +23,7 @@ fn shown(value: Value) -> Text {
 fn described(content: Content) -> Text {
   match content {
     :answer(field) => "answer {field.name.utf8_lossy()}={shown(field.value)}"
+    :doubtful(field) => "doubtful {field.name.utf8_lossy()}={shown(field.value)}"
     :filler => "filler"
     :unused(slot) => "unused {slot}"
     :hidden(slot) => "hidden {slot}"
@@ -159,4 +160,72 @@ test "an overlay only has a say if the count around it leads to it" {
   expect problems(outer, "f1 e7 000000") == [:unknown_code("k")]
   expect problems(outer, "f2 e7 000000") == [:bad_count("n"), :unknown_code("k")]
   expect problems(outer, "f3 e7 000000") == [:bad_count("n")]
+}
+
+fn wrong_size(needed: Int, given: Int) -> Problem { :wrong_size(Sizes { needed, given }) }
+
+test pieces {
+  farm, "f4f2 c3 01"   => "0+2 doubtful farm=42; 2+1 doubtful kind=C; 3+1 unread"
+  farm, "f4f2 e7 7fee" => "0+2 doubtful farm=42; 2+1 doubtful kind=X; 3+2 unread kind"
+  farm, "f4f2 e7 7f"   => "0+2 doubtful farm=42; 2+1 doubtful kind=X; 3+1 unread"
+  farm, "f4"           => "0+1 unread"
+}
+
+// A record that ends before a count or a type code needs at least that field, as in decoding.
+test problems {
+  farm, "f4f2 c3 01"      => [wrong_size(6, 4)]
+  farm, "f4f2 e7 7fee"    => [:unknown_code("kind"), wrong_size(6, 5)]
+  farm, "f4f2 e7"         => [:unknown_code("kind"), wrong_size(6, 3)]
+  farm, "f4f2 c3 012f f1" => [wrong_size(10, 6)]
+}
+
+test "a record that's too long has no answers" {
+  expect pieces(farm, "{stock_farm} 4040")
+    == stock_pieces.replace("answer", "doubtful") + "; 10+2 unread"
+  expect problems(farm, "{stock_farm} 4040") == [wrong_size(10, 12)]
+}
+
+test "the pieces stop at an `up to` whose count doesn't fit the record" {
+  (n, problem) = each(
+    (0, wrong_size(4, 6)),
+    (1, wrong_size(5, 6)),
+    (3, wrong_size(7, 6)),
+    (8, Problem.bad_count("n")),
+  )
+  record = "f4f2 f{n} 5f6f 3f"
+  expect pieces(elastic, record) == "0+2 doubtful farm=42; 2+1 doubtful n={n}; 3+3 unread"
+  expect problems(elastic, record) == [problem]
+}
+
+test "a record whose `up to` has a bad count is doubtful at any size" {
+  expect pieces(elastic, "f4f2 f8") == "0+2 doubtful farm=42; 2+1 doubtful n=8"
+  expect pieces(elastic, "f4f2 f8 3f") == "0+2 doubtful farm=42; 2+1 doubtful n=8; 3+1 unread"
+  expect problems(elastic, each("f4f2 f8", "f4f2 f8 3f")) == [:bad_count("n")]
+}
+
+const up_to_n = `repeat a up to 2 counted by n { filler 1 }`
+const up_to_m = `repeat b up to 2 counted by m { filler 1 }`
+
+test "an `up to`'s count is at fault if a repeat of slots can't use it" {
+  shared = "n: zoned 9 {up_to_n} {by_n}"
+  expect pieces(shared, "f2 0000 00") == "0+1 doubtful n=2; 1+3 unread"
+  expect problems(shared, "f2 0000 00") == [:bad_count("n")]
+}
+
+const two_counts = "n: zoned 9 {up_to_n} k: text 1 {by_k} m: zoned 9 {up_to_m}"
+
+test "past the first `up to`, only an `up to`'s count is judged" {
+  expect problems(two_counts, "f1 00 e700 f1 00") == [:unknown_code("k")]
+  expect problems(two_counts, "f1 00 e700 f1") == [wrong_size(6, 5)]
+  expect problems(two_counts, "f1 00 e700 f8") == [:bad_count("m")]
+  expect pieces(two_counts, "f1 00 e700 f8") == "0+1 doubtful n=1; 1+4 unread"
+}
+
+// A count is judged wherever it can be found, and it can't be after an `up to` that's at fault.
+test problems {
+  two_counts, "f1 00 c300"                             => [wrong_size(5, 4)]
+  two_counts, "f8 f8 f8f8 f8f8"                        => [:bad_count("n")]
+  "{two_counts} {by_n}", "f2 0000 c300 f8 00"          => [:bad_count("n")]
+  "n: zoned 9 m: zoned 9 {up_to_n} {up_to_m}", "f8 f8" => [:bad_count("n"), :bad_count("m")]
+  "k: text 1 n: zoned 9 {up_to_n} {by_k}", "e7 f8"     => [:unknown_code("k"), :bad_count("n")]
 }
