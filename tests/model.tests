@@ -9,24 +9,24 @@ import /src/shapes { Field }
 import ./answers { Question, made_up_count, made_up_number, made_up_word, shown }
 
 // A Text is the name of a count or a type code.
-type Spacing = times | slots(Text) | up_to(Text)
+pub type Spacing = times | slots(Text) | up_to(Text)
 
 // The last reading may be written as `otherwise`, and `codes` is then what the others leave.
-data Reading { codes: List<Value>, is_default: Bool, parts: List<Part> }
+pub data Reading { codes: List<Value>, is_default: Bool, parts: List<Part> }
 
 // A `control` is a field whose values all make sense as a type code, and as a count if it's a
 // number.
-type Part =
+pub type Part =
   | answer(Question)
   | control(Question)
   | filler(Int)
   | repeat(Spacing, List<Part>)
   | overlay(Text, List<Reading>)
 
-const slots = 2
+pub const slots = 2
 
 // A name comes from a position in a block, so an inner control often hides an outer one.
-fn name_of(part: Part, position: Int) -> Text {
+pub fn name_of(part: Part, position: Int) -> Text {
   match part {
     :control(question) => if question.is_word() { "k{position}" } else { "n{position}" }
     else => "f{position}"
@@ -97,7 +97,7 @@ fn made_up_readings(
   readings
 }
 
-fn description_of(parts: [Part]) -> Text {
+pub fn description_of(parts: [Part]) -> Text {
   var text = ""
   for i, part in parts {
     name = name_of(part, i)
@@ -129,7 +129,7 @@ fn description_of(parts: [Part]) -> Text {
   text
 }
 
-fn size_of(parts: [Part]) -> Int {
+pub fn size_of(parts: [Part]) -> Int {
   parts.sum(part => match part {
     :answer(question) | :control(question) => question.size()
     :filler(size) => size
@@ -139,21 +139,21 @@ fn size_of(parts: [Part]) -> Int {
 }
 
 // Where a field is in its farm's `spread`.
-data Cell { offset: Int, question: Question, is_control: Bool }
+pub data Cell { offset: Int, question: Question, is_control: Bool }
 
 // `spread` is the record with spaces for the groups that an `up to` lacks, and `absent` has the
 // offsets of those. So a field has the same offset in any farm.
-type Farm {
+pub type Farm {
   rng: Rng,
   given: List<Field>,
-  spread: List<u8> = [],
+  pub spread: List<u8> = [],
   absent: Set<Int> = Set(),
-  fields: List<Field> = [],
-  cells: List<Cell> = [],
+  pub fields: List<Field> = [],
+  pub cells: List<Cell> = [],
 }
 
 // A field that's in `given` has that value, and the others are made up.
-fn made_up_farm(parts: [Part], seed: u64, given: [Field] = []) -> Farm {
+pub fn made_up_farm(parts: [Part], seed: u64, given: [Field] = []) -> Farm {
   var farm = Farm { rng: random.new(seed), given }
   farm.add_parts(parts, "", Map())
   farm
@@ -161,7 +161,7 @@ fn made_up_farm(parts: [Part], seed: u64, given: [Field] = []) -> Farm {
 
 fn Farm.bytes(self) -> List<u8> { @closed_up(@spread) }
 
-fn Farm.closed_up(self, spread: [u8]) -> List<u8> {
+pub fn Farm.closed_up(self, spread: [u8]) -> List<u8> {
   var bytes = List<u8>()
   for at, byte in spread {
     if not @absent.has(at) { bytes.push(byte) }
@@ -245,13 +245,13 @@ fn Farm.add_absent(edit self, size: Int) {
   }
 }
 
-fn made_up_layout(seed: u32) -> List<Part> {
+pub fn made_up_layout(seed: u32) -> List<Part> {
   var rng = random.new(u64(seed))
   made_up_parts(edit rng, 0, Map())
 }
 
 // Returns a layout, and two farms that follow it.
-fn made_up_census(seed: u32) -> (Layout, Farm, Farm) {
+pub fn made_up_census(seed: u32) -> (Layout, Farm, Farm) {
   parts = made_up_layout(seed)
   first = made_up_farm(parts, u64(seed) + 1)
   (Layout.parse(description_of(parts)), first, made_up_farm(parts, u64(seed) + 2))
