@@ -63,3 +63,51 @@ refuses "/dev/null:1:1: expected a field" "$work/farm" /dev/null $original
 
 echo 'area: packed 9(3) refused all "9"' > "$work/nines.layout"
 refuses "nines.layout:1:27: the mark could be a number" "$work/farm" "$work/nines.layout" $original
+
+# Inspects a record, and expects this exit status, and the lines on standard input.
+inspects() {
+  status=0
+  "$work/farm" --inspect "$2" "$3" > "$work/out" < /dev/null || status=$?
+  diff - "$work/out"
+  test $status = "$1"
+}
+
+inspects 1 examples/farm.layout examples/damaged.record <<END
+0+6 answer farm=4217
+6+16 answer holder=text:Zoë Lindqvist
+22+2 answer workers=blank
+24+5 answer income=refused
+29+5 answer debt=0.00
+34+2 filler
+36+1 answer kind=text:X
+37+5 unread kind hex:00125F4040
+42+1 answer crop_count=blank
+43+6 hidden crops[1] hex:E6C8E304250F
+49+6 hidden crops[2] hex:D6C1E300800C
+55+6 hidden crops[3] hex:D9E8C500100F
+problem: kind: the type code is damaged or has no reading
+END
+
+# A hidden slot isn't a problem.
+echo 'n: zoned 9  repeat crops 2 slots counted by n { ha: packed 9 }' > "$work/slots.layout"
+printf '\100\137\000' > "$work/hidden"
+inspects 0 "$work/slots.layout" "$work/hidden" <<END
+0+1 answer n=blank
+1+1 hidden crops[1] hex:5F
+2+1 unused crops[2] hex:00
+END
+
+printf '\367\137\157\100' > "$work/long"
+inspects 1 "$work/slots.layout" "$work/long" <<END
+0+1 doubtful n=7
+1+2 unread n hex:5F6F
+3+1 unread hex:40
+problem: n: the count is damaged or out of range
+problem: the record's size is 4, but it needs only 3
+END
+
+inspects 1 "$work/slots.layout" /dev/null <<END
+problem: the record's size is 0, but it needs at least 1
+END
+
+refuses "usage: farm" "$work/farm" --inspect examples/farm.layout $original workers=0

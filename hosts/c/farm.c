@@ -1,10 +1,12 @@
-// Prints or corrects one farm's record.
+// Prints, corrects or inspects one farm's record.
 //
 //     farm LAYOUT RECORD                   prints its values
 //     farm LAYOUT RECORD NAME=VALUE ...    writes the corrected record to standard output
+//     farm --inspect LAYOUT RECORD         prints its pieces and problems, and exits with 1 if it has a problem
 //
 // A VALUE is blank, refused, a number, or text: and then the text.
 #include <stdarg.h>
+#include <stdbool.h>
 #include <stdio.h>
 #include <stdlib.h>
 #include <string.h>
@@ -52,6 +54,10 @@ static census_Layout load_layout(const char *path) {
   return parsed.ok;
 }
 
+static void print_hex(const uint8_t *bytes, size_t size) {
+  for (size_t i = 0; i < size; i++) printf("%02X", bytes[i]);
+}
+
 static void print_field(const census_Field *field) {
   const census_Value *value = &field->value;
   printf("%.*s=", TEXT(field->name));
@@ -67,7 +73,7 @@ static void print_field(const census_Field *field) {
     }
     case census_Value_damaged:
       printf("damaged:");
-      for (size_t i = 0; i < value->damaged.size; i++) printf("%02X", value->damaged.data[i]);
+      print_hex(value->damaged.data, value->damaged.size);
       break;
   }
   putchar('\n');
@@ -78,6 +84,40 @@ static void print_record(const census_Layout *layout, census_Bytes record) {
   if (fields.kind == census_FieldListOrProblem_failed) die_of(&fields.failed);
   for (size_t i = 0; i < fields.ok.size; i++) print_field(&fields.ok.data[i]);
   census_drop_FieldList(&fields.ok);
+}
+
+static void print_piece(const census_Piece *piece, census_Bytes record) {
+  const census_Content *content = &piece->content;
+  printf("%ld+%ld ", (long)piece->offset, (long)piece->size);
+  switch (content->kind) {
+    case census_Content_answer: printf("answer "); print_field(&content->answer); return;
+    case census_Content_doubtful: printf("doubtful "); print_field(&content->doubtful); return;
+    case census_Content_filler: puts("filler"); return;
+    case census_Content_unused: printf("unused %.*s", TEXT(content->unused)); break;
+    case census_Content_hidden: printf("hidden %.*s", TEXT(content->hidden)); break;
+    case census_Content_unread:
+      printf("unread");
+      if (content->unread.is_some) printf(" %.*s", TEXT(content->unread.value));
+      break;
+  }
+  printf(" hex:");
+  print_hex(record.data + piece->offset, (size_t)piece->size);
+  putchar('\n');
+}
+
+// Returns whether the record has a problem.
+static bool inspect_record(const census_Layout *layout, census_Bytes record) {
+  census_Inspection inspection = census_Layout_inspect(layout, record);
+  for (size_t i = 0; i < inspection.pieces.size; i++) print_piece(&inspection.pieces.data[i], record);
+  for (size_t i = 0; i < inspection.problems.size; i++) {
+    census_Text message = census_Problem_message(&inspection.problems.data[i]);
+    printf("problem: %.*s\n", TEXT(message));
+    census_drop_Text(&message);
+  }
+
+  bool has_problem = inspection.problems.size > 0;
+  census_drop_Inspection(&inspection);
+  return has_problem;
 }
 
 static census_Value parse_value(char *text) {
@@ -112,17 +152,24 @@ static void correct_record(const census_Layout *layout, census_Bytes record, cha
 }
 
 int main(int argc, char **argv) {
-  if (argc < 3) die("usage: farm LAYOUT RECORD [NAME=VALUE ...]");
+  bool inspects = argc > 1 && !strcmp(argv[1], "--inspect");
+  if (inspects) argc--, argv++;
+  if (argc < 3 || (inspects && argc > 3)) {
+    die("usage: farm LAYOUT RECORD [NAME=VALUE ...]\n"
+        "       farm --inspect LAYOUT RECORD");
+  }
 
   census_Layout layout = load_layout(argv[1]);
   size_t size;
   uint8_t *bytes = read_file(argv[2], &size);
   census_Bytes record = {bytes, size};
-  if (argc == 3) print_record(&layout, record);
+  bool has_problem = false;
+  if (inspects) has_problem = inspect_record(&layout, record);
+  else if (argc == 3) print_record(&layout, record);
   else correct_record(&layout, record, argv + 3, (size_t)argc - 3);
 
   free(bytes);
   census_drop_Layout(&layout);
   if (fflush(stdout) || ferror(stdout)) die("can't write the output");
-  return 0;
+  return has_problem ? 1 : 0;
 }

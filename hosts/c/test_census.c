@@ -41,6 +41,21 @@ static void expect_round_trip(const census_Layout *layout, census_Bytes record, 
   census_drop_FieldList(&fields);
 }
 
+// Checks that the pieces cover the record, and returns how many problems it has.
+static size_t count_problems(const census_Layout *layout, census_Bytes record) {
+  census_Inspection inspection = census_Layout_inspect(layout, record);
+  int64_t end = 0;
+  for (size_t i = 0; i < inspection.pieces.size; i++) {
+    EXPECT(inspection.pieces.data[i].offset == end && inspection.pieces.data[i].size >= 1);
+    end += inspection.pieces.data[i].size;
+  }
+
+  EXPECT((size_t)end == record.size);
+  size_t count = inspection.problems.size;
+  census_drop_Inspection(&inspection);
+  return count;
+}
+
 static census_Field number_field(const char *name, int64_t units, int64_t places) {
   return (census_Field){list_of(name), {.kind = census_Value_number, .number = {units, places}}};
 }
@@ -120,7 +135,9 @@ static void test_no_byte_in_a_layout_stops_the_job(void) {
         continue;
       }
 
-      census_FieldListOrProblem fields = census_Layout_decode(&parsed.ok, bytes_of("\xC4\xF0\xF1\x01\x2F\x03\x4F"));
+      census_Bytes record = bytes_of("\xC4\xF0\xF1\x01\x2F\x03\x4F");
+      census_FieldListOrProblem fields = census_Layout_decode(&parsed.ok, record);
+      EXPECT((count_problems(&parsed.ok, record) == 0) == (fields.kind == census_FieldListOrProblem_ok));
       EXPECT(byte != original || fields.kind == census_FieldListOrProblem_ok);
       if (fields.kind == census_FieldListOrProblem_ok) census_drop_FieldList(&fields.ok);
       else census_drop_Problem(&fields.failed);
@@ -163,6 +180,7 @@ static void *try_the_largest_record(void *unused) {
 
   census_Layout layout = parse("n: packed 9(5) repeat crops up to 32757 counted by n { ha: packed S9 }");
   expect_round_trip(&layout, full, 32758);
+  EXPECT(count_problems(&layout, full) == 0 && count_problems(&layout, (census_Bytes){NULL, 0}) == 1);
   census_Field no_crops = number_field("n", 0, 0);
   expect_encoded(&layout, full, (census_FieldSlice){&no_crops, 1}, empty);
   census_drop_Layout(&layout);
@@ -174,6 +192,13 @@ static void *try_the_largest_record(void *unused) {
   for (int depth = 0; depth < 49; depth++) strcat(description, "}");
   layout = parse(description);
   expect_round_trip(&layout, full, 32760);
+  EXPECT(count_problems(&layout, full) == 0 && count_problems(&layout, (census_Bytes){bytes, sizeof bytes - 1}) == 1);
+  census_drop_Layout(&layout);
+
+  // As many faults as a record can have.
+  memset(bytes, 0xE7, sizeof bytes);
+  layout = parse("repeat r 16380 times { k: text 1 overlay by k { c when \"C\" { filler 1 } } }");
+  EXPECT(count_problems(&layout, full) == 16380);
   census_drop_Layout(&layout);
   return unused;
 }
@@ -194,6 +219,7 @@ static void *correct_many_farms(void *layout) {
     census_Bytes record = {before, 3};
     census_Field correction = number_field("crops[1].ha", i % 9, 0);
     expect_round_trip(layout, record, 2);
+    EXPECT(count_problems(layout, record) == 0 && count_problems(layout, bytes_of("\xF3\x5C")) == 2);
     expect_encoded(layout, record, (census_FieldSlice){&correction, 1}, (census_Bytes){after, 3});
   }
   return NULL;
