@@ -1,7 +1,8 @@
 # Old Farm Census Records
 A library for C that reads and writes fixed-width mainframe census records. You pass it a layout and
-one farm's bytes, and it returns named values or encodes your corrections. It handles EBCDIC text,
-packed and zoned decimals, overlaid fields and counted repeats, and it opens no files.
+one farm's bytes, and it returns named values or encodes your corrections. It can also inspect a
+damaged record. It handles EBCDIC text, packed and zoned decimals, overlaid fields and counted
+repeats, and it opens no files.
 
 ## Build it and try it
 ```sh
@@ -21,9 +22,10 @@ hosts/c/farm.c is a small caller to start from, and out/census.h documents every
 | `census_Layout_decode(&layout, record)` | Returns each field's name and value | `census_drop_FieldList` |
 | `census_Layout_encode(&layout, record, corrections)` | Returns the corrected bytes | `census_drop_U8List` |
 | `census_Layout_repair(&layout, record, corrections)` | The same, for a count or a type code that was keyed wrongly | `census_drop_U8List` |
+| `census_Layout_inspect(&layout, record)` | Returns any record's pieces and problems, and never fails | `census_drop_Inspection`, on the result itself |
 
-Check each result's `kind`, and free a `failed` by `census_drop_LayoutError` or `census_drop_Problem`.
-`census_Problem_message` words a problem for your log.
+Check each other result's `kind`, and free a `failed` by `census_drop_LayoutError` or
+`census_drop_Problem`. `census_Problem_message` words a problem for your log.
 
 A value is `blank`, `refused`, a `number` (units and decimal places, so never a float), a UTF-8
 `text`, or `damaged`, which holds the bytes of a field that makes no sense. Corrections are names and
@@ -41,6 +43,70 @@ its name or text isn't UTF-8, or if its `places` isn't from 0 to 18.
 Running out of memory or stack aborts the process, unless you make the call inside `census_TRY`. So
 does a `kind` that isn't one of the header's, or a broken `census_Problem` that the library didn't
 make. Give a thread that calls the library 2 MiB of stack.
+
+## Saving a damaged farm
+examples/damaged.record doesn't decode. Inspecting it shows whose it is and what's wrong, and exits
+with 1 because there's a problem. `36+1` means the offset 36 and the size 1.
+```
+$ out/farm --inspect examples/farm.layout examples/damaged.record
+0+6 answer farm=4217
+6+16 answer holder=text:Zoë Lindqvist
+22+2 answer workers=blank
+24+5 answer income=refused
+29+5 answer debt=0.00
+34+2 filler
+36+1 answer kind=text:X
+37+5 unread kind hex:00125F4040
+42+1 answer crop_count=blank
+43+6 hidden crops[1] hex:E6C8E304250F
+49+6 hidden crops[2] hex:D6C1E300800C
+55+6 hidden crops[3] hex:D9E8C500100F
+problem: kind: the type code is damaged or has no reading
+```
+Farm 4217's form says that it's arable, with two crops, so the third slot is only leftovers.
+```
+$ out/farm --repair examples/farm.layout examples/damaged.record kind=text:C crop_count=2 > out/repaired
+$ out/farm examples/farm.layout out/repaired
+farm=4217
+holder=text:Zoë Lindqvist
+workers=blank
+income=refused
+debt=0.00
+kind=text:C
+arable.irrigated=12.5
+crop_count=2
+crops[1].code=text:WHT
+crops[1].hectares=42.50
+crops[2].code=text:OAT
+crops[2].hectares=8.00
+```
+The pieces are in byte order. Each has an `offset`, a `size` and a `content`, which is one of these:
+
+| Content | What it is | What it holds |
+|-|-|-|
+| `answer` | One field, even if it's damaged or at fault | Its name and value |
+| `doubtful` | The same, if the record's size isn't confirmed. It's for finding the farm, and not for totals. | Its name and value |
+| `filler` | One filler, or an overlay's bytes beyond its reading | Nothing |
+| `unused` | One slot beyond its count | Its name, such as `crops[3]` |
+| `hidden` | The same, if the count is blank or refused and the slot has a byte that's neither a space nor a low value. It isn't a problem, so look for it. | Its name |
+| `unread` | Bytes that can't be given a meaning | The name of the count or type code at fault, if any |
+
+A count or a type code is *at fault* if some repeat or overlay can't use it: it's damaged, out of range
+or has no reading. Each overlay and each repeat of slots that it governs is then one unread piece, and
+the rest is read as usual. Fields inside an unread piece aren't listed or judged, apart from an
+`up to`'s count, so a repair may be refused for a fault that it uncovers. Correct that field in the
+same call.
+
+The size is *confirmed* if no `up to`'s count is at fault, and the record is just as long as the layout
+and those counts say. Otherwise bytes may have slipped anywhere, so every field is doubtful. The pieces
+then stop at the first `up to`, or at the first that doesn't fit, and any remaining bytes are one
+unread piece with no name.
+
+The problems are each count or type code that's at fault, in byte order. A wrong size comes last, if
+the size isn't confirmed and no `up to`'s count is at fault.
+
+**A count or a type code that's wrong but usable can go unnoticed.** If 2 was keyed as 3, or C as L,
+the record may have no problems, and leftovers or a crop's bytes are then read as answers.
 
 ## Layouts
 A layout lists a record's parts in order. examples/farm.layout is a whole one. `#` starts a comment.
@@ -80,8 +146,9 @@ A mark's bytes may be the very ones that a correction would write for some numbe
 -9 in `zoned S9`. Nothing can tell those apart. Those bytes read as refused, and correcting the field
 to that number is turned away, unless it already reads as that number, as B9 does.
 
-**A blank or refused count means no groups.** Any slots that were filled under that count go unread,
-with no warning, until `repair` gives the true count.
+**A blank or refused count means no groups.** Any slots that were filled under that count aren't
+decoded until `repair` gives the true count. `decode` gives no warning, but `inspect` shows them as
+hidden.
 
 **`otherwise` takes a blank or refused type code too,** unless another reading names it. So the bytes
 of a farm that gave no type are read as that reading's answers. To keep them from being read, give

@@ -88,6 +88,13 @@ inspects 1 examples/farm.layout examples/damaged.record <<END
 problem: kind: the type code is damaged or has no reading
 END
 
+# README.md's repair gives back the farm as it was before the damage.
+repair() { "$work/farm" --repair examples/farm.layout examples/damaged.record "$@"; }
+repair kind=text:C crop_count=2 > "$work/repaired"
+cmp $original "$work/repaired"
+refuses "kind: the type code is damaged or has no reading" repair crop_count=2
+refuses "usage: farm" repair
+
 # A hidden slot isn't a problem.
 echo 'n: zoned 9  repeat crops 2 slots counted by n { ha: packed 9 }' > "$work/slots.layout"
 printf '\100\137\000' > "$work/hidden"

@@ -1,8 +1,10 @@
-// Prints, corrects or inspects one farm's record.
+// Prints, corrects, inspects or repairs one farm's record.
 //
-//     farm LAYOUT RECORD                   prints its values
-//     farm LAYOUT RECORD NAME=VALUE ...    writes the corrected record to standard output
-//     farm --inspect LAYOUT RECORD         prints its pieces and problems, and exits with 1 if it has a problem
+//     farm LAYOUT RECORD                            prints its values
+//     farm LAYOUT RECORD NAME=VALUE ...             writes the corrected record to standard output
+//     farm --inspect LAYOUT RECORD                  prints its pieces and problems, and exits with 1
+//                                                   if there's a problem
+//     farm --repair LAYOUT RECORD NAME=VALUE ...    writes the repaired record to standard output
 //
 // A VALUE is blank, refused, a number, or text: and then the text.
 #include <stdarg.h>
@@ -139,12 +141,15 @@ static census_Field parse_correction(char *arg) {
   return (census_Field){.name = name, .value = parse_value(equals + 1)};
 }
 
-static void correct_record(const census_Layout *layout, census_Bytes record, char **args, size_t count) {
+static void correct_record(const census_Layout *layout, census_Bytes record, char **args, size_t count,
+                           bool repairs) {
   census_Field *corrections = calloc(count, sizeof *corrections);
   if (!corrections) die("out of memory");
   for (size_t i = 0; i < count; i++) corrections[i] = parse_correction(args[i]);
 
-  census_U8ListOrProblem corrected = census_Layout_encode(layout, record, (census_FieldSlice){corrections, count});
+  census_FieldSlice given = {corrections, count};
+  census_U8ListOrProblem corrected =
+      repairs ? census_Layout_repair(layout, record, given) : census_Layout_encode(layout, record, given);
   free(corrections);
   if (corrected.kind == census_U8ListOrProblem_failed) die_of(&corrected.failed);
   fwrite(corrected.ok.data, 1, corrected.ok.size, stdout);
@@ -153,10 +158,12 @@ static void correct_record(const census_Layout *layout, census_Bytes record, cha
 
 int main(int argc, char **argv) {
   bool inspects = argc > 1 && !strcmp(argv[1], "--inspect");
-  if (inspects) argc--, argv++;
-  if (argc < 3 || (inspects && argc > 3)) {
+  bool repairs = argc > 1 && !strcmp(argv[1], "--repair");
+  if (inspects || repairs) argc--, argv++;
+  if (argc < (repairs ? 4 : 3) || (inspects && argc > 3)) {
     die("usage: farm LAYOUT RECORD [NAME=VALUE ...]\n"
-        "       farm --inspect LAYOUT RECORD");
+        "       farm --inspect LAYOUT RECORD\n"
+        "       farm --repair LAYOUT RECORD NAME=VALUE ...");
   }
 
   census_Layout layout = load_layout(argv[1]);
@@ -166,7 +173,7 @@ int main(int argc, char **argv) {
   bool has_problem = false;
   if (inspects) has_problem = inspect_record(&layout, record);
   else if (argc == 3) print_record(&layout, record);
-  else correct_record(&layout, record, argv + 3, (size_t)argc - 3);
+  else correct_record(&layout, record, argv + 3, (size_t)argc - 3, repairs);
 
   free(bytes);
   census_drop_Layout(&layout);
