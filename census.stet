@@ -13,7 +13,7 @@ import ./src/formats { Value }
 import ./src/items { Block }
 import ./src/names
 import ./src/parser
-import ./src/pieces { Inspection }
+import ./src/pieces { Inspection, covers }
 import ./src/problems { Problem, wrong_size }
 import ./src/rules {
   changes_nothing, invents_nothing, is_given_anew, keeps_other_bytes, only_changes, reads_back,
@@ -56,7 +56,11 @@ export fn Layout.decode(self, record: [u8]) -> List<Field> fails Problem {
 }
 
 // Says what each of a record's bytes is, and what's wrong with the record. It takes any bytes.
-export fn Layout.inspect(self, record: [u8]) -> Inspection { survey.inspect(@root, record) }
+export fn Layout.inspect(self, record: [u8]) -> Inspection {
+  claim covers(result.pieces, record.size)
+
+  survey.inspect(@root, record)
+}
 
 // Returns the record with its corrections, or fails if any of them is refused. A field that isn't
 // named, or is given the value that it has, keeps its bytes. So does filler.

@@ -19,11 +19,24 @@ pub type Content =
 // A run of a record's bytes. Offsets count from 0.
 pub data Piece { offset: Size, size: Size, content: Content }
 
+spec fn Piece.end(self) -> Int { @offset + @size }
+
+// Whether the pieces are in order and none is empty, and each of `size` bytes is in exactly one.
+pub spec fn covers(pieces: [Piece], size: Int) -> Bool {
+  (every i, piece in pieces {
+    piece.offset == (if i == 0 { 0 } else { pieces[i - 1].end() })
+      and piece.offset < piece.end() <= size
+  })
+    and size == (if pieces.last() is some(last) { last.end() } else { 0 })
+    and every at in 0..size { pieces.count(piece => piece.offset <= at < piece.end()) == 1 }
+}
+
 // The pieces are in byte order, and each of the record's bytes is in just one.
 pub data Inspection { pieces: List<Piece>, problems: List<Problem> }
 
 // The pieces of a record's first `end` bytes.
 pub type Pieces { pub readonly list: List<Piece> = [], pub readonly end: Size = 0 }
+  claim covers(@list, @end)
 
 pub fn Pieces.new() -> Pieces { Pieces {} }
 
@@ -37,6 +50,8 @@ pub fn Pieces.add(edit self, end: Size, take content: Content) {
 
 // Returns the pieces that end by `stop`, with each answer made doubtful.
 pub fn Pieces.doubted(self, stop: Size) -> Pieces {
+  claim result.end <= @end
+
   var doubted = Pieces.new()
   for piece in @list {
     end = piece.offset + piece.size

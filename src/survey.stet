@@ -4,7 +4,7 @@
 import ./ebcdic { space }
 import ./formats { Format, Value }
 import ./items { Block, Control, Item, Overlay, Repeat }
-import ./pieces { Content, Inspection, Pieces }
+import ./pieces { Content, Inspection, Pieces, covers }
 import ./problems { Problem, wrong_size }
 import ./shapes { Field, Place, Shape }
 import ./walk { groups_for, is_for }
@@ -24,8 +24,15 @@ type Survey {
   is_lost: Bool = false,       // An `up to` had no count to go by, so no later byte can be placed.
   first_missing: Int? = none,  // The end of the first count or type code that the record lacks.
 }
+  claim @pieces.end <= min(@shape.size, @record.size)
+  claim if @is_whole() { @pieces.end == @shape.size }
+
+// Whether every byte that has been passed was found in the record.
+spec fn Survey.is_whole(self) -> Bool { not @is_lost and @shape.size <= @record.size }
 
 pub fn inspect(root: Block, record: [u8]) -> Inspection {
+  claim covers(result.pieces, record.size)
+
   // A fault may only show after its field was used for something else, so the pass starts again.
   // The second reaches no repeat or overlay that the first didn't, so it finds no more.
   var known = Faults()
@@ -86,11 +93,15 @@ fn Survey.item(edit self, item: Item, prefix: Str) {
 fn Survey.field(edit self, name: Str, format: read Format) {
   from format
 
-  start = @shape.size
+  if @next_bytes(format.size()) is some(bytes) {
+    @pieces.add(@shape.size + bytes.size, :answer(Field {
+      name: name.bytes,
+      value: format.read(bytes),
+    }))
+  }
+
   @scope.push(@shape.places.size)
   @shape.add_field(name, format)
-  bytes = @bytes_since(start) else return
-  @pieces.add(@shape.size, :answer(Field { name: name.bytes, value: format.read(bytes) }))
 }
 
 fn Survey.repeat(edit self, repeat: Repeat, prefix: Str) {
@@ -125,11 +136,8 @@ fn Survey.groups(edit self, repeat: Repeat, used: Size, prefix: Str) {
 }
 
 fn Survey.spare_slot(edit self, take name: Text, size: Size, is_unsaid: Bool) {
-  start = @shape.size
-  @shape.add_filler(size)
-  bytes = @bytes_since(start) else return
-  is_hidden = is_unsaid and bytes.any(byte => byte != space and byte != 0)
-  @pieces.add(@shape.size, if is_hidden { :hidden(name) } else { :unused(name) })
+  is_filled = @next_bytes(size) is some(bytes) and bytes.any(byte => byte != space and byte != 0)
+  @skip(size, if is_unsaid and is_filled { :hidden(name) } else { :unused(name) })
 }
 
 fn Survey.overlay(edit self, overlay: Overlay, prefix: Str) {
@@ -149,17 +157,16 @@ fn Survey.overlay(edit self, overlay: Overlay, prefix: Str) {
 
 // Passes over bytes that have no field to list.
 fn Survey.skip(edit self, size: Size, take content: Content) {
-  start = @shape.size
+  if @next_bytes(size) is not none { @pieces.add(@shape.size + size, content) }
   @shape.add_filler(size)
-  if @bytes_since(start) is not none { @pieces.add(@shape.size, content) }
 }
 
-// Returns the bytes that were just passed, or none if they can't all be found in the record.
-fn Survey.bytes_since(self, start: Size) -> [u8]? {
-  if @is_lost { none } else { @record.slice(start, @shape.size) }
+// Returns none if the bytes can't all be found in the record.
+fn Survey.next_bytes(self, size: Size) -> [u8]? {
+  if @is_lost { none } else { @record.slice(@shape.size, @shape.size + size) }
 }
 
-fn Survey.has_read(self, place: Place) -> Bool { place.end() <= min(@pieces.end, @record.size) }
+fn Survey.has_read(self, place: Place) -> Bool { place.end() <= @pieces.end }
 
 // Returns a count or a type code, or none if it can't be found or is known to be at fault.
 fn Survey.consult(edit self, place: Place) -> Value? {
