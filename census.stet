@@ -13,7 +13,7 @@ import ./src/formats { Value }
 import ./src/items { Block }
 import ./src/names
 import ./src/parser
-import ./src/pieces { Inspection, covers }
+import ./src/pieces { Inspection, answers_in, covers }
 import ./src/problems { Problem, wrong_size }
 import ./src/rules {
   changes_nothing, invents_nothing, is_given_anew, keeps_other_bytes, only_changes, reads_back,
@@ -58,6 +58,11 @@ export fn Layout.decode(self, record: [u8]) -> List<Field> fails Problem {
 // Says what each of a record's bytes is, and what's wrong with the record. It takes any bytes.
 export fn Layout.inspect(self, record: [u8]) -> Inspection {
   claim covers(result.pieces, record.size)
+  claim if @decode(record) returns fields {
+    result.problems.is_empty() and answers_in(result.pieces) == fields
+  }
+
+  claim if @decode(record) fails _ { not result.problems.is_empty() }
 
   survey.inspect(@root, record)
 }

@@ -31,6 +31,10 @@ pub spec fn covers(pieces: [Piece], size: Int) -> Bool {
     and every at in 0..size { pieces.count(piece => piece.offset <= at < piece.end()) == 1 }
 }
 
+pub spec fn answers_in(pieces: [Piece]) -> [Field] {
+  pieces.filter_map(piece => if piece.content is :answer(field) { field } else { none })
+}
+
 // The pieces are in byte order, and each of the record's bytes is in just one.
 pub data Inspection { pieces: List<Piece>, problems: List<Problem> }
 

@@ -1,11 +1,14 @@
 // Follows a layout to cut a record into pieces. Where walk.stet would stop at a count or a type
 // code, this goes on, since an overlay or a repeat of slots has the same size however it's read.
 
+part proofs/survey
+
 import ./ebcdic { space }
 import ./formats { Format, Value }
 import ./items { Block, Control, Item, Overlay, Repeat }
-import ./pieces { Content, Inspection, Pieces, covers }
+import ./pieces { Content, Inspection, Pieces, answers_in, covers }
 import ./problems { Problem, wrong_size }
+import ./samples { Cursor, Sample, after, after_all, plus, sample_of }
 import ./shapes { Field, Place, Shape }
 import ./walk { groups_for, is_for }
 
@@ -25,20 +28,38 @@ type Survey {
   first_missing: Int? = none,  // The end of the first count or type code that the record lacks.
 }
   claim @pieces.end <= min(@shape.size, @record.size)
-  claim if @is_whole() { @pieces.end == @shape.size }
-
-// Whether every byte that has been passed was found in the record.
-spec fn Survey.is_whole(self) -> Bool { not @is_lost and @shape.size <= @record.size }
+  claim if @is_whole() {
+    @pieces.end == @shape.size and @first_missing is none and @lists_each_place()
+  }
+  claim every place in @shape.places {
+    if not @is_lost and place.end() <= @record.size { place.end() <= @pieces.end }
+  }
 
 pub fn inspect(root: Block, record: [u8]) -> Inspection {
+  proved require root.is_sound()
+
   claim covers(result.pieces, record.size)
+  claim every shape: Shape {
+    if shape.size == record.size and sample_of(shape, record).follows(root) {
+      result.problems.is_empty() and shape.reads_as(record, answers_in(result.pieces))
+    }
+  }
+
+  claim if result.problems.is_empty() {
+    any shape: Shape {
+      shape.size == record.size and sample_of(shape, record).follows(root)
+    }
+  }
 
   // A fault may only show after its field was used for something else, so the pass starts again.
   // The second reaches no repeat or overlay that the first didn't, so it finds no more.
   var known = Faults()
   loop {
-    var survey = Survey { record, known }
-    survey.block(root, "")
+    invariant every shape: Shape {
+      if sample_of(shape, record).follows(root) and shape.size == record.size { known.is_empty() }
+    }
+
+    survey = Survey.of(root, record, known)
     if survey.found.is_empty() { return survey.inspection() }
 
     found = take survey.found
@@ -46,7 +67,35 @@ pub fn inspect(root: Block, record: [u8]) -> Inspection {
   }
 }
 
+fn Survey.of(root: Block, record: [u8], known: read Faults) -> Survey {
+  from root, record, known
+  proved require root.is_sound()
+
+  claim result.record == record and identical(result.known, known)
+  claim if result.is_clean() { sample_of(result.shape, record).follows(root) }
+  claim every shape: Shape {
+    if known.is_empty() and shape.size == record.size and sample_of(shape, record).follows(root) {
+      result.is_clean() and identical(shape, result.shape)
+    }
+  }
+
+  var survey = Survey { record, known }
+  survey.block(root, "")
+  prove if survey.is_clean() { survey.is_guided(sample_of(survey.shape, record)) }
+  survey
+}
+
 fn Survey.inspection(take self) -> Inspection {
+  claim covers(result.pieces, (old self).record.size)
+  claim if (old self).found.is_empty() {
+    result.problems.is_empty()
+      == ((old self).is_clean() and (old self).shape.size == (old self).record.size)
+  }
+
+  claim if result.problems.is_empty() {
+    (old self).shape.reads_as((old self).record, answers_in(result.pieces))
+  }
+
   if not @is_lost and @shape.size == @record.size {
     problems = @faults_before(@record.size)
     return Inspection { pieces: @pieces.list, problems }
@@ -56,31 +105,64 @@ fn Survey.inspection(take self) -> Inspection {
   stop = if @shape.elastic.first() is some(span) { span.start } else { @record.size }
   var pieces = @pieces.doubted(stop), problems = @faults_before(pieces.end)
   pieces.add(@record.size, :unread(none))
-  if not @elastic_counts.any(name => @known.has(name)) {
+  if not @shape.places.any(place => @is_bad_elastic_count(place)) {
     problems.push(wrong_size(@first_missing else @shape.size, @record))
   }
 
   Inspection { pieces: pieces.list, problems }
 }
 
-// Returns the faults of the fields before `end`, and of any later `up to`'s count that was read.
+// Returns the faults of the fields before `end`, and of any later `up to`'s count.
 fn Survey.faults_before(self, end: Size) -> List<Problem> {
   @shape.places.filter_map(place => {
-    is_judged = place.end() <= end or (@elastic_counts.has(place.name) and @has_read(place))
-    if is_judged { @known.get(place.name) } else { none }
+    if place.end() <= end or @is_bad_elastic_count(place) { @known.get(place.name) } else { none }
   })
+}
+
+// Whether the field is an `up to`'s count that was read, and is at fault.
+fn Survey.is_bad_elastic_count(self, place: Place) -> Bool {
+  @elastic_counts.has(place.name) and @has_read(place) and @known.has(place.name)
 }
 
 fn Survey.block(edit self, block: Block, prefix: Str) {
   from block
+  proved require block.is_sound()
+
+  claim @extends(old self) and @scope == old @scope
+  claim @shape.end() == after_all((old @shape).end(), block.items)
+  claim every sample: Sample {
+    @went_as(sample.after_items(block, 0, prefix, (old self).cursor()), old self, sample)
+  }
 
   outer_scope = @scope.size
-  for item in block.items { @item(item, prefix) }
+  for i, item in block.items {
+    invariant @extends(old self) and (old @scope).is_prefix_of(@scope)
+    invariant @shape.end() == after_all((old @shape).end(), block.items[..i])
+    invariant every sample: Sample {
+      @is_going_as(
+        sample.after_items(block, 0, prefix, (old self).cursor()),
+        sample.after_items(block, i, prefix, @cursor()),
+        old self,
+        sample,
+      )
+    }
+
+    @item(item, prefix)
+  }
+
   @scope.truncate(outer_scope)
 }
 
 fn Survey.item(edit self, item: Item, prefix: Str) {
   from item
+  proved require item.is_sound()
+
+  claim @extends(old self) and @shape.end() == after((old @shape).end(), item)
+  claim @scope
+    == if item is :field(_, _) { old @scope + [old @shape.places.size] } else { old @scope }
+  claim every sample: Sample {
+    @went_as(sample.after_item(item, prefix, (old self).cursor()), old self, sample)
+  }
 
   match item {
     :field(name, format) => @field("{prefix}{name}", format)
@@ -106,42 +188,97 @@ fn Survey.field(edit self, name: Str, format: read Format) {
 
 fn Survey.repeat(edit self, repeat: Repeat, prefix: Str) {
   from repeat
+  proved require Item.repeat(repeat).is_sound()
 
-  control = repeat.count else return @groups(repeat, repeat.slots, prefix)
-  place = copy @place_of(control)
-  count = @consult(place)
-  used = if count is some(value) { groups_for(value, repeat.slots) } else { none }
-  if count is not none and used is none { @blame(place, :bad_count(place.name)) }
+  claim @extends(old self) and @scope == old @scope
+  claim @shape.end() == after((old @shape).end(), :repeat(repeat))
+  claim every sample: Sample {
+    @went_as(sample.after_item(:repeat(repeat), prefix, (old self).cursor()), old self, sample)
+  }
 
+  var used: Size = repeat.slots, is_unsaid = false
+  if repeat.count is some(control) {
+    place = copy @place_of(control)
+    if repeat.is_elastic { @elastic_counts.add(place.name) }
+
+    count = @consult(place) else return @skip_repeat(repeat, place)
+    is_unsaid = count is :blank | :refused
+    used = groups_for(count, repeat.slots) else {
+      @blame(place, :bad_count(place.name))
+      return @skip_repeat(repeat, place)
+    }
+  }
+
+  start = @shape.size
+  @groups(repeat, used, prefix)
   if repeat.is_elastic {
-    @elastic_counts.add(place.name)
-    start = @shape.size
-    if used is some(last) { @groups(repeat, last, prefix) } else { @is_lost = true }
     @shape.mark_elastic(start)
-    return
+  } else {
+    @spare_slots(repeat, used, prefix, is_unsaid)
+  }
+}
+
+// Passes over a repeat that has no count to go by.
+fn Survey.skip_repeat(edit self, repeat: Repeat, count: Place) {
+  if not repeat.is_elastic {
+    return @skip(repeat.slots * repeat.group.size, :unread(count.name))
   }
 
-  last = used else return @skip(repeat.slots * repeat.group.size, :unread(place.name))
-  @groups(repeat, last, prefix)
-  is_unsaid = count is some(:blank | :refused)
-  for number in last + 1..repeat.slots + 1 {
-    @spare_slot("{prefix}{repeat.name}[{number}]", repeat.group.size, is_unsaid)
-  }
+  @is_lost = true
+  @shape.mark_elastic(@shape.size)
 }
 
 fn Survey.groups(edit self, repeat: Repeat, used: Size, prefix: Str) {
   from repeat
+  proved require repeat.group.is_sound(), repeat.group.is_rigid(), used <= repeat.slots
 
-  for number in 1..used + 1 { @block(repeat.group, "{prefix}{repeat.name}[{number}].") }
+  claim @extends(old self) and @scope == old @scope
+  claim @shape.end() == plus((old @shape).end(), used * repeat.group.size)
+  claim every sample: Sample {
+    @went_as(sample.after_groups(repeat, 1, used, prefix, (old self).cursor()), old self, sample)
+  }
+
+  for number in 1..used + 1 {
+    invariant @extends(old self) and @scope == old @scope
+    invariant @shape.end() == plus((old @shape).end(), (number - 1) * repeat.group.size)
+    invariant every sample: Sample {
+      @is_going_as(
+        sample.after_groups(repeat, 1, used, prefix, (old self).cursor()),
+        sample.after_groups(repeat, number, used, prefix, @cursor()),
+        old self,
+        sample,
+      )
+    }
+
+    @block(repeat.group, "{prefix}{repeat.name}[{number}].")
+  }
 }
 
-fn Survey.spare_slot(edit self, take name: Text, size: Size, is_unsaid: Bool) {
-  is_filled = @next_bytes(size) is some(bytes) and bytes.any(byte => byte != space and byte != 0)
-  @skip(size, if is_unsaid and is_filled { :hidden(name) } else { :unused(name) })
+// Lists the slots after those that are `used`. A count that's blank or refused `is_unsaid`.
+fn Survey.spare_slots(edit self, repeat: Repeat, used: Size, prefix: Str, is_unsaid: Bool) {
+  proved require used <= repeat.slots
+
+  claim @has_skipped((repeat.slots - used) * repeat.group.size, old self)
+
+  size = repeat.group.size
+  for number in used + 1..repeat.slots + 1 {
+    invariant @has_skipped((number - 1 - used) * size, old self)
+
+    name = "{prefix}{repeat.name}[{number}]"
+    is_filled = @next_bytes(size) is some(bytes) and bytes.any(byte => byte != space and byte != 0)
+    @skip(size, if is_unsaid and is_filled { :hidden(name) } else { :unused(name) })
+  }
 }
 
 fn Survey.overlay(edit self, overlay: Overlay, prefix: Str) {
   from overlay
+  proved require Item.overlay(overlay).is_sound()
+
+  claim @extends(old self) and @scope == old @scope
+  claim @shape.end() == after((old @shape).end(), :overlay(overlay))
+  claim every sample: Sample {
+    @went_as(sample.after_item(:overlay(overlay), prefix, (old self).cursor()), old self, sample)
+  }
 
   place = copy @place_of(overlay.type_code)
   code = @consult(place) else return @skip(overlay.size, :unread(place.name))
@@ -157,6 +294,10 @@ fn Survey.overlay(edit self, overlay: Overlay, prefix: Str) {
 
 // Passes over bytes that have no field to list.
 fn Survey.skip(edit self, size: Size, take content: Content) {
+  proved require content is not :answer(_)
+
+  claim @has_skipped(size, old self)
+
   if @next_bytes(size) is not none { @pieces.add(@shape.size + size, content) }
   @shape.add_filler(size)
 }
@@ -170,6 +311,8 @@ fn Survey.has_read(self, place: Place) -> Bool { place.end() <= @pieces.end }
 
 // Returns a count or a type code, or none if it can't be found or is known to be at fault.
 fn Survey.consult(edit self, place: Place) -> Value? {
+  proved require place.end() <= @shape.size
+
   if not @has_read(place) {
     @first_missing = @first_missing else place.end()
     return none
