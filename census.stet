@@ -63,6 +63,11 @@ export fn Layout.inspect(self, record: [u8]) -> Inspection {
   }
 
   claim if @decode(record) fails _ { not result.problems.is_empty() }
+  claim every shape: Shape, other: List<u8> {
+    if @gives(shape, other) and result.is_repair(record, shape, other) {
+      result.answers_fit(record, shape)
+    }
+  }
 
   survey.inspect(@root, record)
 }
@@ -191,6 +196,41 @@ export fn Layout.repair(self, record: [u8], corrections: [Field]) -> List<u8> fa
   prove @gives(shape, repaired)
   proof corrections_read_back(corrections, changes, shape, record, repaired)
   repaired
+}
+
+// No answer rests on a count or a type code that's at fault. However just those are repaired, every
+// other answer decodes as it was inspected.
+pub proof fn answers_survive_repair(layout: Layout, record: [u8], corrections: [Field]) {
+  claim if layout.inspect(record) returns inspection
+      and (every given in corrections { inspection.blames(given.name) })
+      and layout.repair(record, corrections) returns repaired
+      and layout.decode(repaired) returns fields {
+    every answer in answers_in(inspection.pieces) {
+      inspection.blames(answer.name) or fields.has(answer)
+    }
+  }
+
+  if layout.inspect(record) returns inspection
+      and (every given in corrections { inspection.blames(given.name) })
+      and layout.repair(record, corrections) returns repaired
+      and layout.decode(repaired) returns fields {
+    prove any shape: Shape {
+      layout.gives(shape, repaired) and only_changes(corrections, shape, record, repaired)
+    }
+
+    prove every shape: Shape {
+      if layout.gives(shape, repaired) and only_changes(corrections, shape, record, repaired) {
+        every answer in answers_in(inspection.pieces) {
+          inspection.blames(answer.name) or fields.has(answer)
+        }
+      }
+    } by {
+      other_fields_are_kept(corrections, shape, record, repaired)
+      prove inspection.is_repair(record, shape, repaired)
+      prove inspection.answers_fit(record, shape)
+      prove shape.reads_as(repaired, fields)
+    }
+  }
 }
 
 // Finds where a record's fields lie, with `overrides` in place of its own counts and type codes.

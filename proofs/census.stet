@@ -30,6 +30,25 @@ proof fn corrections_read_back(
   }
 }
 
+proof fn other_fields_are_kept(
+  corrections: List<Field>,
+  shape: Shape,
+  before: List<u8>,
+  after: List<u8>,
+) {
+  require only_changes(corrections, shape, before, after), shape.size == after.size
+
+  claim every place in shape.places {
+    place.value_in(after) == place.value_in(before)
+      or any given in corrections { given.name == place.name.bytes }
+  }
+
+  prove every place in shape.places {
+    place.bytes(after) == place.bytes(before)
+      or any given in corrections { given.name == place.name.bytes }
+  }
+}
+
 // Corrections that change nothing give `repair` the counts and type codes that the record has.
 proof fn unchanged_overrides(record: List<u8>, corrections: List<Field>, changes: Corrections) {
   require record.size <= Size.max_items(), has_just(changes.values, corrections)

@@ -1,7 +1,7 @@
 // What `inspect` makes of a record's bytes.
 
 import ./problems { Problem }
-import ./shapes { Field }
+import ./shapes { Field, Shape }
 
 // What a piece is. A `doubtful` field is in a record whose size isn't confirmed, so it's for
 // finding the farm and not for totals. `unused` is a slot beyond its count, and `hidden` is one
@@ -38,6 +38,26 @@ pub spec fn answers_in(pieces: [Piece]) -> [Field] {
 // The pieces are in byte order, and each of the record's bytes is in just one.
 pub data Inspection { pieces: List<Piece>, problems: List<Problem> }
 
+pub spec fn Inspection.blames(self, name: [u8]) -> Bool {
+  any problem in @problems { problem.blames(name) }
+}
+
+// Whether, read by this shape, `other` only differs from the record in fields that are at fault.
+pub spec fn Inspection.is_repair(self, record: [u8], shape: Shape, other: [u8]) -> Bool {
+  every place in shape.places {
+    @blames(place.name.bytes) or place.value_in(other) == place.value_in(record)
+  }
+}
+
+// Whether each answer is one of the shape's fields, as the record has it.
+pub spec fn Inspection.answers_fit(self, record: [u8], shape: Shape) -> Bool {
+  every answer in answers_in(@pieces) {
+    any place in shape.places {
+      place.name.bytes == answer.name and place.value_in(record) == answer.value
+    }
+  }
+}
+
 // The pieces of a record's first `end` bytes.
 pub type Pieces { pub readonly list: List<Piece> = [], pub readonly end: Size = 0 }
   claim covers(@list, @end)
@@ -54,7 +74,7 @@ pub fn Pieces.add(edit self, end: Size, take content: Content) {
 
 // Returns the pieces that end by `stop`, with each answer made doubtful.
 pub fn Pieces.doubted(self, stop: Size) -> Pieces {
-  claim result.end <= @end
+  claim result.end <= @end and answers_in(result.list).is_empty()
 
   var doubted = Pieces.new()
   for piece in @list {

@@ -15,6 +15,11 @@ pub type Problem =
   | named_twice(Text)
   | missing_value(Text)
 
+// Whether the problem is that the count or type code of this name is at fault.
+pub spec fn Problem.blames(self, name: [u8]) -> Bool {
+  self is :bad_count(field) | :unknown_code(field) and field.bytes == name
+}
+
 pub fn wrong_size(needed: Int, record: [u8]) -> Problem {
   :wrong_size(Sizes { needed, given: record.size })
 }

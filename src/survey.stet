@@ -8,7 +8,7 @@ import ./formats { Format, Value }
 import ./items { Block, Control, Item, Overlay, Repeat }
 import ./pieces { Content, Inspection, Pieces, answers_in, covers }
 import ./problems { Problem, wrong_size }
-import ./samples { Cursor, Sample, after, after_all, plus, sample_of }
+import ./samples { Cursor, Sample, after, after_all, beginning, group_prefix, plus, sample_of }
 import ./shapes { Field, Place, Shape }
 import ./walk { groups_for, is_for }
 
@@ -27,6 +27,7 @@ type Survey {
   is_lost: Bool = false,       // An `up to` had no count to go by, so no later byte can be placed.
   first_missing: Int? = none,  // The end of the first count or type code that the record lacks.
 }
+  claim is_by_name(@found)
   claim @pieces.end <= min(@shape.size, @record.size)
   claim if @is_whole() {
     @pieces.end == @shape.size and @first_missing is none and @lists_each_place()
@@ -51,10 +52,17 @@ pub fn inspect(root: Block, record: [u8]) -> Inspection {
     }
   }
 
+  claim every shape: Shape, other: List<u8> {
+    if sample_of(shape, other).follows(root) and result.is_repair(record, shape, other) {
+      result.answers_fit(record, shape)
+    }
+  }
+
   // A fault may only show after its field was used for something else, so the pass starts again.
   // The second reaches no repeat or overlay that the first didn't, so it finds no more.
   var known = Faults()
   loop {
+    invariant is_by_name(known)
     invariant every shape: Shape {
       if sample_of(shape, record).follows(root) and shape.size == record.size { known.is_empty() }
     }
@@ -79,7 +87,14 @@ fn Survey.of(root: Block, record: [u8], known: read Faults) -> Survey {
     }
   }
 
+  claim every sample: Sample {
+    if result.is_guided(sample) and sample.follows(root) and not result.is_lost {
+      result.is_within(sample)
+    }
+  }
+
   var survey = Survey { record, known }
+  prove every sample: Sample { survey.is_level_with(sample, beginning()) }
   survey.block(root, "")
   prove if survey.is_clean() { survey.is_guided(sample_of(survey.shape, record)) }
   survey
@@ -87,6 +102,15 @@ fn Survey.of(root: Block, record: [u8], known: read Faults) -> Survey {
 
 fn Survey.inspection(take self) -> Inspection {
   claim covers(result.pieces, (old self).record.size)
+  claim answers_in(result.pieces).is_empty()
+    or (not (old self).is_lost
+      and (old self).shape.reads_as((old self).record, answers_in(result.pieces)))
+  claim if is_by_name((old self).known) {
+    every name: Text {
+      if result.blames(name.bytes) { (old self).known.has(name) }
+    }
+  }
+
   claim if (old self).found.is_empty() {
     result.problems.is_empty()
       == ((old self).is_clean() and (old self).shape.size == (old self).record.size)
@@ -134,6 +158,12 @@ fn Survey.block(edit self, block: Block, prefix: Str) {
     @went_as(sample.after_items(block, 0, prefix, (old self).cursor()), old self, sample)
   }
 
+  claim every sample: Sample, at: Cursor {
+    if @can_follow(sample.after_items(block, 0, prefix, at), old self, sample, at) {
+      @is_within(sample)
+    }
+  }
+
   outer_scope = @scope.size
   for i, item in block.items {
     invariant @extends(old self) and (old @scope).is_prefix_of(@scope)
@@ -145,6 +175,13 @@ fn Survey.block(edit self, block: Block, prefix: Str) {
         old self,
         sample,
       )
+    }
+
+    invariant every sample: Sample, at: Cursor {
+      if @can_follow(sample.after_items(block, 0, prefix, at), old self, sample, at) {
+        here = before_item(sample, block, i, prefix, at)
+        @is_level_with(sample, here) and sample.after_items(block, i, prefix, here) is not none
+      }
     }
 
     @item(item, prefix)
@@ -162,6 +199,13 @@ fn Survey.item(edit self, item: Item, prefix: Str) {
     == if item is :field(_, _) { old @scope + [old @shape.places.size] } else { old @scope }
   claim every sample: Sample {
     @went_as(sample.after_item(item, prefix, (old self).cursor()), old self, sample)
+  }
+
+  claim every sample: Sample, at: Cursor {
+    expected = sample.after_item(item, prefix, at)
+    if @can_follow(expected, old self, sample, at) and expected is some(next) {
+      @is_level_with(sample, at.past_item(item, next))
+    }
   }
 
   match item {
@@ -194,6 +238,12 @@ fn Survey.repeat(edit self, repeat: Repeat, prefix: Str) {
   claim @shape.end() == after((old @shape).end(), :repeat(repeat))
   claim every sample: Sample {
     @went_as(sample.after_item(:repeat(repeat), prefix, (old self).cursor()), old self, sample)
+  }
+
+  claim every sample: Sample, at: Cursor {
+    if @can_follow(sample.after_item(:repeat(repeat), prefix, at), old self, sample, at) {
+      @is_within(sample)
+    }
   }
 
   var used: Size = repeat.slots, is_unsaid = false
@@ -238,6 +288,12 @@ fn Survey.groups(edit self, repeat: Repeat, used: Size, prefix: Str) {
     @went_as(sample.after_groups(repeat, 1, used, prefix, (old self).cursor()), old self, sample)
   }
 
+  claim every sample: Sample, at: Cursor {
+    if @can_follow(sample.after_groups(repeat, 1, used, prefix, at), old self, sample, at) {
+      @is_within(sample)
+    }
+  }
+
   for number in 1..used + 1 {
     invariant @extends(old self) and @scope == old @scope
     invariant @shape.end() == plus((old @shape).end(), (number - 1) * repeat.group.size)
@@ -248,6 +304,14 @@ fn Survey.groups(edit self, repeat: Repeat, used: Size, prefix: Str) {
         old self,
         sample,
       )
+    }
+
+    invariant every sample: Sample, at: Cursor {
+      if @can_follow(sample.after_groups(repeat, 1, used, prefix, at), old self, sample, at) {
+        here = before_group(sample, repeat, number, prefix, at)
+        @is_level_with(sample, here)
+          and sample.after_groups(repeat, number, used, prefix, here) is not none
+      }
     }
 
     @block(repeat.group, "{prefix}{repeat.name}[{number}].")
@@ -278,6 +342,12 @@ fn Survey.overlay(edit self, overlay: Overlay, prefix: Str) {
   claim @shape.end() == after((old @shape).end(), :overlay(overlay))
   claim every sample: Sample {
     @went_as(sample.after_item(:overlay(overlay), prefix, (old self).cursor()), old self, sample)
+  }
+
+  claim every sample: Sample, at: Cursor {
+    if @can_follow(sample.after_item(:overlay(overlay), prefix, at), old self, sample, at) {
+      @is_within(sample)
+    }
   }
 
   place = copy @place_of(overlay.type_code)
@@ -323,6 +393,8 @@ fn Survey.consult(edit self, place: Place) -> Value? {
 
 // A field that's both a count and a type code keeps its first problem, as in decoding.
 fn Survey.blame(edit self, place: Place, take problem: Problem) {
+  proved require problem.blames(place.name.bytes)
+
   if not @found.has(place.name) { @found[place.name] = problem }
 }
 

@@ -70,3 +70,72 @@ spec fn Survey.is_going_as(
   if not @is_clean() { return expected is none or not @known.is_empty() }
   expected == if @shape.leads_to(sample.shape) { rest } else { none }
 }
+
+// Whether each fault's problem names that field and no other.
+spec fn is_by_name(faults: Faults) -> Bool {
+  every name, problem in faults { problem.blames(name.bytes) }
+}
+
+// The rest compare a pass with a sample that has other values for the faults. That may have more
+// fields, inside the unread pieces, so it has a cursor of its own.
+
+spec fn is_same_field(a: Place, b: Place) -> Bool {
+  a.name == b.name and a.offset == b.offset and a.format == b.format
+}
+
+// Whether the sample has each field and each `up to` that has been passed.
+spec fn Survey.is_within(self, sample: Sample) -> Bool {
+  @shape.elastic.is_prefix_of(sample.shape.elastic) and every own in @shape.places {
+    any place in sample.shape.places { is_same_field(own, place) }
+  }
+}
+
+// Whether the sample's cursor is at the same byte, with the same fields in scope.
+spec fn Survey.is_level_with(self, sample: Sample, at: Cursor) -> Bool {
+  @is_within(sample)
+    and at.position == @shape.end()
+    and at.scope.size == @scope.size
+    and every i, position in @scope {
+      @shape.places.get(position) is some(own)
+        and sample.shape.places.get(at.scope[i]) is some(place)
+        and is_same_field(own, place)
+    }
+}
+
+// Whether a pass that was level with the sample `before` hasn't lost its way, in a part that the
+// sample has as the layout says.
+spec fn Survey.can_follow(
+  self,
+  expected: Int?,
+  before: Survey,
+  sample: Sample,
+  at: Cursor,
+) -> Bool {
+  before.is_guided(sample)
+    and before.is_level_with(sample, at)
+    and expected is not none
+    and not @is_lost
+}
+
+// The sample's cursor once it has passed the items before `i`.
+spec fn before_item(sample: Sample, block: Block, i: Int, prefix: [u8], at: Cursor) -> Cursor {
+  if not 0 < i <= block.items.size { return at }
+
+  (item, previous) = (block.items[i - 1], before_item(sample, block, i - 1, prefix, at))
+  previous.past_item(item, sample.after_item(item, prefix, previous) else 0)
+}
+
+// The sample's cursor once it has passed the groups before `number`.
+spec fn before_group(
+  sample: Sample,
+  repeat: Repeat,
+  number: Int,
+  prefix: [u8],
+  at: Cursor,
+) -> Cursor {
+  if number <= 1 { return at }
+
+  previous = before_group(sample, repeat, number - 1, prefix, at)
+  next = sample.after_items(repeat.group, 0, group_prefix(prefix, repeat, number - 1), previous)
+  previous.past_group(repeat, next else 0)
+}
