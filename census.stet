@@ -58,11 +58,15 @@ export fn Layout.decode(self, record: [u8]) -> List<Field> fails Problem {
 // Says what each of a record's bytes is, and what's wrong with the record. It takes any bytes.
 export fn Layout.inspect(self, record: [u8]) -> Inspection {
   claim covers(result.pieces, record.size)
+
+  // A record has no problems just when it decodes, and then its answers are what decoding gives.
   claim if @decode(record) returns fields {
     result.problems.is_empty() and answers_in(result.pieces) == fields
   }
 
   claim if @decode(record) fails _ { not result.problems.is_empty() }
+
+  // `answers_survive_repair` says this in terms of the calls.
   claim every shape: Shape, other: List<u8> {
     if @gives(shape, other) and result.is_repair(record, shape, other) {
       result.answers_fit(record, shape)
@@ -214,10 +218,6 @@ pub proof fn answers_survive_repair(layout: Layout, record: [u8], corrections: [
       and (every given in corrections { inspection.blames(given.name) })
       and layout.repair(record, corrections) returns repaired
       and layout.decode(repaired) returns fields {
-    prove any shape: Shape {
-      layout.gives(shape, repaired) and only_changes(corrections, shape, record, repaired)
-    }
-
     prove every shape: Shape {
       if layout.gives(shape, repaired) and only_changes(corrections, shape, record, repaired) {
         every answer in answers_in(inspection.pieces) {

@@ -42,11 +42,6 @@ proof fn other_fields_are_kept(
     place.value_in(after) == place.value_in(before)
       or any given in corrections { given.name == place.name.bytes }
   }
-
-  prove every place in shape.places {
-    place.bytes(after) == place.bytes(before)
-      or any given in corrections { given.name == place.name.bytes }
-  }
 }
 
 // Corrections that change nothing give `repair` the counts and type codes that the record has.

@@ -40,6 +40,8 @@ pub fn inspect(root: Block, record: [u8]) -> Inspection {
   proved require root.is_sound()
 
   claim covers(result.pieces, record.size)
+
+  // There's no problem just when the record follows the layout.
   claim every shape: Shape {
     if shape.size == record.size and sample_of(shape, record).follows(root) {
       result.problems.is_empty() and shape.reads_as(record, answers_in(result.pieces))
@@ -52,6 +54,7 @@ pub fn inspect(root: Block, record: [u8]) -> Inspection {
     }
   }
 
+  // Whatever the faults are repaired to, the layout still has a field for each answer.
   claim every shape: Shape, other: List<u8> {
     if sample_of(shape, other).follows(root) and result.is_repair(record, shape, other) {
       result.answers_fit(record, shape)
@@ -148,6 +151,9 @@ fn Survey.is_bad_elastic_count(self, place: Place) -> Bool {
   @elastic_counts.has(place.name) and @has_read(place) and @known.has(place.name)
 }
 
+// Like the methods that it calls, this makes two claims about samples. With no faults, it passes
+// just the fields that the layout gives the record. With any, it only passes fields that a repair
+// keeps.
 fn Survey.block(edit self, block: Block, prefix: Str) {
   from block
   proved require block.is_sound()
@@ -166,8 +172,6 @@ fn Survey.block(edit self, block: Block, prefix: Str) {
 
   outer_scope = @scope.size
   for i, item in block.items {
-    invariant @extends(old self) and (old @scope).is_prefix_of(@scope)
-    invariant @shape.end() == after_all((old @shape).end(), block.items[..i])
     invariant every sample: Sample {
       @is_going_as(
         sample.after_items(block, 0, prefix, (old self).cursor()),
@@ -326,8 +330,6 @@ fn Survey.spare_slots(edit self, repeat: Repeat, used: Size, prefix: Str, is_uns
 
   size = repeat.group.size
   for number in used + 1..repeat.slots + 1 {
-    invariant @has_skipped((number - 1 - used) * size, old self)
-
     name = "{prefix}{repeat.name}[{number}]"
     is_filled = @next_bytes(size) is some(bytes) and bytes.any(byte => byte != space and byte != 0)
     @skip(size, if is_unsaid and is_filled { :hidden(name) } else { :unused(name) })
