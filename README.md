@@ -184,6 +184,13 @@ These hold for any layout that parses, any record and any corrections.
   filler and the other fields' sign digits stay. If `encode` resizes an `up to`, the bytes after it
   move unchanged, and a group that's added has spaces for filler.
 
+**Of `inspect`:**
+- Every byte lies in exactly one piece. The pieces are in byte order, and none is empty.
+- A record that decodes has no problems, and its answers are exactly what `decode` returns, in the
+  same order. Any other record has at least one problem.
+- If `repair` accepts corrections to just the counts and type codes that `inspect` reported, whatever
+  their values, every other answer then decodes with the name and value that `inspect` gave it.
+
 **Of one field:**
 - All spaces or all low values read as blank, and a field with any other byte doesn't.
 - A number that's in its picture reads as that number, at the picture's places, with any valid sign
@@ -210,6 +217,10 @@ about calls that return, and don't rule out the checks below or a lack of memory
   including text that fits. Also which problem is reported, and which sign digit a correction writes.
 - That they keep a field's sign digit and padding when it's given its own value in another form, such
   as 12.5 for 12.50, or a text with trailing spaces. Their proofs count that as another value.
+- Which problems `inspect` reports, where each piece begins, and which pieces are doubtful, filler,
+  unused, hidden or unread. So it's only tested that a record which doesn't decode keeps all the
+  answers that it should. tests/damage.tests damages the made-up records, and compares each
+  inspection with its own.
 - A mark's bytes and the choice of how it's matched (against the same layout with no mark).
 - That a quoted mark which looks like a number is either matched by value or reported as a mistake.
   tests/quoted.tests tries each short mark that it can make of digits, spaces, signs and points.
