@@ -99,8 +99,8 @@ same call.
 
 The size is *confirmed* if no `up to`'s count is at fault, and the record is just as long as the layout
 and those counts say. Otherwise bytes may have slipped anywhere, so every field is doubtful. The pieces
-then stop at the first `up to`, or at the first that doesn't fit, and any remaining bytes are one
-unread piece with no name.
+then stop at the first `up to`, or at the first piece that doesn't fit whole, and any remaining bytes
+are one unread piece with no name.
 
 The problems are each count or type code that's at fault, in byte order. A wrong size comes last, if
 the size isn't confirmed and no `up to`'s count is at fault.
