@@ -1,13 +1,12 @@
 # Notes
 
 ## Open questions about the spec
-1. Can a repeat or an overlay that's inside an unread piece put a field that's outside it at fault?
-   Today it can, if the counts and codes around it lead to it: each is in the record, and suits the
-   repeat or overlay that it's inside. So `inspect` reports a bad type code even if the record ends
-   before its overlay, as `decode` does. But nothing in the slots of a damaged count, or in the
-   readings of an unknown code, has a say, so repairing one fault can bring another to light.
-2. Should an `up to`'s count be judged if it lies after an `up to` whose count is at fault? Today it
-   isn't, since there's no telling which bytes are its own.
+1. Should a binary field of all low values (00 00) be blank, as a packed one is? Today it's zero, since
+   a binary zero has no other bytes, and rule 1 outranks "just like a packed number". So if a file
+   left unanswered binary fields as low values, they read as zeros.
+2. Should a slot be hidden if its binary numbers have only the bytes 00 and 40, as 0 and 64 do? Today
+   it's unused, like any slot of just spaces and low values, so `inspect` doesn't point it out under a
+   blank or refused count.
 
 ## Rules that must always hold
 1. A blank, a refusal and a zero are never mistaken for each other, when read or when written.
@@ -22,13 +21,15 @@
    guessed at, and never crashes the batch job. For a `kind` that isn't one of the header's, or a
    lack of memory or stack, it's enough that `census_TRY` catches it.
 7. An answer reads as refused only if it is the refusal that the layout describes.
-8. On a packed or zoned field, a quoted mark that looks like a number is either matched by its value
-   or reported as a mistake. It never lets that refusal pass as an answer.
+8. On a packed, zoned or binary field, a quoted mark that looks like a number is either matched by its
+   value or reported as a mistake. It never lets that refusal pass as an answer.
 9. When I inspect a record, every byte of it lies in exactly one piece.
 10. A record that decodes has no problems, and its answers are exactly what decoding gives. Any other
     record has at least one problem.
 11. No answer rests on a count or code that's at fault. However I repair just those, every other
     answer then decodes as it was inspected.
+12. A binary number outside its picture is never returned as a number, and never written as one.
+13. A layout with no binary field gives the same answers and bytes as it did before there were any.
 
 ## Other rules
 - A layout is in a small language of its own, which keeps COBOL's pictures. Its text is in code page
@@ -48,9 +49,14 @@
   that are there.
 - `all` takes one character. With more that look like a number, as in `all "99"`, the mistake is the
   one about quoted numbers, unless a zoned field would read those characters as a number.
-- A number is blank if it's all spaces or all low values (0x00). Text is blank with any mix of them.
-- A corrected blank is written as spaces. A corrected number gets the sign C or D, or F if its
-  picture has no S.
+- A packed or zoned number is blank if it's all spaces or all low values (0x00), and a binary one only
+  if it's all spaces. Text is blank with any mix of them.
+- A binary number takes 2 bytes for up to 4 digits, 4 for up to 9, and 8 for up to 18, and isn't
+  aligned. Its most significant byte is first, and with an S it's in two's complement.
+- A quoted mark that looks like a number is always a mistake on a binary field, even if its bytes are
+  a number in the picture, as "99" (F9 F9) is in `binary S9(4)`.
+- A corrected blank is written as spaces. A corrected packed or zoned number gets the sign C or D, or F
+  if its picture has no S.
 - The signs A, C, E and F read as plus, and B and D as minus. Minus zero reads as zero.
 - A zoned number may have spaces in place of its leading zeros.
 - A number is damaged if it has a bad digit or sign, or is outside its picture. Text is damaged if it
@@ -58,6 +64,13 @@
 - A damaged field doesn't stop the rest of the record from decoding, and can be corrected. A damaged
   count or type code, a count above its limit, an unlisted code or a wrong record size does stop it.
   Nothing stops `inspect`.
+- A repeat or an overlay that's inside an unread piece can put a field that's outside it at fault, if
+  the counts and codes around it lead to it: each is in the record, and suits the repeat or overlay
+  that it's inside. So `inspect` reports a bad type code even if the record ends before its overlay,
+  as `decode` does. But nothing in the slots of a damaged count, or in the readings of an unknown
+  code, has a say, so repairing one fault can bring another to light.
+- An `up to`'s count isn't judged if it lies after an `up to` whose count is at fault, since there's no
+  telling which bytes are its own.
 - A field that's both a count and a type code is reported once by `inspect`, as the first repeat or
   overlay that can't use it would report it.
 - If a record ends before a count or a type code that it needs, its wrong size gives the end of that
@@ -66,7 +79,8 @@
 - A correction is refused if it would read back as something else: a number or a text that would be
   written as the mark for a refusal, or an empty text.
 - A reading can be for a number that would be written as the mark, as in `when -9` with the mark "R",
-  since B9 still reads as -9. It can't be for a code whose value is the mark.
+  since B9 still reads as -9. It can't be for a code whose value is the mark, or for a binary number
+  that has the mark's bytes, since no other bytes read as that number.
 - Lowering a count drops the last groups. In `slots` their bytes stay, unread, and in `up to` they're
   removed. A group that's added to `up to` has spaces for filler.
 - Changing a type code to another one of the same reading keeps the reading's values.
