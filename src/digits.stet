@@ -1,15 +1,19 @@
-// Packed and zoned decimals. In both, the last byte has the last digit and the sign:
+// A picture's numbers, and their bytes. binary.stet has the binary ones. In a packed or a zoned
+// decimal, the last byte has the last digit and the sign:
 //
 //     -1234 packed   01 23 4D
 //     -1234 zoned    F1 F2 F3 D4
 
+import ./binary { word_for }
 import ./ebcdic { space }
 import ./numbers { DigitCount, power_of_ten }
 
+pub type Storage = decimal(Coding) | binary
+
 // Each byte but the last holds a number below `radix`.
-pub table Storage | radix: Int {
-  packed          | 100
-  zoned           | 10
+pub table Coding | radix: Int {
+  packed         | 100
+  zoned          | 10
 }
 
 // A COBOL picture. S9(5)V99 is signed, and has 7 digits, of which 2 are places.
@@ -23,14 +27,19 @@ const minus = 0xD
 const no_sign = 0xF
 
 pub fn Picture.size(self) -> Int {
-  claim 1 <= result <= @digits
+  claim 1 <= result <= max(@digits, 2)
 
   // A packed number has half a byte for each digit, and half a byte for its sign.
-  claim result == if @storage == :packed { (@digits + 1).ceil_div(2) } else { @digits }
+  claim result == match @storage {
+    :decimal(:packed) => (@digits + 1).ceil_div(2)
+    :decimal(:zoned) => @digits
+    :binary => if @digits <= 4 { 2 } else if @digits <= 9 { 4 } else { 8 }
+  }
 
   match @storage {
-    :packed => @digits / 2 + 1
-    :zoned => @digits
+    :decimal(:packed) => @digits / 2 + 1
+    :decimal(:zoned) => @digits
+    :binary => word_for(@digits).size
   }
 }
 
@@ -52,13 +61,12 @@ pub fn Picture.read(self, bytes: [u8]) -> Int? {
     if @holds(units) and @means(bytes, units) { result == units }
   }
 
-  last = bytes[bytes.size - 1]
-  (digit, sign) = @storage.digit_and_sign(last)
-  if digit > 9 or sign <= 9 { return none }
+  units: i128 = match @storage {
+    :decimal(coding) => try coding.read(bytes)
+    :binary => word_for(@digits).read(bytes, @is_signed)
+  }
 
-  magnitude = (try @storage.read_leading(bytes[..bytes.size - 1])) * 10 + digit
-  units = if sign is 0xB | 0xD { -magnitude } else { magnitude }
-  if @holds(units) { units } else { none }
+  if @holds(units) { Int(units) } else { none }
 }
 
 // Returns the bytes for a number, with the sign that a mainframe prefers.
@@ -68,16 +76,28 @@ pub fn Picture.write(self, units: Int) -> List<u8> {
   claim result.size == @size() and @spells(result, units)
   claim @read(result) == units
 
+  :decimal(coding) = @storage else return word_for(@digits).write(units)
   magnitude = units.abs()
   sign = if not @is_signed { no_sign } else if units < 0 { minus } else { plus }
 
-  var bytes = @storage.write_leading(magnitude / 10, @size() - 1)
-  bytes.push(@storage.last_byte(magnitude % 10, sign))
+  var bytes = coding.write_leading(magnitude / 10, @size() - 1)
+  bytes.push(coding.last_byte(magnitude % 10, sign))
   bytes
 }
 
+// Returns none if a digit or the sign is invalid, or if no picture has that many digits.
+fn Coding.read(self, bytes: [u8]) -> Int? {
+  require bytes.size >= 1
+
+  (digit, sign) = @digit_and_sign(bytes[bytes.size - 1])
+  if digit > 9 or sign <= 9 { return none }
+
+  magnitude = (try @read_leading(bytes[..bytes.size - 1])) * 10 + digit
+  if sign is 0xB | 0xD { -magnitude } else { magnitude }
+}
+
 // Reads all of a number's bytes but the last.
-fn Storage.read_leading(self, bytes: [u8]) -> Int? {
+fn Coding.read_leading(self, bytes: [u8]) -> Int? {
   claim if result is some(total) { 0 <= total < leading_limit }
   claim if result is some(total) { @padded_digits(bytes) and total == @value_of(bytes) }
   claim if @padded_digits(bytes) and @value_of(bytes) < leading_limit { result is not none }
@@ -104,7 +124,7 @@ fn Storage.read_leading(self, bytes: [u8]) -> Int? {
 // No picture has more than 17 digits before its last.
 const leading_limit = 100_000_000_000_000_000
 
-fn Storage.write_leading(self, number: Int, size: DigitCount) -> List<u8> {
+fn Coding.write_leading(self, number: Int, size: DigitCount) -> List<u8> {
   proved require 0 <= number < @radix.power(size)
 
   claim result == @spelling(number, size)
@@ -122,21 +142,21 @@ fn Storage.write_leading(self, number: Int, size: DigitCount) -> List<u8> {
   bytes
 }
 
-fn Storage.is_digits(self, byte: u8) -> Bool {
+fn Coding.is_digits(self, byte: u8) -> Bool {
   match self {
     :packed => byte / 16 <= 9 and byte % 16 <= 9
     :zoned => 0xF0 <= byte <= 0xF9
   }
 }
 
-fn Storage.digits_in(self, byte: u8) -> Int {
+fn Coding.digits_in(self, byte: u8) -> Int {
   match self {
     :packed => Int(byte / 16) * 10 + byte % 16
     :zoned => byte % 16
   }
 }
 
-fn Storage.byte_for(self, digits: Int) -> Int {
+fn Coding.byte_for(self, digits: Int) -> Int {
   require 0 <= digits < @radix
 
   match self {
@@ -145,14 +165,14 @@ fn Storage.byte_for(self, digits: Int) -> Int {
   }
 }
 
-fn Storage.digit_and_sign(self, last: u8) -> (Int, Int) {
+fn Coding.digit_and_sign(self, last: u8) -> (Int, Int) {
   match self {
     :packed => (last / 16, last % 16)
     :zoned => (last % 16, last / 16)
   }
 }
 
-fn Storage.last_byte(self, digit: Nibble, sign: Nibble) -> u8 {
+fn Coding.last_byte(self, digit: Nibble, sign: Nibble) -> u8 {
   match self {
     :packed => u8(digit * 16 + sign)
     :zoned => u8(sign * 16 + digit)
@@ -161,38 +181,47 @@ fn Storage.last_byte(self, digit: Nibble, sign: Nibble) -> u8 {
 
 // Whether the bytes are a way to write `units` that has all of its digits.
 pub spec fn Picture.spells(self, bytes: [u8], units: Int) -> Bool {
-  @means(bytes, units) and @storage.all_digits(bytes[..bytes.size - 1])
+  @means(bytes, units)
+    and if @storage is :decimal(coding) { coding.all_digits(bytes[..bytes.size - 1]) }
 }
 
-// Whether the bytes stand for `units`. A, C, E and F are plus, and B and D are minus.
+// Whether the bytes stand for `units`.
 pub spec fn Picture.means(self, bytes: [u8], units: Int) -> Bool {
+  match @storage {
+    :decimal(coding) => coding.means(bytes, units)
+    :binary => units == binary.value_of(bytes, @is_signed)
+  }
+}
+
+// A, C, E and F are plus, and B and D are minus.
+spec fn Coding.means(self, bytes: [u8], units: Int) -> Bool {
   last = bytes.last() else return false
   leading = bytes[..bytes.size - 1]
-  (digit, sign) = if @storage == :packed { (last / 16, last % 16) } else { (last % 16, last / 16) }
-  magnitude = @storage.value_of(leading) * 10 + digit
+  (digit, sign) = if self == :packed { (last / 16, last % 16) } else { (last % 16, last / 16) }
+  magnitude = @value_of(leading) * 10 + digit
 
-  @storage.padded_digits(leading)
+  @padded_digits(leading)
     and digit <= 9
     and sign >= 0xA
     and units == if sign == 0xB or sign == 0xD { -magnitude } else { magnitude }
 }
 
-spec fn Storage.all_digits(self, bytes: [u8]) -> Bool {
+spec fn Coding.all_digits(self, bytes: [u8]) -> Bool {
   every byte in bytes { @has_digits(byte) }
 }
 
 // A zoned number may begin with spaces, which are worth nothing.
-spec fn Storage.padded_digits(self, bytes: [u8]) -> Bool {
+spec fn Coding.padded_digits(self, bytes: [u8]) -> Bool {
   every at, byte in bytes {
     @has_digits(byte) or (self == :zoned and every up_to in 0..=at { bytes[up_to] == 0x40 })
   }
 }
 
-spec fn Storage.has_digits(self, byte: u8) -> Bool {
+spec fn Coding.has_digits(self, byte: u8) -> Bool {
   byte % 16 <= 9 and if self == :packed { byte < 0xA0 } else { byte >= 0xF0 }
 }
 
-spec fn Storage.value_of(self, bytes: [u8]) -> Int {
+spec fn Coding.value_of(self, bytes: [u8]) -> Int {
   claim result >= 0
 
   last = bytes.last() else return 0
@@ -200,7 +229,7 @@ spec fn Storage.value_of(self, bytes: [u8]) -> Int {
   if self == :packed { before * 100 + last / 16 * 10 + last % 16 } else { before * 10 + last % 16 }
 }
 
-spec fn Storage.spelling(self, number: Int, size: Int) -> [u8] {
+spec fn Coding.spelling(self, number: Int, size: Int) -> [u8] {
   decreases max(size, 0)
   claim result.size == max(size, 0)
 
@@ -212,14 +241,14 @@ spec fn Storage.spelling(self, number: Int, size: Int) -> [u8] {
   }
 }
 
-proof fn spelling_has_its_value(storage: Storage, number: Int, size: Int) {
-  require size >= 0, 0 <= number < storage.radix.power(size)
+proof fn spelling_has_its_value(coding: Coding, number: Int, size: Int) {
+  require size >= 0, 0 <= number < coding.radix.power(size)
   decreases size
 
-  claim storage.all_digits(storage.spelling(number, size))
-  claim storage.value_of(storage.spelling(number, size)) == number
+  claim coding.all_digits(coding.spelling(number, size))
+  claim coding.value_of(coding.spelling(number, size)) == number
 
   if size > 0 {
-    spelling_has_its_value(storage, number / storage.radix, size - 1)
+    spelling_has_its_value(coding, number / coding.radix, size - 1)
   }
 }

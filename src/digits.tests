@@ -1,10 +1,10 @@
 import codec
 
-const packed_s5 = Picture { storage: :packed, digits: 5, places: 0, is_signed: true }
-const packed_4 = Picture { storage: :packed, digits: 4, places: 0, is_signed: false }
-const packed_s18 = Picture { storage: :packed, digits: 18, places: 0, is_signed: true }
-const zoned_s3 = Picture { storage: :zoned, digits: 3, places: 0, is_signed: true }
-const zoned_3 = Picture { storage: :zoned, digits: 3, places: 0, is_signed: false }
+const packed_s5 = Picture { storage: :decimal(:packed), digits: 5, places: 0, is_signed: true }
+const packed_4 = Picture { storage: :decimal(:packed), digits: 4, places: 0, is_signed: false }
+const packed_s18 = Picture { storage: :decimal(:packed), digits: 18, places: 0, is_signed: true }
+const zoned_s3 = Picture { storage: :decimal(:zoned), digits: 3, places: 0, is_signed: true }
+const zoned_3 = Picture { storage: :decimal(:zoned), digits: 3, places: 0, is_signed: false }
 
 fn read_hex(picture: Picture, hex: Str) -> Int? {
   picture.read(codec.from_hex(hex) else panic("bad hex"))
@@ -50,14 +50,17 @@ test write_hex {
   zoned_3, 120                         => "f1f2f0"
 }
 
-test "a number's bytes show its decimal digits" (picture: Picture, number: Int) {
+test "a number's bytes show its digits" (picture: Picture, number: Int) {
   magnitude = (number % power_of_ten(picture.digits)).abs()
   units = if picture.is_signed and number < 0 { -magnitude } else { magnitude }
   sign = if not picture.is_signed { "f" } else if units < 0 { "d" } else { "c" }
   digits = magnitude.zero_pad(picture.digits)
 
   var expected = ""
-  if picture.storage == :packed {
+  if picture.storage == :binary {
+    hex_digits = if picture.digits < 5 { 4 } else if picture.digits < 10 { 8 } else { 16 }
+    expected = u64.wrap(units).hex(16)[16 - hex_digits..]
+  } else if picture.storage == :decimal(:packed) {
     expected = if digits.size % 2 == 0 { "0{digits}{sign}" } else { "{digits}{sign}" }
   } else {
     for at, digit in digits.bytes {

@@ -71,7 +71,14 @@ pub fn Format.read(self, bytes: [u8]) -> Value {
 
   // Only padding is blank, and no way of writing zero is blank or refused.
   claim if result is :blank { bytes.all(byte => byte == 0x40 or byte == 0) }
-  claim if bytes.all(byte => byte == 0x40) or bytes.all(byte => byte == 0) { result is :blank }
+  claim if bytes.all(byte => byte == 0x40) { result is :blank }
+  claim if @kind is :numeric(picture) and picture.storage == :binary {
+    (if result is :blank { bytes.all(byte => byte == 0x40) })
+      and bytes.all(byte => byte == 0) == (result is :number(number) and number.units == 0)
+  } else {
+    if bytes.all(byte => byte == 0) { result is :blank }
+  }
+
   claim if @kind is :numeric(picture) and picture.means(bytes, 0) {
     result is :number(number) and number.units == 0
   }
@@ -113,6 +120,15 @@ pub fn Format.write(self, edit bytes: [u8], value: Value) fails Misfit {
   claim if @read(old bytes) == value { succeeds and bytes == old bytes }
   claim if value is :number(number) and number.has_valid_places() and @read(old bytes).says(value) {
     succeeds and bytes == old bytes
+  }
+
+  // Whatever room the bytes have, a number that's outside the picture is never written.
+  claim if succeeds and value is :number(number) {
+    @kind is :numeric(picture) and any units: Int {
+      number.is_worth(units, picture.places)
+        and picture.holds(units)
+        and picture.means(bytes, units)
+    }
   }
 
   claim if @bytes_for(value) returns _ { succeeds }
@@ -250,7 +266,8 @@ fn Kind.read(self, bytes: [u8]) -> Value {
         return :number(Number { units, places: picture.places })
       }
 
-      // A mix of the two could be a packed number that lost its sign.
+      // A mix of the two could be a packed number that lost its sign. A binary number's low values
+      // were read above, as its zero, and its spaces are outside every picture.
       is_blank = bytes.all(byte => byte == space) or bytes.all(byte => byte == 0)
       if is_blank { :blank } else { :damaged(bytes) }
     }

@@ -6,8 +6,12 @@ fn marked(kind: Kind, mark: Str) -> Format {
   Format.with_refusal(kind, from_hex(mark), :by_value) else panic("bad mark")
 }
 
-const s99v9 = Kind.numeric(Picture { storage: :packed, digits: 3, places: 1, is_signed: true })
-const two_digits = Kind.numeric(Picture { storage: :zoned, digits: 2, places: 0, is_signed: false })
+const s99v9 =
+  Kind.numeric(Picture { storage: :decimal(:packed), digits: 3, places: 1, is_signed: true })
+
+const two_digits =
+  Kind.numeric(Picture { storage: :decimal(:zoned), digits: 2, places: 0, is_signed: false })
+
 const area = marked(s99v9, "999c")
 const workers = marked(two_digits, "5c5c")
 const name = marked(:text(3, :us_canada), "d94040")

@@ -254,9 +254,10 @@ fn Parser.new_name(edit self, edit names: Set<Text>) -> Text fails ParseError {
 fn Parser.kind(edit self) -> Kind fails ParseError {
   start = @next_offset()
   if @eat("text") { return :text(@width(), @page) }
-  if @eat("packed") { return :numeric(@picture(:packed)) }
-  if @eat("zoned") { return :numeric(@picture(:zoned)) }
-  fail @input.error_at(start, "expected text, packed or zoned")
+  if @eat("packed") { return :numeric(@picture(:decimal(:packed))) }
+  if @eat("zoned") { return :numeric(@picture(:decimal(:zoned))) }
+  if @eat("binary") { return :numeric(@picture(:binary)) }
+  fail @input.error_at(start, "expected text, packed, zoned or binary")
 }
 
 fn Parser.picture(edit self, storage: Storage) -> Picture fails ParseError {
@@ -323,10 +324,11 @@ fn Parser.mark(edit self, kind: Kind) -> (List<u8>, Bool) fails ParseError {
   if not is_hex { bytes.grow_to(kind.size(), space) }
 
   // If the characters don't spell a number here, a refusal that was keyed as one would be missed.
-  // No digit's character is valid in a packed number, so they can only spell a zoned one.
+  // They can only spell a zoned one. As a signed binary number, "99" would be -1543.
   is_numeral = not is_hex and looks_like_number(given)
   if is_numeral and kind is :numeric(picture) {
-    if bytes.size != picture.size() or picture.read(bytes) is none {
+    is_zoned = picture.storage == :decimal(:zoned)
+    if not is_zoned or bytes.size != picture.size() or picture.read(bytes) is none {
       fail @input.error_at(start, unclear_mark)
     }
   }

@@ -16,6 +16,14 @@ test size_of {
   "a: packed S9(5)V99"                    => 4
   "a: packed 9(6)"                        => 4
   "a: zoned S99V9(3)"                     => 5
+  "a: binary 9"                           => 2
+  "a: binary S9(4)"                       => 2
+  "a: binary 9(3)V99"                     => 4
+  "a: binary 9(9)"                        => 4
+  "a: binary 9(10)"                       => 8
+  "a: binary S9(9)V9(9)"                  => 8
+  "a: text 1 b: binary 9(10)"             => 9
+  "binary: binary 9"                      => 2
   "a: zoned V99"                          => 2
   "# Note\r\nFARM-NO: zoned 9\nfiller 3 " => 4
   "filler: text 1 refused: text 2"        => 3
@@ -35,10 +43,11 @@ test mistake_in {
   ""                              => "1:1 expected a field"
   "code_page 9"                   => "1:11 expected code page 037, 273 or 500"
   "a: text 1\na: text 1"          => "2:1 the name a is already taken"
-  "a: float"                      => "1:4 expected text, packed or zoned"
+  "a: float"                      => "1:4 expected text, packed, zoned or binary"
   "a: text 0"                     => "1:9 expected a number from 1 to 32760"
   "a: text 32760 filler 1"        => "1:15 a record can't be longer than 32760 bytes"
   "a: zoned 9(19)"                => "1:10 a number can't have more than 18 digits"
+  "a: binary 9(19)"               => "1:11 a number can't have more than 18 digits"
   "a: zoned 9(18)V9"              => "1:10 expected a picture such as S9(5)V99, of 1 to 18 digits"
   "a: zoned 99PP"                 => "1:10 expected a picture such as S9(5)V99, of 1 to 18 digits"
   "a: zoned 99 refused 0"         => "1:21 a refusal can't be marked by a blank or a zero"

@@ -1,0 +1,130 @@
+// Reads and corrects binary numbers, by hand-written cases.
+
+import codec
+
+import /census { Layout, LayoutError }
+import /src/formats { Value }
+import /src/numbers { Number }
+import /src/problems { Problem, Sizes }
+import /src/shapes { Field }
+
+// Spaces only separate the fields.
+fn bytes(hex: Str) -> List<u8> { codec.from_hex(hex.replace(" ", "")) else panic("bad hex") }
+
+fn value_of(text: Str) -> Value {
+  match text {
+    "blank" => :blank
+    "refused" => :refused
+    else => :number(Number.parse(text) else panic("bad number"))
+  }
+}
+
+fn shown(value: Value) -> Text {
+  match value {
+    :blank => "blank"
+    :refused => "refused"
+    :number(number) => number.to_text()
+    :text(text) => text.utf8_lossy()
+    :damaged(raw) => "damaged:{codec.hex(raw)}"
+  }
+}
+
+fn decoded(description: Str, hex: Str) -> Text {
+  fields = Layout.parse(description).decode(bytes(hex))
+  fields.map(field => "{field.name.utf8_lossy()}={shown(field.value)}").join(" ")
+}
+
+// Returns the new bytes, or the problem's message.
+fn corrected(description: Str, hex: Str, name: Str, value: Str) -> Text {
+  changes = [Field { name: name.bytes, value: value_of(value) }]
+  codec.hex(Layout.parse(description).encode(bytes(hex), changes)) catch Problem(problem) {
+    problem.message()
+  }
+}
+
+const head = "head: binary 9(4)"
+const change = "change: binary S9(4)"
+const area = "area: binary 9(3)V99"
+const income = "income: binary S9(18)"
+const nines = "workers: binary 99 refused 99"
+const high_values = `workers: binary 99 refused all hex "FF"`
+
+test decoded {
+  head, "012c"                          => "head=300"
+  head, "270f"                          => "head=9999"
+  head, "4040"                          => "head=blank"
+  head, "2710"                          => "head=damaged:2710"
+  head, "ffff"                          => "head=damaged:ffff"
+  change, "fffe"                        => "change=-2"
+  change, "d8f1"                        => "change=-9999"
+  change, "d8f0"                        => "change=damaged:d8f0"
+  change, "8000"                        => "change=damaged:8000"
+  area, "0000109a"                      => "area=42.50"
+  area, "00004040"                      => "area=164.48"
+  area, "40400000"                      => "area=damaged:40400000"
+  income, "0de0b6b3a763ffff"            => "income=999999999999999999"
+  income, "0de0b6b3a7640000"            => "income=damaged:0de0b6b3a7640000"
+  income, "f21f494c589c0001"            => "income=-999999999999999999"
+  income, "8000000000000000"            => "income=damaged:8000000000000000"
+  "n: binary 9(18)", "ffffffffffffffff" => "n=damaged:ffffffffffffffff"
+  nines, "0063"                         => "workers=refused"
+  nines, "0007"                         => "workers=7"
+  high_values, "ffff"                   => "workers=refused"
+  high_values, "0063"                   => "workers=99"
+}
+
+test corrected {
+  head, "2710", "head", "300"               => "012c"
+  head, "2710", "head", "10000"             => "head: the number has too many digits"
+  change, "fffe", "change", "-300"          => "fed4"
+  change, "fffe", "change", "10000"         => "change: the number has too many digits"
+  change, "fffe", "change", "-10000"        => "change: the number has too many digits"
+  area, "0000109a", "area", "9.5"           => "000003b6"
+  area, "0000109a", "area", "blank"         => "40404040"
+  area, "0000109a", "area", "1000"          => "area: the number has too many digits"
+  area, "0000109a", "area", "1.234"         => "area: the number has too many decimal places"
+  area, "0000109a", "area", "-1"            => "area: the field has no sign"
+  nines, "0007", "workers", "refused"       => "0063"
+  nines, "0007", "workers", "99"            => "workers: the value would be read as a refusal"
+  high_values, "0007", "workers", "refused" => "ffff"
+}
+
+test "three bytes are a wrong size" {
+  expect decoded(head, "00012c") fails Problem.wrong_size(Sizes { needed: 2, given: 3 })
+}
+
+test "in every picture, low values are zero and spaces are blank" {
+  digits = each(1..=18)
+  description = "n: binary {each("", "S")}9({digits})"
+  size = if digits < 5 { 2 } else if digits < 10 { 4 } else { 8 }
+  (zero, blank) = ("00".repeat(size), "40".repeat(size))
+  expect decoded(description, zero) == "n=0"
+  expect decoded(description, blank) == "n=blank"
+  expect corrected(description, zero, "n", "blank") == blank
+  expect corrected(description, blank, "n", "0") == zero
+}
+
+test "a mark can't be a blank, a zero or outside the picture" {
+  (mark, message) = each(
+    (`0`, "a refusal can't be marked by a blank or a zero"),
+    (`all hex "00"`, "a refusal can't be marked by a blank or a zero"),
+    (`all " "`, "a refusal can't be marked by a blank or a zero"),
+    (`100`, "the number has too many digits"),
+  )
+
+  expect Layout.parse("n: binary 99 refused {mark}") fails LayoutError {
+    line: 1,
+    column: 22,
+    message,
+  }
+}
+
+test "a quoted number is a mistake, even if its bytes are in the picture" {
+  picture = each("packed 99", "binary 99", "binary S9(4)")
+  expect Layout.parse("workers: {picture} refused\n\"99\"") fails LayoutError {
+    line: 2,
+    column: 1,
+    message: "the mark could be a number or characters: give the number without quotes, or the"
+      + " bytes in hex",
+  }
+}
