@@ -300,7 +300,9 @@ fn Parser.refusal(edit self, kind: Kind) -> Format fails ParseError {
     fail @input.error_at(start, "the mark doesn't fit the field")
   }
 
-  matching: Matching = if is_numeral or kind is :text(_, _) { :by_value } else { :by_bytes }
+  // Only a decimal has other bytes for the mark's value, such as F7 beside X, that are an answer.
+  is_decimal = kind is :numeric(picture) and picture.storage is :decimal(_)
+  matching: Matching = if is_decimal and not is_numeral { :by_bytes } else { :by_value }
   Format.with_refusal(kind, mark, matching)
     else fail @input.error_at(start, "a refusal can't be marked by a blank or a zero")
 }

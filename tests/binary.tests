@@ -128,3 +128,43 @@ test "a quoted number is a mistake, even if its bytes are in the picture" {
       + " bytes in hex",
   }
 }
+
+const crops = `n: binary 9(4)  repeat crops up to 3 counted by n { area: packed 9 }`
+
+const kinds =
+  `kind: binary 9  overlay by kind { crop when 1 { ha: packed 9 } stock when 2 { head: packed 9 } }`
+
+test "a binary number can be a count" {
+  expect decoded(crops, "0002 5f 6f") == "n=2 crops[1].area=5 crops[2].area=6"
+  expect decoded(crops, "0000") == "n=0"
+  expect decoded(crops, "4040") == "n=blank"
+  expect corrected(crops, "0002 5f 6f", "n", "1") == "00015f"
+  expect corrected(crops, "0002 5f 6f", "n", "0") == "0000"
+}
+
+test "a binary number can be a type code" {
+  expect decoded(kinds, "0002 7f") == "kind=2 stock.head=7"
+  expect decoded(kinds, "0003 7f") fails Problem.unknown_code("kind")
+
+  repairs = [Field { name: "kind", value: value_of("1") }]
+  expect Layout.parse(kinds).repair(bytes("0003 7f"), repairs) == bytes("0001 7f")
+  expect decoded(kinds, "0001 7f") == "kind=1 crop.ha=7"
+}
+
+test "a type code of low values has zero's reading, and not a blank's" {
+  layout = `k: binary 9 overlay by k { z when 0 { a: packed 9 } b when blank { a: packed 9 } }`
+  expect decoded(layout, "0000 7f") == "k=0 z.a=7"
+  expect decoded(layout, "4040 7f") == "k=blank b.a=7"
+}
+
+test "a number that has the mark's bytes is always a refusal, so it can't have a reading" {
+  field = `k: binary S9 refused all hex "FF"`
+  expect decoded(field, "ffff") == "k=refused"
+  expect decoded(field, "fffe") == "k=-2"
+  expect corrected(field, "0001", "k", "-1") == "k: the value would be read as a refusal"
+  expect Layout.parse("{field} overlay by k \{ lost when\n-1 \{ filler 1 } }") fails LayoutError {
+    line: 2,
+    column: 1,
+    message: "the value would be read as a refusal",
+  }
+}

@@ -229,3 +229,17 @@ test problems {
   "n: zoned 9 m: zoned 9 {up_to_n} {up_to_m}", "f8 f8" => [:bad_count("n"), :bad_count("m")]
   "k: text 1 n: zoned 9 {up_to_n} {by_k}", "e7 f8"     => [:unknown_code("k"), :bad_count("n")]
 }
+
+test "a binary count can be at fault" {
+  layout = `n: binary 9(4)  repeat crops up to 3 counted by n { area: packed 9 }`
+  expect pieces(layout, "0004 5f 6f") == "0+2 doubtful n=4; 2+2 unread"
+  expect problems(layout, "0004 5f 6f") == [:bad_count("n")]
+}
+
+test "a binary count of low values is zero, so it hides no slot" {
+  layout = `n: binary 9  repeat crops 2 slots counted by n { head: binary 99 }`
+  expect pieces(layout, "0000 0005 0000")
+    == "0+2 answer n=0; 2+2 unused crops[1]; 4+2 unused crops[2]"
+  expect pieces(layout, "4040 0005 0000")
+    == "0+2 answer n=blank; 2+2 hidden crops[1]; 4+2 unused crops[2]"
+}
