@@ -14,6 +14,8 @@ const two_digits =
 
 const area = marked(s99v9, "999c")
 const workers = marked(two_digits, "5c5c")
+const s9999 = Kind.numeric(Picture { storage: :binary, digits: 4, places: 0, is_signed: true })
+const change = marked(s9999, "ffff")
 const name = marked(:text(3, :us_canada), "d94040")
 
 fn number(text: Str) -> Value { :number(Number.parse(text) else panic("bad number")) }
@@ -82,7 +84,7 @@ test "a blank or a zero can't be the mark for a refusal" {
 }
 
 test "whatever a two-byte field says can be written to a blank one, unless it's damaged" {
-  format = each(area, workers, Format.new(:text(2, :german)))
+  format = each(area, workers, change, Format.new(:text(2, :german)))
   for bits in 0..=0xFFFF {
     value = format.read(u16(bits).be_bytes())
     if value is not :damaged(_) { expect format.read(format.bytes_for(value)) == value }

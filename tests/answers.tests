@@ -7,7 +7,9 @@ import random { Rng }
 import /src/formats { Value }
 import /src/numbers { Number }
 
-data Digits { is_packed: Bool, is_signed: Bool, whole: Int, places: Int }
+type Usage = packed | zoned | binary
+
+data Digits { usage: Usage, is_signed: Bool, whole: Int, places: Int }
 
 // `nines` is a number, so it matches with any plus sign. A word has `stars` or no mark.
 type Mark = unmarked | stars | high_values | nines
@@ -28,7 +30,8 @@ pub fn made_up_number(edit rng: Rng) -> Question {
 pub fn made_up_count(edit rng: Rng) -> Question { with_digits(edit rng, 1 + rng.below(3), 0) }
 
 fn with_digits(edit rng: Rng, whole: Int, places: Int) -> Question {
-  digits = Digits { is_packed: rng.below(2) == 0, is_signed: rng.below(2) == 0, whole, places }
+  usage = Usage.all[rng.below(3)]
+  digits = Digits { usage, is_signed: rng.below(2) == 0, whole, places }
   Question { digits, mark: [Mark.unmarked, :high_values, :nines][rng.below(3)] }
 }
 
@@ -40,15 +43,25 @@ pub fn Question.can_be_refused(self) -> Bool { @mark != :unmarked }
 
 pub fn Question.size(self) -> Int {
   digits = @digits else return 2
-  count = digits.whole + digits.places
-  if digits.is_packed { (count + 1).ceil_div(2) } else { count }
+  digits.size()
 }
+
+fn Digits.size(self) -> Int {
+  count = @whole + @places
+  match @usage {
+    :packed => (count + 1).ceil_div(2)
+    :zoned => count
+    :binary => if count <= 4 { 2 } else if count <= 9 { 4 } else { 8 }
+  }
+}
+
+fn Question.is_binary(self) -> Bool { @digits is some(digits) and digits.usage == :binary }
 
 // Returns what follows the field's name in a layout.
 pub fn Question.description(self) -> Text {
   digits = @digits else return if @mark == :stars { `text 2 refused all "*"` } else { "text 2" }
 
-  var text: Text = if digits.is_packed { "packed " } else { "zoned " }
+  var text = "{digits.usage.name} "
   if digits.is_signed { text.add("S") }
   text.add("9".repeat(digits.whole))
   if digits.places > 0 { text.add("V9({digits.places})") }
@@ -78,6 +91,7 @@ pub fn Question.made_up_value(self, edit rng: Rng) -> Value {
 
   units = if digits.is_signed and rng.below(2) == 0 { -magnitude } else { magnitude }
   if @mark == :nines and units == digits.largest() { return :refused }
+  if @mark == :high_values and @is_binary() and units == -1 { return :refused }
   :number(Number { units, places: digits.places })
 }
 
@@ -138,6 +152,7 @@ pub fn Question.corrected(self, value: Value) -> List<u8> {
 
 fn Question.written(self, value: Value, hand: Hand) -> List<u8> {
   match (value, @digits) {
+    (:blank, _) if @is_binary() => List.filled(@size(), u8(0x40))  // Low values are its zero.
     (:blank, _) => List.filled(@size(), hand.padding)
     (:refused, some(digits)) if @mark == :nines => digits.written(digits.largest(), hand)
     (:refused, _) => List.filled(@size(), if @mark == :stars { u8(0x5C) } else { 0xFF })
@@ -151,7 +166,9 @@ fn Digits.written(self, units: Int, hand: Hand) -> List<u8> {
   sign = if units < 0 or (units == 0 and hand.has_minus_zero) { hand.minus } else { hand.plus }
   count = @whole + @places
   var hex = ""
-  if @is_packed {
+  if @usage == :binary {
+    hex = u64.wrap(units).hex(16).last_bytes(2 * @size())
+  } else if @usage == :packed {
     hex = units.abs().zero_pad(if count % 2 == 0 { count + 1 } else { count }) + sign
   } else {
     shown = "{units.abs()}".pad_start(count, if hand.skips_zeros { ' ' } else { '0' })

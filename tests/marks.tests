@@ -10,13 +10,15 @@ import /src/numbers { Number }
 import /src/shapes { Field }
 
 // `leads` has the bytes that are tried before the last, in hex.
-table Sample  | picture: Str  | size: Int | leads: Str {
-  zoned       | "zoned 9"     | 1         | ""
-  zoned_sign  | "zoned S9"    | 1         | ""
-  zoned_wide  | "zoned S99"   | 2         | "f0 40"
-  packed      | "packed 9"    | 1         | ""
-  packed_sign | "packed S9"   | 1         | ""
-  packed_wide | "packed S999" | 2         | "00"
+table Sample  | picture: Str   | size: Int | leads: Str {
+  zoned       | "zoned 9"      | 1         | ""
+  zoned_sign  | "zoned S9"     | 1         | ""
+  zoned_wide  | "zoned S99"    | 2         | "f0 40"
+  packed      | "packed 9"     | 1         | ""
+  packed_sign | "packed S9"    | 1         | ""
+  packed_wide | "packed S999"  | 2         | "00"
+  binary      | "binary 9"     | 2         | "00 ff"
+  binary_sign | "binary S9(4)" | 2         | "00 ff d9"
 }
 
 // What follows the field in the layout. Each takes two bytes.
@@ -26,10 +28,21 @@ table Role  | rest: Str {
   type_code | `overlay by n { crop when 2 { code: text 2 } other otherwise { filler 2 } }`
 }
 
-// Returns a few numbers with every sign digit, and with one that's invalid.
+fn Sample.is_binary(self) -> Bool { @picture.starts_with("binary") }
+
+// Returns a few numbers with every sign digit, and with one that's invalid. A binary number has no
+// sign digit, so it ends as 0, 2, 7, -7, -1 or a padded character does.
 fn Sample.spellings(self) -> List<List<u8>> {
   var found = List<List<u8>>()
   for lead in @leads.split(' ') {
+    if @is_binary() {
+      for last in "00 02 07 f9 ff 40".split(' ') {
+        found.push(codec.from_hex(lead + last) else panic("bad hex"))
+      }
+
+      continue
+    }
+
     for digit in [0, 2, 7] {
       for sign in "5abcdef".chars {
         last = if @picture.starts_with("zoned") { "{sign}{digit}" } else { "{digit}{sign}" }
@@ -119,7 +132,8 @@ fn Sample.trials(self, role: Role) -> List<Trial> {
 
     // A zero can't be a mark, and no reading can be for a code that's always a refusal.
     value = bare.read(mark.bytes)
-    if value == whole(0) or (role == :type_code and mark.is_by_value and value == whole(2)) {
+    is_always_refused = mark.is_by_value or @is_binary()
+    if value == whole(0) or (role == :type_code and is_always_refused and value == whole(2)) {
       expect Layout.parse(description) fails _
     } else {
       trials.push(Trial { bare, mark, marked: Layout.parse(description), unmarked })

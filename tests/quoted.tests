@@ -7,14 +7,18 @@ import /census { Layout }
 import /src/ebcdic { CodePage }
 import /src/formats { Value }
 
-table Sample  | kind: Str      | size: Int | digits: Int {
-  zoned       | "zoned 9"      | 1         | 1
-  zoned_sign  | "zoned S99"    | 2         | 2
-  zoned_point | "zoned 99V9"   | 3         | 3
-  packed      | "packed 9"     | 1         | 1
-  packed_sign | "packed S999"  | 2         | 3
-  packed_wide | "packed 999V9" | 3         | 4
-  text        | "text 3"       | 3         | 3
+// `digits` is how many the numbers that are tried have.
+table Sample  | kind: Str       | size: Int | digits: Int {
+  zoned       | "zoned 9"       | 1         | 1
+  zoned_sign  | "zoned S99"     | 2         | 2
+  zoned_point | "zoned 99V9"    | 3         | 3
+  packed      | "packed 9"      | 1         | 1
+  packed_sign | "packed S999"   | 2         | 3
+  packed_wide | "packed 999V9"  | 3         | 4
+  binary      | "binary 99"     | 2         | 2
+  binary_sign | "binary S999V9" | 2         | 4
+  binary_wide | "binary S9(9)"  | 4         | 3
+  text        | "text 3"        | 3         | 3
 }
 
 // Returns every text of just this size that can be made from `alphabet`.
@@ -30,9 +34,16 @@ fn texts(alphabet: Str, size: Int) -> List<Text> {
 fn from_hex(hex: Str) -> List<u8> { codec.from_hex(hex) else panic("bad hex") }
 
 // Returns the numbers that are made of 0, 7 and 9, with three sign digits, and with leading spaces.
+// A binary one is just plus or minus.
 fn Sample.spellings(self) -> List<List<u8>> {
   var found = List<List<u8>>()
   for digits in texts("079", @digits) {
+    if @kind.starts_with("binary") {
+      units = digits.to_int() else panic("bad digits")
+      for signed in [units, -units] { found.push(u64.wrap(signed).be_bytes()[8 - @size..]) }
+      continue
+    }
+
     for sign in "cdf".chars {
       if @kind.starts_with("packed") {
         found.push(from_hex("{digits}{sign}".pad_start(2 * @size, '0')))
