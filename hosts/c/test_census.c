@@ -115,6 +115,24 @@ static void test_no_correction_stops_the_job(void) {
   census_drop_Layout(&layout);
 }
 
+// Eight bytes could hold each of these, and so can C's int64_t.
+static void test_a_binary_number_keeps_to_its_picture(void) {
+  census_Layout layout = parse("income: binary S9(18)");
+  int64_t outside[] = {INT64_MIN, -1000000000000000000, 1000000000000000000, INT64_MAX};
+  for (int i = 0; i < 4; i++) {
+    uint8_t bytes[8];
+    for (int at = 0; at < 8; at++) bytes[at] = (uint8_t)((uint64_t)outside[i] >> (56 - 8 * at));
+    census_Bytes record = {bytes, 8};
+    census_FieldList fields = decode(&layout, record);
+    EXPECT(fields.data[0].value.kind == census_Value_damaged);
+    census_drop_FieldList(&fields);
+    expect_round_trip(&layout, record, 1);
+    expect_refusal(&layout, record, number_field("income", outside[i], 0), "income: the number has too many digits");
+  }
+
+  census_drop_Layout(&layout);
+}
+
 // Nothing here uses census_TRY, so a call that stopped would abort the test.
 static void test_no_byte_in_a_layout_stops_the_job(void) {
   census_Layout layout = parse("# caf\xE9\na: text 1");
@@ -195,6 +213,15 @@ static void *try_the_largest_record(void *unused) {
   EXPECT(count_problems(&layout, full) == 0 && count_problems(&layout, (census_Bytes){bytes, sizeof bytes - 1}) == 1);
   census_drop_Layout(&layout);
 
+  // As many binary numbers as a record can have, under a binary count.
+  memcpy(bytes, "\x00\x00\x3F\xFA", 4);
+  layout = parse("n: binary 9(5) repeat herds up to 16378 counted by n { change: binary S9(4) }");
+  expect_round_trip(&layout, full, 16379);
+  EXPECT(count_problems(&layout, full) == 0);
+  census_Field no_herds = number_field("n", 0, 0);
+  expect_encoded(&layout, full, (census_FieldSlice){&no_herds, 1}, (census_Bytes){(const uint8_t *)"\0\0\0\0", 4});
+  census_drop_Layout(&layout);
+
   // As many faults as a record can have.
   memset(bytes, 0xE7, sizeof bytes);
   layout = parse("repeat r 16380 times { k: text 1 overlay by k { c when \"C\" { filler 1 } } }");
@@ -237,6 +264,7 @@ int main(void) {
   test_a_refusal_names_its_field_and_reason();
   test_no_byte_in_a_layout_stops_the_job();
   test_no_correction_stops_the_job();
+  test_a_binary_number_keeps_to_its_picture();
   test_a_code_page_agrees_with_iconv("037");
   test_a_code_page_agrees_with_iconv("273");
   test_a_code_page_agrees_with_iconv("500");
