@@ -51,8 +51,6 @@
   one about quoted numbers, unless a zoned field would read those characters as a number.
 - A packed or zoned number is blank if it's all spaces or all low values (0x00), and a binary one only
   if it's all spaces. Text is blank with any mix of them.
-- A binary number takes 2 bytes for up to 4 digits, 4 for up to 9, and 8 for up to 18, and isn't
-  aligned. Its most significant byte is first, and with an S it's in two's complement.
 - A quoted mark that looks like a number is always a mistake on a binary field, even if its bytes are
   a number in the picture, as "99" (F9 F9) is in `binary S9(4)`.
 - A corrected blank is written as spaces. A corrected packed or zoned number gets the sign C or D, or F

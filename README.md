@@ -1,8 +1,8 @@
 # Old Farm Census Records
 A library for C that reads and writes fixed-width mainframe census records. You pass it a layout and
 one farm's bytes, and it returns named values or encodes your corrections. It can also inspect a
-damaged record. It handles EBCDIC text, packed and zoned decimals, overlaid fields and counted
-repeats, and it opens no files.
+damaged record. It handles EBCDIC text, packed and zoned decimals, binary numbers, overlaid fields and
+counted repeats, and it opens no files.
 
 ## Build it and try it
 ```sh
@@ -119,6 +119,7 @@ runs to the end of its line, which is LF, CR LF, CR or the mainframe's NEL (U+00
 | `holder: text 16` | 16 characters |
 | `area: packed S9(5)V99` | COMP-3, with a COBOL picture of up to 18 digits |
 | `year: zoned 9(4)` | One digit to a byte, with any sign on the last |
+| `change: binary S9(5)V99` | COMP, in 2, 4 or 8 bytes. See [Binary numbers](#binary-numbers). |
 | `… refused 999`, `refused "R"`, `refused hex "FFFF"`, `refused all "*"`, `refused all hex "FF"` | After a field, its mark for a refusal |
 | `filler 2` | Bytes that are kept and not read |
 | `repeat quarters 4 times { … }` | OCCURS 4. Names count from 1, as in `quarters[1].rain`. |
@@ -126,7 +127,7 @@ runs to the end of its line, which is LF, CR LF, CR or the mainframe's NEL (U+00
 | `repeat crops up to 5 counted by n { … }` | OCCURS DEPENDING ON: only `n` groups are there, and later fields move up |
 | `overlay by kind { crop when "C", "H" { … } other otherwise { … } }` | REDEFINES, as long as its longest reading. Names are like `crop.area`. A code is a text, a number, `blank` or `refused`, and `otherwise` is optional. |
 
-On a packed or zoned field, a mark in quotes or in hex means those bytes and no others, so with
+On a packed, zoned or binary field, a mark in quotes or in hex means those bytes and no others, so with
 `refused "X"` (E7), F7 is still 7. A quoted mark is padded with spaces on the right. A mark that's a
 number is matched by value instead, so `refused 999` matches with the sign C or F. So is any mark on
 a text field. A mark can't be something that reads as a blank or a zero, and one that reads as
@@ -134,7 +135,7 @@ damaged only matches its own bytes.
 
 **If a refusal was keyed as a number, give it without quotes.** A quoted mark *looks like a number*
 if it has a digit, and nothing but digits, spaces, `+`, `-` and `.`. It could mean the number or the
-characters, so on a packed or zoned field it's a mistake in the layout, with or without `all`. In
+characters, so on any field but a text it's a mistake in the layout, with or without `all`. In
 place of `packed 9(3) refused all "9"`, write `refused 999`, or `refused hex "F9F9"` for the
 characters.
 
@@ -164,7 +165,31 @@ overlay by kind {
 
 A count or a type code is an earlier field of the same block or of one around it. Blocks nest up to
 49 deep, but `up to` is only allowed at the top level. A record has at most 32,760 bytes, without its
-length prefix (RDW). Binary (COMP) fields and separate signs aren't supported.
+length prefix (RDW). Separate signs aren't supported.
+
+### Binary numbers
+A layout can say `binary` wherever it can say `packed`, with the same pictures and marks, and the field
+can be a count or a type code. No bytes are skipped to align it.
+
+| Digits, with those after the V | Bytes | Example |
+|-|-|-|
+| 1 to 4 | 2 | In `binary S9(4)`, 01 2C is 300, and FF FE is -2 |
+| 5 to 9 | 4 | In `binary 9(3)V99`, 00 00 10 9A is 42.50 |
+| 10 to 18 | 8 | In `binary 9(10)`, 00 00 00 02 54 0B E3 FF is 9999999999 |
+
+The most significant byte comes first. With an S the number is in two's complement, and without one it
+has no sign. The picture sets the limit, and not the bytes. So in `binary 9(4)`, 27 10 is damaged, and
+a correction to 10000 is refused.
+
+**Only spaces (40 40) are blank.** Low values (00 00) are a blank in a packed field, but they're a
+binary field's zero, and read as that. So a count of low values is 0, and its slots are unused and not
+hidden. Under a blank or refused count, a slot that has only the bytes 00 and 40 is unused too, even if
+they're the binary numbers 0 or 64.
+
+**With an S, the mark `all hex "FF"` is the number -1.** A binary number has only one set of bytes, so
+a real -1 then reads as refused, a correction to -1 is turned away, and `when -1` is a mistake. The
+same goes for any mark whose bytes are a number in the picture. If your files allow it, use a mark
+that's outside the picture, such as `hex "8000"`.
 
 ## What's proved
 These hold for any layout that parses, any record and any corrections.
@@ -192,10 +217,15 @@ These hold for any layout that parses, any record and any corrections.
   their values, every other answer then decodes with the name and value that `inspect` gave it.
 
 **Of one field:**
-- All spaces or all low values read as blank, and a field with any other byte doesn't.
-- A number that's in its picture reads as that number, at the picture's places, with any valid sign
-  digit and with any leading spaces if it's zoned, unless it matches the field's mark. No other bytes
-  read as a number. A zero is never blank or refused.
+- All spaces read as blank. So do all low values, unless the field is binary. A field with any other
+  byte doesn't.
+- A binary field is blank just when it's all spaces, and zero just when it's all low values. It takes
+  2, 4 or 8 bytes, as the table above says.
+- A number that's in its picture reads as that number, at the picture's places, unless it matches the
+  field's mark. If it's packed or zoned it may have any valid sign digit, and if it's zoned, leading
+  spaces. No other bytes read as a number. A zero is never blank or refused.
+- A number that's outside its picture is never returned as a number, or accepted as a correction, even
+  if a binary field's bytes could hold it.
 - Text is damaged just when it has a control code before its padding, unless it matches the mark.
 - A field reads as refused just when it has a mark and matches it, by bytes or by value as the parser
   chose. Any other bytes read as they would with no mark.
@@ -226,6 +256,8 @@ about calls that return, and don't rule out the checks below or a lack of memory
   tests/quoted.tests tries each short mark that it can make of digits, spaces, signs and points.
 - Which characters a text's bytes are (against iconv), that a text which is padded with low values is
   read whole, and that a number which mixes spaces and low values is damaged.
+- That a layout with no binary field gives the same answers and bytes as it did before there were
+  any. No proof compares the two versions.
 - That no layout, name, text or `places` aborts a C caller, and that threads can share a layout.
 - `census_Number_parse`, `census_Number_to_text` and the C caller.
 
