@@ -217,27 +217,28 @@ These hold for any layout that parses, any record and any corrections.
   their values, every other answer then decodes with the name and value that `inspect` gave it.
 
 **Of one field:**
-- All spaces read as blank. So do all low values, unless the field is binary. A field with any other
-  byte doesn't.
+- A field of all spaces is blank. So is one of all low values (00), unless it's binary. A field is
+  never blank if it has a byte that's neither a space nor a low value.
 - A binary field is blank just when it's all spaces, and zero just when it's all low values. It takes
   2, 4 or 8 bytes, as the table above says.
-- A number that's in its picture reads as that number, at the picture's places, unless it matches the
-  field's mark. If it's packed or zoned it may have any valid sign digit, and if it's zoned, leading
-  spaces. No other bytes read as a number. A zero is never blank or refused.
+- A number that fits its picture reads as that number, with the picture's decimal places, unless it
+  matches the field's mark. If it's packed or zoned it may have any valid sign digit, and if it's
+  zoned, leading spaces. No other bytes read as a number. A zero is never blank or refused.
 - A number that's outside its picture is never returned as a number, or accepted as a correction, even
   if a binary field's bytes could hold it.
 - Text is damaged just when it has a control code before its padding, unless it matches the mark.
-- A field reads as refused just when it has a mark and matches it, by bytes or by value as the parser
-  chose. Any other bytes read as they would with no mark.
-- A number that fits its picture, with `places` from 0 to 18, is accepted, unless the bytes for it
-  would match the field's mark. A field that already reads as that number accepts it even then, and
-  keeps its bytes.
+- A field reads as refused just when it has a mark and matches it, by bytes or by value. Any other
+  bytes read as they would with no mark.
+- A field can hold any number that fits its picture and has `places` from 0 to 18, unless writing it
+  would give the field's mark. That's no promise that `encode` or `repair` accepts the correction. They
+  also refuse a count that's out of range, for example, or a type code that has no reading.
 
 No index or sum in the library's own code can go out of range.
 
 **Where the proofs stop.** They start from the parsed layout. Of the parser, it's only proved that
-names are distinct, that inner blocks' sizes add up, and that `up to` is at the top level. They're
-about calls that return, and don't rule out the checks below or a lack of memory or stack.
+names are distinct, that inner blocks' sizes add up, and that `up to` is at the top level. The proofs
+say what a call returns, but not that it always returns: it could still run out of memory or stack, or
+fail one of the run-time checks below.
 
 **Only tested:**
 - That the parser reads a description as this page says, including which field a count or a type
@@ -245,13 +246,14 @@ about calls that return, and don't rule out the checks below or a lack of memory
   for byte with its own.
 - That `encode` and `repair` accept a correction that changes something and ought to be accepted,
   including text that fits. Also which problem is reported, and which sign digit a correction writes.
-- That they keep a field's sign digit and padding when it's given its own value in another form, such
-  as 12.5 for 12.50, or a text with trailing spaces. Their proofs count that as another value.
+- That they keep a field's bytes when it's given its own value in another form, such as 12.5 for
+  12.50, or a text with trailing spaces. It's only proved for the value just as `decode` returns it.
 - Which problems `inspect` reports, where each piece begins, and which pieces are doubtful, filler,
   unused, hidden or unread. So it's only tested that a record which doesn't decode keeps all the
   answers that it should. tests/damage.tests damages the made-up records, and compares each
   inspection with its own.
-- A mark's bytes and the choice of how it's matched (against the same layout with no mark).
+- Which bytes a mark stands for, and whether it's matched by bytes or by value. The tests compare each
+  layout with the same one without its mark.
 - That a quoted mark which looks like a number is either matched by value or reported as a mistake.
   tests/quoted.tests tries each short mark that it can make of digits, spaces, signs and points.
 - Which characters a text's bytes are (against iconv), that a text which is padded with low values is
@@ -264,4 +266,5 @@ about calls that return, and don't rule out the checks below or a lack of memory
 No real census file was available to test with.
 
 **Checked at run time:** that the parser and the code that follows a layout agree on its fields and
-sizes, and that a resized record has the size that it should. If they didn't, the call would stop.
+sizes, and that a resized record has the size that it should. A failed check aborts the process,
+unless the call is inside `census_TRY`.
