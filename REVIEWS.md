@@ -50,3 +50,58 @@ total, or lose one, with no warning. The likeliest to matter come first. Bytes a
 8. **A count or a type code that's wrong but usable turns leftovers into answers,** whether it was
    keyed so or given to `repair`. With `n: zoned 9  repeat c 2 slots counted by n { ha: packed 9 }`,
    repairing F1 5F 6F to n=2 makes the leftover 6F an answer. The bytes can't show that it's wrong.
+
+## 2027-01-07, at 315a1b0
+**No bug found.**
+
+### What I tried
+I looked where the review above didn't. All of it was through the C interface of a release build, with
+hosts/c/farm.c or with callers that aren't committed.
+- Corrections on top of corrections: 50 in a row on each of 4,000 made-up layouts, often changing
+  counts and type codes. I kept each farm as plain answers, with no model of its bytes, and it always
+  decoded to those. The corrections' order, trailing zeros and making them twice never mattered.
+  Leaving out a field that they added was always refused.
+- A batch job's process: eight threads on one layout, also under Helgrind and Memcheck, 50,000 short
+  threads, a million results freed by another thread, `fork` while busy, and a coroutine's stack. No
+  answer changed, and memory stayed under 6 MB. A million example farms took 13 s to decode, encode,
+  repair and inspect.
+- Running out of memory inside `census_TRY`, at each allocation in turn and at 2,288 heap limits. The
+  next call always worked. A stopped call only leaks if it has no heap, as census_rt.h says.
+- The example layout and record cut at every length, in read-only memory beside unreadable pages.
+- About 70 layouts with slips of typing or encoding, such as `"#"` as a mark, Latin-1 comments, UTF-16,
+  COBOL's full stops and a second mark. Each was read as README.md says, or reported.
+- `census_Number_to_text` and `census_Number_parse` on two million numbers, and 27 odd spellings.
+- The small caller piped into itself, on a full disk, on a folder, and built as C99, static and with
+  link-time optimization.
+
+### For the owner to decide
+These are as README.md or NOTES.md says too, so none is a bug. They follow on from the eight above, and
+the likeliest to matter come first. Bytes are in hex.
+
+9. **A letter that's keyed as a zoned number's last digit reads as a number.** In `zoned S9(3)`, "10O"
+   with the letter O (F1 F0 D6) is -106, and in `zoned 9(3)`, "10S" (F1 F0 E2) is 102. The first can't
+   be told from a real -106. But the second has the sign E, as S to Z all do, and a mainframe doesn't
+   normally write that sign. Should it be damaged in a zoned field?
+10. **`otherwise` takes a type code that was miskeyed.** With
+    `k: text 1  overlay by k { crop when "C" { ha: packed 9 } other otherwise { head: packed 9 } }`, a
+    small "c" (83 7F) has other.head = 7, and `inspect` finds no problem. So does " C" in a `text 2`.
+    Without `otherwise`, both would be reported. Should README.md advise listing every code?
+11. **README.md's reading for a farm that gave no type hides its figures from `inspect` too.** With the
+    layout there that has `unsaid when blank, refused { filler 1 }`, 40 7F is a blank kind and a piece
+    of filler, so nothing points to the 7. Slots under a blank count would be hidden. Should filled
+    bytes under a blank or refused type code be shown that way?
+12. **Slots that `encode` withdrew look like slots that were lost.** With
+    `n: zoned 9 refused 9  repeat c 2 slots counted by n { ha: packed 9 }`, correcting F2 5F 6F to
+    n=refused gives F9 5F 6F. `inspect` then calls both slots hidden, which invites a `repair` that
+    brings them back. After a change of type code, the hidden bytes can even be the old reading's.
+    Should `encode` blank those slots?
+13. **A wrong guess at an `up to`'s count can make `repair` overwrite a crop.** Take
+    `n: zoned 9  repeat a up to 3 counted by n { ha: packed 9 }  m: zoned 9
+    repeat b up to 3 counted by m { head: packed 9 }` and E7 5F 6F F1 7F, whose n should be 2.
+    Repairing it to n=1 is refused for m, and README.md says to correct such a field in the same call.
+    But n=1 m=2 gives F1 5F F2 F1 7F, which decodes and has lost the second crop's 6F. Should README.md
+    say to doubt the first count before correcting the second?
+14. **Characters in a packed or signed binary field can read as a large number.** With
+    `packed S9(5) refused "*"`, a star at the right (40 40 5C) is 40405, much as in 1. In
+    `binary S9(4)`, the characters "00" (F0 F0) are -3856. Both are valid numbers, so only a real file
+    can show whether that happens.
