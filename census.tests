@@ -465,3 +465,37 @@ test "a correction that isn't UTF-8 is refused" {
   expect layout.encode(bytes(ann), bad_name) fails Problem.no_such_field("ar\u{fffd}a")
   expect layout.repair(bytes(ann), bad_name) fails Problem.no_such_field("ar\u{fffd}a")
 }
+
+const x_in_three = `workers: zoned 9(3) refused "X"`
+const r_in_two = `change: zoned S99 refused "R"`
+
+// Only a quoted mark on a zoned field may be keyed anywhere in it.
+test decoded {
+  `workers: zoned 99 refused "X"`, "e740"        => "workers=refused"
+  `workers: zoned 99 refused "X"`, "40e7"        => "workers=refused"
+  x_in_three, "4040f7"                           => "workers=7"
+  `workers: zoned 9(3) refused "NA"`, "40d5c1"   => "workers=refused"
+  `workers: zoned 9(3) refused "NA"`, "d540c1"   => "workers=damaged:d540c1"
+  r_in_two, "40d9"                               => "change=refused"
+  r_in_two, "f0d9"                               => "change=-9"
+  `change: zoned S99 refused hex "D940"`, "40d9" => "change=-9"
+  `change: packed S9(3) refused "*"`, "405c"     => "change=405"
+}
+
+test "a refusal may be keyed at the left, in the middle or at the right" {
+  description = "workers: zoned 9(3) refused {each(`"X"`, `" X"`)}"
+  record = each("e74040", "40e740", "4040e7")
+  expect decoded(description, record) == "workers=refused"
+  expect encoded(description, record, "workers=refused") == bytes(record)
+}
+
+test encoded {
+  x_in_three, "f0f0f7", "workers=refused"                         => bytes("e74040")
+  `workers: zoned 9(3) refused " X"`, "f0f0f7", "workers=refused" => bytes("40e740")
+  r_in_two, "40d9", "change=-9"                                   => bytes("f0d9")
+}
+
+test "a letter that's a zero when it's keyed at the right can't be a mark" {
+  expect mistake_in(`change: zoned S99 refused "{"`)
+    == "1:27 a refusal can't be marked by a blank or a zero"
+}
