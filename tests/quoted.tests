@@ -6,6 +6,7 @@ import codec
 import /census { Layout }
 import /src/ebcdic { CodePage }
 import /src/formats { Value }
+import /src/shapes { Field }
 
 // `digits` is how many the numbers that are tried have.
 table Sample  | kind: Str       | size: Int | digits: Int {
@@ -146,5 +147,38 @@ test "any other quoted mark means the same as its bytes in hex" {
     own = page.write(mark.filled(sample.size).pad_end(sample.size)) else panic("not in the page")
     expect read(marked, own) == :refused
     for bytes in spellings { expect read(marked, bytes) == read(twin, bytes) }
+  }
+}
+
+// At the right of a zoned field, R is -9, A is 1, and each brace is a zero.
+const keys = `0 XRA{}*`
+
+fn keyed(text: Str) -> List<u8> { CodePage.us_canada.write(text) else panic("not in the page") }
+
+test "on a zoned field, a quoted mark is a refusal wherever it's keyed, and nothing else is" {
+  size = each(1..=3)
+  field = "n: zoned {each("", "S")}9({size})"
+  unmarked = Layout.parse(field)
+  entries = texts(keys, size).map(text => (text, keyed(text), read(unmarked, keyed(text))))
+  for text in texts(keys, each(1..=size)) {
+    if (Quoted { text, is_all: false }).looks_like_number() { continue }
+
+    description = "{field} refused\n\"{text}\""
+    hides_an_answer = entries.any(((entry, _, answer)) => {
+      entry.trim() == text.trim() and (answer is :blank or (answer is :number(n) and n.units == 0))
+    })
+
+    if hides_an_answer {
+      expect mistake_in(description) == "2:1 a refusal can't be marked by a blank or a zero"
+      continue
+    }
+
+    marked = Layout.parse(description)
+    for (entry, bytes, answer) in entries {
+      expect read(marked, bytes) == if entry.trim() == text.trim() { :refused } else { answer }
+    }
+
+    refusal = [Field { name: "n", value: :refused }]
+    expect marked.encode(keyed(" ".repeat(size)), refusal) == keyed(text.pad_end(size))
   }
 }
