@@ -9,7 +9,8 @@
    blank or refused count.
 
 ## Rules that must always hold
-1. A blank, a refusal and a zero are never mistaken for each other, when read or when written.
+1. A blank, a refusal and a zero are never mistaken for each other, when read or when written,
+   wherever in a zoned field its mark was keyed.
 2. A record that I write back unchanged has exactly the bytes it came with, filler and sign digits
    included.
 3. A correction reads back as the value that I gave, or it's refused. It's never clipped or rounded.

@@ -127,11 +127,16 @@ runs to the end of its line, which is LF, CR LF, CR or the mainframe's NEL (U+00
 | `repeat crops up to 5 counted by n { … }` | OCCURS DEPENDING ON: only `n` groups are there, and later fields move up |
 | `overlay by kind { crop when "C", "H" { … } other otherwise { … } }` | REDEFINES, as long as its longest reading. Names are like `crop.area`. A code is a text, a number, `blank` or `refused`, and `otherwise` is optional. |
 
-On a packed, zoned or binary field, a mark in quotes or in hex means those bytes and no others, so with
-`refused "X"` (E7), F7 is still 7. A quoted mark is padded with spaces on the right. A mark that's a
-number is matched by value instead, so `refused 999` matches with the sign C or F. So is any mark on
-a text field. A mark can't be something that reads as a blank or a zero, and one that reads as
-damaged only matches its own bytes.
+On a packed, zoned or binary field, a mark in quotes or in hex means those bytes, so with
+`refused "R"` (D9), B9 is still -9. A quoted mark is padded with spaces on the right, and that's what a
+correction to refused writes. A mark that's a number is matched by value instead, so `refused 999`
+matches with the sign C or F. So is any mark on a text field, unless it reads as damaged. A mark can't
+be something that reads as a blank or a zero.
+
+**On a zoned field, a quoted mark matches with any spaces before and after it,** even where those bytes
+could be a number. With `zoned S99 refused "R"`, both "R " and " R" are refused, and "0R" is -9. The
+mark `"{"` is a mistake there, since " {" (40 C0) is a zero. This isn't so for a hex mark, for one
+that looks like a number, or on any other kind of field.
 
 **If a refusal was keyed as a number, give it without quotes.** A quoted mark *looks like a number*
 if it has a digit, and nothing but digits, spaces, `+`, `-` and `.`. It could mean the number or the
@@ -227,8 +232,8 @@ These hold for any layout that parses, any record and any corrections.
 - A number that's outside its picture is never returned as a number, or accepted as a correction, even
   if a binary field's bytes could hold it.
 - Text is damaged just when it has a control code before its padding, unless it matches the mark.
-- A field reads as refused just when it has a mark and matches it, by bytes or by value. Any other
-  bytes read as they would with no mark.
+- A field reads as refused just when it has a mark and matches it: by value, by bytes, or by bytes with
+  any spaces before and after them. Any other bytes read as they would with no mark.
 - A field can hold any number that fits its picture and has `places` from 0 to 18, unless writing it
   would give the field's mark. That's no promise that `encode` or `repair` accepts the correction. They
   also refuse a count that's out of range, for example, or a type code that has no reading.
@@ -252,8 +257,8 @@ fail one of the run-time checks below.
   unused, hidden or unread. So it's only tested that a record which doesn't decode keeps all the
   answers that it should. tests/damage.tests damages the made-up records, and compares each
   inspection with its own.
-- Which bytes a mark stands for, and whether it's matched by bytes or by value. The tests compare each
-  layout with the same one without its mark.
+- Which bytes a mark stands for, and in which of those three ways it's matched. The tests compare each
+  layout with the same one without its mark, and key each short quoted mark in every column.
 - That a quoted mark which looks like a number is either matched by value or reported as a mistake.
   tests/quoted.tests tries each short mark that it can make of digits, spaces, signs and points.
 - Which characters a text's bytes are (against iconv), that a text which is padded with low values is

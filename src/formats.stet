@@ -1,5 +1,7 @@
 // What one field's bytes mean, and which bytes stand for a value.
 
+part proofs/formats
+
 import ./digits { Picture }
 import ./ebcdic { CodePage, space }
 import ./numbers { Number }
@@ -32,9 +34,9 @@ pub table Misfit  | explanation: Str {
 pub type Kind = text(Width, CodePage) | numeric(Picture)
 
 // How a refusal is found. `by_value` takes any bytes that read as the mark does, whatever their
-// sign digit or padding. `by_bytes` takes only the mark's own, since X is no 7, though it reads as
-// one.
-pub type Matching = by_value | by_bytes
+// sign digit or padding. `by_bytes` takes only the mark's own, since R is no -9, though it reads as
+// one. `anywhere` takes the mark's own too, with any spaces before and after them.
+pub type Matching = by_value | by_bytes | anywhere
 
 // A refusal is written as `bytes`, which would otherwise read as `value`.
 type Mark { bytes: List<u8>, value: Value, matching: Matching }
@@ -44,6 +46,7 @@ pub type Format { pub readonly kind: Kind, refusal: Mark? = none }
     mark.bytes.size == @kind.size()
       and mark.value == @kind.read(mark.bytes)
       and not is_blank_or_zero(mark.value)
+      and if mark.matching == :anywhere { not @kind.is_zero_at_right(mark.bytes) }
   }
 
 pub fn Format.new(kind: Kind) -> Format { Format { kind } }
@@ -61,7 +64,18 @@ pub fn Format.with_refusal(kind: Kind, mark: [u8], matching: Matching) -> Format
 
   value = kind.read(mark)
   if is_blank_or_zero(value) { return none }
+  if matching == :anywhere and kind.is_zero_at_right(mark) { return none }
   Format { kind, refusal: Mark { bytes: mark, value, matching } }
+}
+
+// Whether the mark would be a zero if it were keyed at the right, where every number ends.
+fn Kind.is_zero_at_right(self, mark: [u8]) -> Bool {
+  require mark.size == @size()
+
+  keyed = unspaced(mark)
+  var bytes = List.filled(mark.size - keyed.size, space)
+  bytes.extend(keyed)
+  self is :numeric(picture) and picture.read(bytes) == 0
 }
 
 pub fn Format.size(self) -> Width { @kind.size() }
@@ -98,6 +112,7 @@ pub fn Format.read(self, bytes: [u8]) -> Value {
     (result is :refused) == match mark.matching {
       :by_value => @kind.read(bytes) == @kind.read(mark.bytes)
       :by_bytes => bytes == mark.bytes
+      :anywhere => is_shifted(bytes, mark.bytes)
     }
   }
 
@@ -109,7 +124,27 @@ fn Mark.matches(self, bytes: [u8], value: Value) -> Bool {
   match @matching {
     :by_value => value == @value
     :by_bytes => bytes == @bytes
+    :anywhere => is_same_unspaced(bytes, @bytes)
   }
+}
+
+fn is_same_unspaced(a: [u8], b: [u8]) -> Bool {
+  claim result == is_shifted(a, b)
+
+  (x, y) = (unspaced(a), unspaced(b))
+  spec apart = indent(b) - indent(a)
+  prove if x == y { is_shifted_by(a, b, apart) }
+  prove every shift: Int {
+    if is_shifted_by(a, b, shift) { x == y }
+  } by {
+    if is_shifted_by(a, b, shift) {
+      shifts_add_up(x, a, b, indent(a), shift)
+      shifts_add_up(x, b, y, indent(a) + shift, -indent(b))
+      unspaced_has_one_place(x, y, shift - apart)
+    }
+  }
+
+  x == y
 }
 
 // Makes the field say `value`. If it already does, it keeps its own sign digit and padding.
@@ -189,6 +224,7 @@ pub fn Format.bytes_for(self, value: Value) -> List<u8> fails Misfit {
           or (@refusal is some(mark) and match mark.matching {
             :by_value => mark.value is :number(taken) and taken.units == units
             :by_bytes => mark.bytes == picture.write(units)
+            :anywhere => is_shifted(picture.write(units), mark.bytes)
           })
       }
     }
@@ -217,7 +253,7 @@ pub fn Format.as_found(self, value: Value) -> Value fails Misfit {
 
 // Whether the mark is matched by its bytes, and those are one way to spell this number.
 fn Format.resembles_mark(self, value: Value) -> Bool {
-  @refusal is some(mark) and mark.matching == :by_bytes and mark.value.is_same_number(value)
+  @refusal is some(mark) and mark.matching != :by_value and mark.value.is_same_number(value)
 }
 
 pub fn Kind.size(self) -> Width {
@@ -306,6 +342,15 @@ fn Kind.text_bytes(self, text: Str) -> List<u8> fails Misfit {
 fn unpadded(bytes: [u8]) -> [u8] {
   last = bytes.find_last_where(byte => byte != space and byte != 0) else return bytes[..0]
   bytes[..last + 1]
+}
+
+// Drops the spaces at both ends.
+fn unspaced(bytes: [u8]) -> [u8] {
+  claim is_unspaced(result) and is_shifted_by(result, bytes, indent(bytes))
+
+  first = bytes.find_where(byte => byte != space) else return bytes[..0]
+  last = bytes.find_last_where(byte => byte != space) else first
+  bytes[first..last + 1]
 }
 
 fn is_blank_or_zero(value: Value) -> Bool {

@@ -24,6 +24,9 @@ const unclear_mark =
 // COBOL has this many levels. The limit keeps the recursion here and in walk.stet shallow.
 const max_nesting = 49
 
+// How a layout gives a mark. A `numeral` is a number, with or without quotes.
+type Notation = numeral | quoted | hex
+
 type Parser {
   input: Scanner,
   page: CodePage = :us_canada,
@@ -295,20 +298,31 @@ fn Parser.nines(edit self) -> DigitCount fails ParseError {
 
 fn Parser.refusal(edit self, kind: Kind) -> Format fails ParseError {
   start = @next_offset()
-  (mark, is_numeral) = @mark(kind)
+  (mark, notation) = @mark(kind)
   if mark.size != kind.size() {
     fail @input.error_at(start, "the mark doesn't fit the field")
   }
 
-  // Only a decimal has other bytes for the mark's value, such as F7 beside X, that are an answer.
-  is_decimal = kind is :numeric(picture) and picture.storage is :decimal(_)
-  matching: Matching = if is_decimal and not is_numeral { :by_bytes } else { :by_value }
+  matching: Matching = if kind is :numeric(picture) {
+    matching_for(picture.storage, notation)
+  } else {
+    :by_value
+  }
+
   Format.with_refusal(kind, mark, matching)
     else fail @input.error_at(start, "a refusal can't be marked by a blank or a zero")
 }
 
-// Returns the mark's bytes, and whether it's a number, with or without quotes.
-fn Parser.mark(edit self, kind: Kind) -> (List<u8>, Bool) fails ParseError {
+// Only a decimal has other bytes for the mark's value, such as B9 beside R, that are an answer.
+// Only a zoned one is made of characters, which may have been keyed in any column.
+table matching_for(storage: Storage, notation: Notation) -> Matching {
+  _                | :numeral => :by_value
+  :binary          | _        => :by_value
+  :decimal(:zoned) | :quoted  => :anywhere
+  _                | _        => :by_bytes
+}
+
+fn Parser.mark(edit self, kind: Kind) -> (List<u8>, Notation) fails ParseError {
   start = @next_offset()
   is_all = @eat("all")
   is_hex = @eat("hex")
@@ -318,7 +332,7 @@ fn Parser.mark(edit self, kind: Kind) -> (List<u8>, Bool) fails ParseError {
       fail @input.error_at(start, misfit.explanation)
     }
 
-    return (bytes, true)
+    return (bytes, :numeral)
   }
 
   given = if is_hex { @hex() } else { @ebcdic() }
@@ -336,7 +350,7 @@ fn Parser.mark(edit self, kind: Kind) -> (List<u8>, Bool) fails ParseError {
   }
 
   if is_all and given.size != 1 { fail @input.error_at(start, "expected one byte after all") }
-  (bytes, is_numeral)
+  (bytes, if is_numeral { :numeral } else if is_hex { :hex } else { :quoted })
 }
 
 fn Parser.hex(edit self) -> List<u8> fails ParseError {

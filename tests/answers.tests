@@ -11,8 +11,9 @@ type Usage = packed | zoned | binary
 
 data Digits { usage: Usage, is_signed: Bool, whole: Int, places: Int }
 
-// `nines` is a number, so it matches with any plus sign. A word has `stars` or no mark.
-type Mark = unmarked | stars | high_values | nines
+// `nines` is a number, so it matches with any plus sign. A word has `stars` or no mark. Only a
+// zoned number has `one_star`, which may be keyed in any column.
+type Mark = unmarked | stars | high_values | nines | one_star
 
 // A field that has no digits is a word of two letters.
 pub type Question { digits: Digits?, mark: Mark }
@@ -32,7 +33,8 @@ pub fn made_up_count(edit rng: Rng) -> Question { with_digits(edit rng, 1 + rng.
 fn with_digits(edit rng: Rng, whole: Int, places: Int) -> Question {
   usage = Usage.all[rng.below(3)]
   digits = Digits { usage, is_signed: rng.below(2) == 0, whole, places }
-  Question { digits, mark: [Mark.unmarked, :high_values, :nines][rng.below(3)] }
+  marks = [Mark.unmarked, :high_values, :nines, :one_star]
+  Question { digits, mark: marks[rng.below(if usage == :zoned { 4 } else { 3 })] }
 }
 
 fn Digits.largest(self) -> Int { Int(10).pow(@whole + @places) - 1 }
@@ -67,6 +69,7 @@ pub fn Question.description(self) -> Text {
   if digits.places > 0 { text.add("V9({digits.places})") }
 
   if @mark == :high_values { text.add(` refused all hex "FF"`) }
+  if @mark == :one_star { text.add(` refused "*"`) }
   if @mark == :nines {
     text.add(" refused 0{"9".repeat(digits.whole)}")
     if digits.places > 0 { text.add(".{"9".repeat(digits.places)}") }
@@ -123,7 +126,14 @@ pub fn shown(code: Value) -> Text {
 }
 
 // How a value is written, where there's a choice.
-data Hand { padding: u8, plus: Text, minus: Text, has_minus_zero: Bool, skips_zeros: Bool }
+data Hand {
+  padding: u8,
+  plus: Text,
+  minus: Text,
+  has_minus_zero: Bool,
+  skips_zeros: Bool,
+  star_column: Int,
+}
 
 // Returns any of the ways to write a value.
 pub fn Question.keyed(self, value: Value, edit rng: Rng) -> List<u8> {
@@ -133,6 +143,7 @@ pub fn Question.keyed(self, value: Value, edit rng: Rng) -> List<u8> {
     minus: ["b", "d"][rng.below(2)],
     has_minus_zero: rng.below(3) == 0,
     skips_zeros: rng.below(3) == 0,
+    star_column: rng.below(@size()),
   }
 
   @written(value, hand)
@@ -147,6 +158,7 @@ pub fn Question.corrected(self, value: Value) -> List<u8> {
     minus: "d",
     has_minus_zero: false,
     skips_zeros: false,
+    star_column: 0,
   })
 }
 
@@ -155,6 +167,9 @@ fn Question.written(self, value: Value, hand: Hand) -> List<u8> {
     (:blank, _) if @is_binary() => List.filled(@size(), u8(0x40))  // Low values are its zero.
     (:blank, _) => List.filled(@size(), hand.padding)
     (:refused, some(digits)) if @mark == :nines => digits.written(digits.largest(), hand)
+    (:refused, _) if @mark == :one_star => {
+      List.filled_by(@size(), at => if at == hand.star_column { u8(0x5C) } else { 0x40 })
+    }
     (:refused, _) => List.filled(@size(), if @mark == :stars { u8(0x5C) } else { 0xFF })
     (:number(number), some(digits)) => digits.written(number.units, hand)
     (:text(text), none) => if text == "A".bytes { [0xC1, hand.padding] } else { [0xF0, 0x82] }

@@ -302,7 +302,7 @@ test "the made-up layouts have every kind of part" {
     expect text.contains("{usage} 9") and text.contains("{usage} S")
   }
 
-  for words in ["V9", "refused 09", "refused all"] { expect text.contains(words) }
+  for words in ["V9", "refused 09", "refused all", `refused "*"`] { expect text.contains(words) }
 }
 
 test "a record decodes to its values, and they encode to its bytes" (seed: u32) {

@@ -131,7 +131,7 @@ test "a quoted number is a mistake, unless its digits reach the end of a zoned f
   }
 }
 
-test "any other quoted mark means the same as its bytes in hex" {
+test "any other quoted mark has the same bytes and mistakes as in hex, and takes no other number" {
   sample = each(Sample.all)
   page = each(CodePage.all)
   spellings = sample.spellings()
