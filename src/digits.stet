@@ -193,7 +193,7 @@ pub spec fn Picture.means(self, bytes: [u8], units: Int) -> Bool {
   }
 }
 
-// A, C, E and F are plus, and B and D are minus.
+// C and F are plus, and B and D are minus. A and E are plus too, but only in a packed number.
 spec fn Coding.means(self, bytes: [u8], units: Int) -> Bool {
   last = bytes.last() else return false
   leading = bytes[..bytes.size - 1]
@@ -202,7 +202,7 @@ spec fn Coding.means(self, bytes: [u8], units: Int) -> Bool {
 
   @padded_digits(leading)
     and digit <= 9
-    and sign >= 0xA
+    and (sign is 0xB | 0xC | 0xD | 0xF or (self == :packed and sign is 0xA | 0xE))
     and units == if sign == 0xB or sign == 0xD { -magnitude } else { magnitude }
 }
 

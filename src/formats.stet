@@ -106,6 +106,11 @@ pub fn Format.read(self, bytes: [u8]) -> Value {
     }
   }
 
+  // A zoned field that ends in a small letter, or in a capital from S to Z, is never an answer.
+  claim if @kind is :numeric(picture) and picture.storage == :decimal(:zoned) {
+    if bytes.last() is some(0x81..=0xA9 | 0xE2..=0xE9) { result is :damaged(_) | :refused }
+  }
+
   // A mark hides no answer but its own, and is never taken for an answer.
   claim if result is :refused { @refusal is not none } else { result == @kind.read(bytes) }
   claim if @refusal is some(mark) {
