@@ -7,6 +7,9 @@
 2. Should a slot be hidden if its binary numbers have only the bytes 00 and 40, as 0 and 64 do? Today
    it's unused, like any slot of just spaces and low values, so `inspect` doesn't point it out under a
    blank or refused count.
+3. With `zoned 99 refused 99`, should "9Z" (F9 E9) be refused? Today it's damaged. That mark is matched
+   by value, and a zoned field with the sign A or E has none, so calling it a refusal would be a guess
+   (rules 6 and 7).
 
 ## Rules that must always hold
 1. A blank, a refusal and a zero are never mistaken for each other, when read or when written,
@@ -56,7 +59,8 @@
   a number in the picture, as "99" (F9 F9) is in `binary S9(4)`.
 - A corrected blank is written as spaces. A corrected packed or zoned number gets the sign C or D, or F
   if its picture has no S.
-- The signs A, C, E and F read as plus, and B and D as minus. Minus zero reads as zero.
+- The signs C and F read as plus, and B and D as minus. A and E are plus in a packed number. Minus zero
+  reads as zero.
 - A zoned number may have spaces in place of its leading zeros.
 - A number is damaged if it has a bad digit or sign, or is outside its picture. Text is damaged if it
   has a control code, other than trailing low values.

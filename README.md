@@ -152,6 +152,12 @@ A mark's bytes may be the very ones that a correction would write for some numbe
 -9 in `zoned S9`. Nothing can tell those apart. Those bytes read as refused, and correcting the field
 to that number is turned away, unless it already reads as that number, as B9 does.
 
+**A letter from A to R that's keyed as a zoned number's last digit reads as a number.** Those letters
+can't be told from real signed digits, so in `zoned S9(3)`, "10B" (F1 F0 C2) is 102, and "10O"
+(F1 F0 D6) is -106. The same goes for any other character whose byte is a digit with the sign B, C or
+D, such as a brace. The signs A and E are damage in a zoned field, unless it matches its mark, so "10S"
+(F1 F0 E2) is damaged. In a packed field they're plus.
+
 **A blank or refused count means no groups.** Any slots that were filled under that count aren't
 decoded until `repair` gives the true count. `decode` gives no warning, but `inspect` shows them as
 hidden.
@@ -229,6 +235,8 @@ These hold for any layout that parses, any record and any corrections.
 - A number that fits its picture reads as that number, with the picture's decimal places, unless it
   matches the field's mark. If it's packed or zoned it may have any valid sign digit, and if it's
   zoned, leading spaces. No other bytes read as a number. A zero is never blank or refused.
+- A zoned field whose sign is A or E is never a number. One that ends in a small letter, or in a capital
+  from S to Z, is damaged unless it matches the mark.
 - A number that's outside its picture is never returned as a number, or accepted as a correction, even
   if a binary field's bytes could hold it.
 - Text is damaged just when it has a control code before its padding, unless it matches the mark.

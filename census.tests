@@ -305,7 +305,7 @@ test "each problem's message names its field" {
   expect refusal(with_default, "11 c1", "") == "kind: the type code is damaged or has no reading"
 }
 
-// As a number, X is a 7 with the sign digit E.
+// X is a 7 with the sign digit E, which only a packed number may have.
 const x_mark = `workers: zoned 9 refused "X"`
 
 test decoded {
@@ -515,6 +515,12 @@ test decoded {
   "workers: packed 9(3)", "102a"  => "workers=102"
   x_mark, "e2"                    => "workers=damaged:e2"
   x_in_three, "f0f0e7"            => "workers=damaged:f0f0e7"
+}
+
+test "a number that ends in a letter has no value, so it doesn't match a mark that's a number" {
+  description = "workers: zoned 99 refused {each("99", `all "9"`)}"
+  record = each("f9e9", "f9a9")
+  expect decoded(description, record) == "workers=damaged:{record}"
 }
 
 test "a number that ends in a letter is written back as it came" {

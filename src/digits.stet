@@ -90,7 +90,7 @@ fn Coding.read(self, bytes: [u8]) -> Int? {
   require bytes.size >= 1
 
   (digit, sign) = @digit_and_sign(bytes[bytes.size - 1])
-  if digit > 9 or sign <= 9 { return none }
+  if digit > 9 or not @is_sign(sign) { return none }
 
   magnitude = (try @read_leading(bytes[..bytes.size - 1])) * 10 + digit
   if sign is 0xB | 0xD { -magnitude } else { magnitude }
@@ -146,6 +146,14 @@ fn Coding.is_digits(self, byte: u8) -> Bool {
   match self {
     :packed => byte / 16 <= 9 and byte % 16 <= 9
     :zoned => 0xF0 <= byte <= 0xF9
+  }
+}
+
+// In a zoned number, A or E is a letter such as s or S that was keyed for the last digit.
+fn Coding.is_sign(self, nibble: Int) -> Bool {
+  match self {
+    :packed => nibble >= 0xA
+    :zoned => nibble is 0xB | 0xC | 0xD | 0xF
   }
 }
 

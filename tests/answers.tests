@@ -137,9 +137,10 @@ data Hand {
 
 // Returns any of the ways to write a value.
 pub fn Question.keyed(self, value: Value, edit rng: Rng) -> List<u8> {
+  is_zoned = @digits is some(digits) and digits.usage == :zoned
   hand = Hand {
     padding: if rng.below(2) == 0 { 0x40 } else { 0 },
-    plus: ["a", "c", "e", "f"][rng.below(4)],
+    plus: ["c", "f", "a", "e"][rng.below(if is_zoned { 2 } else { 4 })],
     minus: ["b", "d"][rng.below(2)],
     has_minus_zero: rng.below(3) == 0,
     skips_zeros: rng.below(3) == 0,
