@@ -150,6 +150,30 @@ test "a quoted number is a mistake, even if its bytes are in the picture" {
   }
 }
 
+// Returns the mistake in a field whose mark begins at line 2, column 1.
+fn mistake_in(field: Str, mark: Str) -> Text? {
+  _ = Layout.parse("{field} refused\n{mark}") catch e { return "{e.line}:{e.column} {e.message}" }
+  none
+}
+
+fn is_the_number(number: Str) -> Text? {
+  "2:1 the mark's bytes are the number {number}: give that without quotes, or bytes that are"
+    + " outside the picture"
+}
+
+test mistake_in {
+  change, `all hex "FF"` => is_the_number("-1")
+  area, `hex "0000109A"` => is_the_number("42.50")
+  change, `"X"`          => is_the_number("-6336")
+}
+
+test decoded {
+  "{change} refused -1", "ffff"           => "change=refused"
+  "{change} refused hex \"8000\"", "8000" => "change=refused"
+  "{change} refused hex \"8000\"", "ffff" => "change=-1"
+  "{head} refused all hex \"FF\"", "ffff" => "head=refused"
+}
+
 const crops = `n: binary 9(4)  repeat crops up to 3 counted by n { area: packed 9 }`
 
 const kinds =
