@@ -34,13 +34,15 @@
     answer then decodes as it was inspected.
 12. A binary number outside its picture is never returned as a number, and never written as one.
 13. A layout with no binary field gives the same answers and bytes as it did before there were any.
+14. A binary number in its picture reads as refused only if the layout gives that very number as its
+    mark.
 
 ## Other rules
 - A layout is in a small language of its own, which keeps COBOL's pictures. Its text is in code page
   037, unless it names another.
 - The layout gives each field's mark for a refusal. A field with no mark is never read as refused,
   and can't be set to it.
-- A layout is allowed even if a real answer can have its mark's bytes. With
+- A packed or zoned field is allowed even if a real answer can have its mark's bytes. With
   `packed S9 refused all "*"`, a 5 that's written as 5C reads as refused.
 - A blank or refused count means no groups, but itself never reads as zero. Slots that were filled
   under it aren't decoded, and only `inspect` shows them, as hidden. Correcting an `up to`'s count to
@@ -82,8 +84,7 @@
 - A correction is refused if it would read back as something else: a number or a text that would be
   written as the mark for a refusal, or an empty text.
 - A reading can be for a number that would be written as the mark, as in `when -9` with the mark "R",
-  since B9 still reads as -9. It can't be for a code whose value is the mark, or for a binary number
-  that has the mark's bytes, since no other bytes read as that number.
+  since B9 still reads as -9. It can't be for a code whose value is the mark.
 - Lowering a count drops the last groups. In `slots` their bytes stay, unread, and in `up to` they're
   removed. A group that's added to `up to` has spaces for filler.
 - Changing a type code to another one of the same reading keeps the reading's values.

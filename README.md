@@ -148,9 +148,10 @@ The one exception is a zoned field that reads the mark's own bytes as a number, 
 with `all "9"` or `" 99"`, but not with `"99"`. That mark is matched by value. The picture places its
 point, so on `zoned 9(3)V99`, `"  999"` is 9.99.
 
-A mark's bytes may be the very ones that a correction would write for some number, as "R" (D9) is for
--9 in `zoned S9`. Nothing can tell those apart. Those bytes read as refused, and correcting the field
-to that number is turned away, unless it already reads as that number, as B9 does.
+On a packed or zoned field, a mark's bytes may be the very ones that a correction would write for some
+number, as "R" (D9) is for -9 in `zoned S9`. Nothing can tell those apart. Those bytes read as refused,
+and correcting the field to that number is turned away, unless it already reads as that number, as B9
+does.
 
 **A letter from A to R that's keyed as a zoned number's last digit reads as a number.** Those letters
 can't be told from real signed digits, so in `zoned S9(3)`, "10B" (F1 F0 C2) is 102, and "10O"
@@ -179,8 +180,8 @@ A count or a type code is an earlier field of the same block or of one around it
 length prefix (RDW). Separate signs aren't supported.
 
 ### Binary numbers
-A layout can say `binary` wherever it can say `packed`, with the same pictures and marks, and the field
-can be a count or a type code. No bytes are skipped to align it.
+A layout can say `binary` wherever it can say `packed`, with the same pictures and kinds of mark, and the
+field can be a count or a type code. No bytes are skipped to align it.
 
 | Digits, with those after the V | Bytes | Example |
 |-|-|-|
@@ -197,10 +198,11 @@ binary field's zero, and read as that. So a count of low values is 0, and its sl
 hidden. Under a blank or refused count, a slot that has only the bytes 00 and 40 is unused too, even if
 they're the binary numbers 0 or 64.
 
-**With an S, the mark `all hex "FF"` is the number -1.** A binary number has only one set of bytes, so
-a real -1 then reads as refused, a correction to -1 is turned away, and `when -1` is a mistake. The
-same goes for any mark whose bytes are a number in the picture. If your files allow it, use a mark
-that's outside the picture, such as `hex "8000"`.
+**A quoted or hex mark whose bytes are a number in the picture is a mistake,** and the message gives
+that number. With an S, `all hex "FF"` is -1, and since a binary number has only one set of bytes, a
+real -1 would read as refused. Use a mark that's outside the picture, such as `hex "8000"`. If your
+files do use -1 for a refusal, write `refused -1`. A correction to -1 is then turned away, and `when -1`
+is a mistake.
 
 ## What's proved
 These hold for any layout that parses, any record and any corrections.
@@ -242,6 +244,8 @@ These hold for any layout that parses, any record and any corrections.
 - Text is damaged just when it has a control code before its padding, unless it matches the mark.
 - A field reads as refused just when it has a mark and matches it: by value, by bytes, or by bytes with
   any spaces before and after them. Any other bytes read as they would with no mark.
+- A binary number in its picture only reads as refused if the mark is matched by value, and is that
+  number. That only a number without quotes makes such a mark is only tested.
 - A field can hold any number that fits its picture and has `places` from 0 to 18, unless writing it
   would give the field's mark. That's no promise that `encode` or `repair` accepts the correction. They
   also refuse a count that's out of range, for example, or a type code that has no reading.
@@ -267,6 +271,7 @@ fail one of the run-time checks below.
   inspection with its own.
 - Which bytes a mark stands for, and in which of those three ways it's matched. The tests compare each
   layout with the same one without its mark, and key each short quoted mark in every column.
+  tests/binary.tests tries every two bytes as a binary field's mark.
 - That a quoted mark which looks like a number is either matched by value or reported as a mistake.
   tests/quoted.tests tries each short mark that it can make of digits, spaces, signs and points.
 - Which characters a text's bytes are (against iconv), that a text which is padded with low values is

@@ -46,25 +46,38 @@ pub type Format { pub readonly kind: Kind, refusal: Mark? = none }
     mark.bytes.size == @kind.size()
       and mark.value == @kind.read(mark.bytes)
       and not is_blank_or_zero(mark.value)
-      and if mark.matching == :anywhere { not @kind.is_zero_at_right(mark.bytes) }
+      and match mark.matching {
+        :by_value => true
+        :by_bytes => not (@kind.is_binary() and mark.value is :number(_))
+        :anywhere => not @kind.is_binary() and not @kind.is_zero_at_right(mark.bytes)
+      }
   }
 
 pub fn Format.new(kind: Kind) -> Format { Format { kind } }
 
-// Returns none if the mark could be mistaken for a blank or a zero.
-pub fn Format.with_refusal(kind: Kind, mark: [u8], matching: Matching) -> Format? {
-  require mark.size == kind.size()
+// The answer that a mark would be mistaken for.
+pub type MarkClash = blank_or_zero | binary_number(Number)
 
-  claim if result is some(format) {
-    format.kind == kind
-      and format.refusal is some(kept)
+pub fn Format.with_refusal(kind: Kind, mark: [u8], matching: Matching) -> Format fails MarkClash {
+  require mark.size == kind.size()
+  proved require not (kind.is_binary() and matching == :anywhere)
+
+  claim if succeeds {
+    result.kind == kind
+      and result.refusal is some(kept)
       and kept.bytes == mark
       and kept.matching == matching
   }
 
   value = kind.read(mark)
-  if is_blank_or_zero(value) { return none }
-  if matching == :anywhere and kind.is_zero_at_right(mark) { return none }
+  if is_blank_or_zero(value) { fail :blank_or_zero }
+  if matching == :anywhere and kind.is_zero_at_right(mark) { fail :blank_or_zero }
+
+  // A binary number has no other bytes, so every farm that gave it would read as refused.
+  if kind.is_binary() and matching == :by_bytes and value is :number(number) {
+    fail :binary_number(number)
+  }
+
   Format { kind, refusal: Mark { bytes: mark, value, matching } }
 }
 
@@ -109,6 +122,11 @@ pub fn Format.read(self, bytes: [u8]) -> Value {
   // A zoned field that ends in a small letter, or in a capital from S to Z, is never an answer.
   claim if @kind is :numeric(picture) and picture.storage == :decimal(:zoned) {
     if bytes.last() is some(0x81..=0xA9 | 0xE2..=0xE9) { result is :damaged(_) | :refused }
+  }
+
+  // A binary number is only a refusal if the mark is that very number, and not just some bytes.
+  claim if @kind.is_binary() and result is :refused and @kind.read(bytes) is :number(number) {
+    @refusal is some(mark) and mark.matching == :by_value and mark.value == :number(number)
   }
 
   // A mark hides no answer but its own, and is never taken for an answer.
@@ -267,6 +285,8 @@ pub fn Kind.size(self) -> Width {
     :numeric(picture) => picture.size()
   }
 }
+
+fn Kind.is_binary(self) -> Bool { self is :numeric(picture) and picture.storage == :binary }
 
 fn Kind.read(self, bytes: [u8]) -> Value {
   require bytes.size == @size()

@@ -3,7 +3,7 @@ import codec
 fn from_hex(hex: Str) -> List<u8> { codec.from_hex(hex) else panic("bad hex") }
 
 fn marked(kind: Kind, mark: Str) -> Format {
-  Format.with_refusal(kind, from_hex(mark), :by_value) else panic("bad mark")
+  Format.with_refusal(kind, from_hex(mark), :by_value) catch _ { panic("bad mark") }
 }
 
 const s99v9 =
@@ -80,7 +80,7 @@ test "a value that doesn't fit is refused" {
 
 test "a blank or a zero can't be the mark for a refusal" {
   mark = from_hex(each("4040", "0000", "000c", "000d"))
-  expect Format.with_refusal(s99v9, mark, each(Matching.all)) is none
+  expect Format.with_refusal(s99v9, mark, each(Matching.all)) fails :blank_or_zero
 }
 
 test "whatever a two-byte field says can be written to a blank one, unless it's damaged" {

@@ -5,7 +5,7 @@ import scan { ParseError, Scanner }
 
 import ./digits { Picture, Storage }
 import ./ebcdic { CodePage, looks_like_number, space }
-import ./formats { Format, Kind, Matching, Value, Width, max_record_size }
+import ./formats { Format, Kind, MarkClash, Matching, Value, Width, max_record_size }
 import ./items { Block, Control, Item, Overlay, Reading, Repeat, is_word }
 import ./numbers { DigitCount, Number, max_digits }
 
@@ -309,15 +309,22 @@ fn Parser.refusal(edit self, kind: Kind) -> Format fails ParseError {
     :by_value
   }
 
-  Format.with_refusal(kind, mark, matching)
-    else fail @input.error_at(start, "a refusal can't be marked by a blank or a zero")
+  Format.with_refusal(kind, mark, matching) catch clash {
+    fail @input.error_at(start, explanation_of(clash))
+  }
 }
 
-// Only a decimal has other bytes for the mark's value, such as B9 beside R, that are an answer.
-// Only a zoned one is made of characters, which may have been keyed in any column.
+fn explanation_of(clash: MarkClash) -> Text {
+  match clash {
+    :blank_or_zero => "a refusal can't be marked by a blank or a zero"
+    :binary_number(number) => "the mark's bytes are the number {number.to_text()}: give that"
+      + " without quotes, or bytes that are outside the picture"
+  }
+}
+
+// Only a zoned number is made of characters, which may have been keyed in any column.
 table matching_for(storage: Storage, notation: Notation) -> Matching {
   _                | :numeral => :by_value
-  :binary          | _        => :by_value
   :decimal(:zoned) | :quoted  => :anywhere
   _                | _        => :by_bytes
 }

@@ -59,6 +59,11 @@ fn Digits.size(self) -> Int {
 
 fn Question.is_binary(self) -> Bool { @digits is some(digits) and digits.usage == :binary }
 
+// In a signed binary field, a run of FF is -1, but a run of 80 is outside every picture.
+fn Question.high_value(self) -> u8 {
+  if @digits is some(digits) and digits.usage == :binary and digits.is_signed { 0x80 } else { 0xFF }
+}
+
 // Returns what follows the field's name in a layout.
 pub fn Question.description(self) -> Text {
   digits = @digits else return if @mark == :stars { `text 2 refused all "*"` } else { "text 2" }
@@ -68,7 +73,10 @@ pub fn Question.description(self) -> Text {
   text.add("9".repeat(digits.whole))
   if digits.places > 0 { text.add("V9({digits.places})") }
 
-  if @mark == :high_values { text.add(` refused all hex "FF"`) }
+  if @mark == :high_values {
+    text.add(" refused all hex \"{codec.hex([@high_value()])}\"")
+  }
+
   if @mark == :one_star { text.add(` refused "*"`) }
   if @mark == :nines {
     text.add(" refused 0{"9".repeat(digits.whole)}")
@@ -94,7 +102,6 @@ pub fn Question.made_up_value(self, edit rng: Rng) -> Value {
 
   units = if digits.is_signed and rng.below(2) == 0 { -magnitude } else { magnitude }
   if @mark == :nines and units == digits.largest() { return :refused }
-  if @mark == :high_values and @is_binary() and units == -1 { return :refused }
   :number(Number { units, places: digits.places })
 }
 
@@ -171,7 +178,7 @@ fn Question.written(self, value: Value, hand: Hand) -> List<u8> {
     (:refused, _) if @mark == :one_star => {
       List.filled_by(@size(), at => if at == hand.star_column { u8(0x5C) } else { 0x40 })
     }
-    (:refused, _) => List.filled(@size(), if @mark == :stars { u8(0x5C) } else { 0xFF })
+    (:refused, _) => List.filled(@size(), if @mark == :stars { u8(0x5C) } else { @high_value() })
     (:number(number), some(digits)) => digits.written(number.units, hand)
     (:text(text), none) => if text == "A".bytes { [0xC1, hand.padding] } else { [0xF0, 0x82] }
     else => panic("the model made up a value that doesn't fit")

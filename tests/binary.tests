@@ -248,8 +248,8 @@ test "a type code of low values has zero's reading, and not a blank's" {
   expect decoded(layout, "4040 7f") == "k=blank b.a=7"
 }
 
-test "a number that has the mark's bytes is always a refusal, so it can't have a reading" {
-  field = `k: binary S9 refused all hex "FF"`
+test "a number that's the mark is always a refusal, so it can't have a reading" {
+  field = "k: binary S9 refused -1"
   expect decoded(field, "ffff") == "k=refused"
   expect decoded(field, "fffe") == "k=-2"
   expect corrected(field, "0001", "k", "-1") == "k: the value would be read as a refusal"

@@ -130,10 +130,14 @@ fn Sample.trials(self, role: Role) -> List<Trial> {
   for mark in @spellings().flat_map(bytes => bare.marks_for(bytes)) {
     description = "{field} refused {mark.text} {role.rest}"
 
-    // A zero can't be a mark, and no reading can be for a code that's always a refusal.
+    // A zero can't be a mark, and nor can a binary number's bytes. No reading can be for a code
+    // that's always a refusal.
     value = bare.read(mark.bytes)
-    is_always_refused = mark.is_by_value or @is_binary()
-    if value == whole(0) or (role == :type_code and is_always_refused and value == whole(2)) {
+    is_mistake = value == whole(0)
+      or (@is_binary() and value is :number(_) and not mark.is_by_value)
+      or (role == :type_code and mark.is_by_value and value == whole(2))
+
+    if is_mistake {
       expect Layout.parse(description) fails _
     } else {
       trials.push(Trial { bare, mark, marked: Layout.parse(description), unmarked })
