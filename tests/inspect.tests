@@ -243,3 +243,39 @@ test "a binary count of low values is zero, so it hides no slot" {
   expect pieces(layout, "4040 0005 0000")
     == "0+2 answer n=blank; 2+2 hidden crops[1]; 4+2 unused crops[2]"
 }
+
+const unsaid = `
+  kind: text 1 refused "*"
+  overlay by kind {
+    crop when "C" { ha: packed 9(3) }
+    unsaid when blank, refused { filler 1 }
+    idle when "N" { filler 1 }
+  }
+  `
+
+test pieces {
+  unsaid, "40 007f" => "0+1 answer kind=blank; 1+2 hidden kind"
+  unsaid, "5c 007f" => "0+1 answer kind=refused; 1+2 hidden kind"
+  unsaid, "40 4000" => "0+1 answer kind=blank; 1+1 filler; 2+1 filler"
+  unsaid, "d5 007f" => "0+1 answer kind=N; 1+1 filler; 2+1 filler"
+}
+
+test "a hidden overlay isn't a problem, and isn't decoded" {
+  record = each("40 007f", "5c 007f")
+  expect problems(unsaid, record) == []
+  expect Layout.parse(unsaid).decode(bytes(record)).map(field => field.name.utf8_lossy())
+    == ["kind"]
+}
+
+test "the figure of a farm that gave no type is hidden, in README.md's layout" {
+  layout = `
+    kind: text 1 refused "*"
+    overlay by kind {
+      crop when "C" { ha: packed 9 }
+      unsaid when blank, refused { filler 1 }
+      other otherwise { head: packed 9 }
+    }
+    `
+
+  expect pieces(layout, "40 7f") == "0+1 answer kind=blank; 1+1 hidden kind"
+}
