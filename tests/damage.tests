@@ -11,13 +11,20 @@ import /src/pieces { Content, Inspection, Piece }
 import /src/problems { Problem, Sizes }
 import /src/shapes { Field }
 import ./answers { Question }
-import ./model { Farm, Part, Spacing, made_up_census, made_up_layout, name_of, size_of, slots }
+import ./model {
+  Farm, Part, Spacing, description_of, made_up_census, made_up_layout, name_of, size_of, slots,
+}
 
 // A count or a type code. It has no value if the record lacks it.
 data Control { name: Text, offset: Int, value: Value? }
 
+fn Control.is_unsaid(self) -> Bool { @value is some(:blank | :refused) }
+
 // The bytes that a control governs.
 data Region { control: Control, offset: Int, size: Int }
+
+// A filled overlay whose type code is blank or refused, and whether its reading has any field.
+data Untyped { region: Region, has_field: Bool }
 
 type Draft {
   record: [u8],
@@ -25,6 +32,7 @@ type Draft {
   pieces: List<Piece> = [],
   regions: List<Region> = [],  // An outer one comes before those inside it.
   up_tos: List<Region> = [],
+  untyped: List<Untyped> = [],  // An inner one comes before the one around it.
   faults: List<(Control, Problem)> = [],
 }
 
@@ -45,7 +53,7 @@ fn Draft.add_parts(edit self, parts: [Part], prefix: Str, outer: Map<Text, Contr
       :repeat(:slots(count), group) => {
         @regions.push(Region { control: scope[count], offset: @at, size: size_of([part]) })
         used = @add_groups(name, scope[count], group, scope) else 0
-        for n in used + 1..=slots { @add_slot("{name}[{n}]", size_of(group), scope[count]) }
+        for n in used + 1..=slots { @add_slot("{name}[{n}]", group, scope[count]) }
       }
       :repeat(:up_to(count), group) => {
         @up_tos.push(Region { control: scope[count], offset: @at, size: 0 })
@@ -55,11 +63,15 @@ fn Draft.add_parts(edit self, parts: [Part], prefix: Str, outer: Map<Text, Contr
       }
       :overlay(type_code, readings) => {
         (control, end) = (scope[type_code], @at + size_of([part]))
-        @regions.push(Region { control, offset: @at, size: end - @at })
+        region = Region { control, offset: @at, size: end - @at }
+        is_untyped = control.is_unsaid() and @is_filled([part])
+        @regions.push(region)
         if control.value is some(code) {
           chosen = readings.find_where(reading => reading.codes.has(code) or reading.is_default)
           if chosen is some(r) and code is not :damaged(_) {
             @add_parts(readings[r].parts, "{name}-{r}.", scope)
+            has_field = description_of(readings[r].parts).has(':')
+            if is_untyped { @untyped.push(Untyped { region, has_field }) }
           } else {
             @faults.push((control, :unknown_code(control.name)))
           }
@@ -100,17 +112,15 @@ fn Draft.add_groups(
   used
 }
 
-fn Draft.add_slot(edit self, name: Str, size: Int, count: Control) {
-  is_filled =
-    @record.slice(@at, @at + size) is some(bytes) and not bytes.all(byte => byte is 0 | 0x40)
-  @add(
-    size,
-    if is_filled and count.value is some(:blank | :refused) {
-      :hidden(name)
-    } else {
-      :unused(name)
-    },
-  )
+fn Draft.add_slot(edit self, name: Str, group: [Part], count: Control) {
+  is_hidden = count.is_unsaid() and @is_filled(group)
+  @add(size_of(group), if is_hidden { :hidden(name) } else { :unused(name) })
+}
+
+// Whether these parts would be filled if they came next.
+fn Draft.is_filled(self, parts: [Part]) -> Bool {
+  bytes = @record.slice(@at, @at + size_of(parts)) else return false
+  not bytes.all(byte => byte is 0 | 0x40)
 }
 
 fn Draft.fault_of(self, control: Control) -> Problem? {
@@ -128,6 +138,18 @@ fn Draft.struck_out(self) -> List<Piece> {
   })
 }
 
+// Makes one hidden piece of the overlay, if its reading is only filler.
+fn Untyped.hide_in(self, edit pieces: List<Piece>) {
+  Region { control, offset, size } = @region
+  inside = pieces.filter(piece => offset <= piece.offset < offset + size)
+  if inside.is_empty() or inside.any(piece => piece.content is :unread(_)) { return }
+  if @has_field and inside.any(piece => piece.content is not :filler) { return }
+
+  pieces.retain(piece => not inside.has(piece))
+  pieces.push(Piece { offset, size, content: :hidden(control.name) })
+  pieces.sort_by(piece => piece.offset)
+}
+
 // The model doesn't say what size a record needs.
 const some_wrong_size = Problem.wrong_size(Sizes { needed: 0, given: 0 })
 
@@ -138,6 +160,7 @@ fn modeled(parts: [Part], record: [u8]) -> Inspection {
   is_confirmed = bad_up_to is none and draft.at == record.size
 
   var pieces = draft.struck_out()
+  for overlay in draft.untyped { overlay.hide_in(edit pieces) }
   if not is_confirmed {
     stop = min(record.size, draft.up_tos.first()?.offset else record.size)
     pieces.retain(piece => piece.offset + piece.size <= stop)
@@ -303,7 +326,7 @@ test "the damaged records have every kind of piece and problem, and many can be 
     }
   }
 
-  for kind in ["answer", "doubtful", "filler", "unused", "hidden", "governed", "rest"] {
+  for kind in ["answer", "doubtful", "filler", "unused", "hidden", "untyped", "governed", "rest"] {
     expect seen.contains(kind)
   }
 
@@ -311,12 +334,14 @@ test "the damaged records have every kind of piece and problem, and many can be 
   expect accepted >= 100
 }
 
-table kind_of(content: Content) -> Str {
-  :answer(_)       => "answer"
-  :doubtful(_)     => "doubtful"
-  :filler          => "filler"
-  :unused(_)       => "unused"
-  :hidden(_)       => "hidden"
-  :unread(some(_)) => "governed"
-  :unread(none)    => "rest"
+fn kind_of(content: Content) -> Str {
+  match content {
+    :answer(_) => "answer"
+    :doubtful(_) => "doubtful"
+    :filler => "filler"
+    :unused(_) => "unused"
+    :hidden(name) => if name.ends_with("]") { "hidden" } else { "untyped" }
+    :unread(some(_)) => "governed"
+    :unread(none) => "rest"
+  }
 }

@@ -87,14 +87,24 @@ fn made_up_readings(
   rng.shuffle(edit codes)
   count = 2 + rng.below(2)
   for i in 0..count {
+    parts = made_up_parts(edit rng, depth, scope)
     readings.push(Reading {
       codes: codes[i * codes.size / count..(i + 1) * codes.size / count],
       is_default: i == count - 1 and rng.below(2) == 0,
-      parts: made_up_parts(edit rng, depth, scope),
+      parts: if rng.below(4) == 0 { without_answers(parts) } else { parts },
     })
   }
 
   readings
+}
+
+// Puts filler in place of each answer, as a reading for a farm that gave no type would have.
+fn without_answers(parts: [Part]) -> List<Part> {
+  parts.map(part => match part {
+    :answer(question) => Part.filler(question.size())
+    :repeat(spacing, group) => :repeat(spacing, without_answers(group))
+    else => part
+  })
 }
 
 pub fn description_of(parts: [Part]) -> Text {
@@ -248,6 +258,12 @@ fn Farm.add_absent(edit self, size: Int) {
 pub fn made_up_layout(seed: u32) -> List<Part> {
   var rng = random.new(u64(seed))
   made_up_parts(edit rng, 0, Map())
+}
+
+// Returns parts that can go inside a repeat or a reading.
+pub fn made_up_group(seed: u32) -> List<Part> {
+  var rng = random.new(u64(seed))
+  made_up_parts(edit rng, 1, Map())
 }
 
 // Returns a layout, and two farms that follow it.
