@@ -36,6 +36,8 @@
 13. A layout with no binary field gives the same answers and bytes as it did before there were any.
 14. A binary number in its picture reads as refused only if the layout gives that very number as its
     mark.
+15. Inspecting never calls a filled slot unused if its count is blank or refused, nor a whole filled
+    overlay filler if its type code is.
 
 ## Other rules
 - A layout is in a small language of its own, which keeps COBOL's pictures. Its text is in code page
@@ -48,6 +50,9 @@
   under it aren't decoded, and only `inspect` shows them, as hidden. Correcting an `up to`'s count to
   blank or refused removes its groups.
 - `otherwise` takes a blank or refused type code too, unless another reading names it.
+- A reading is only filler if it has no field at any depth, or if the counts and codes inside it lead
+  to nothing but filler in this record. Even so, an overlay keeps its own pieces, and isn't hidden, if
+  one of them is unread or if the record ends inside it. That record already has a problem.
 - `repair` may turn leftover bytes into answers, even in a record that decodes, and the fields that
   it uncovers needn't be named.
 - A field that `encode` adds is always written afresh, whatever its leftover bytes read as. So a

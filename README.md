@@ -88,8 +88,10 @@ The pieces are in byte order. Each has an `offset`, a `size` and a `content`, wh
 | `doubtful` | The same, if the record's size isn't confirmed. It's for finding the farm, and not for totals. | Its name and value |
 | `filler` | One filler, or an overlay's bytes beyond its reading | Nothing |
 | `unused` | One slot beyond its count | Its name, such as `crops[3]` |
-| `hidden` | The same, if the count is blank or refused and the slot has a byte that's neither a space nor a low value. It isn't a problem, so look for it. | Its name |
+| `hidden` | A filled slot whose count is blank or refused. Or a whole filled overlay, if its type code is blank or refused and its reading is only filler. It isn't a problem, so look for it. | The slot's name, or the type code's |
 | `unread` | Bytes that can't be given a meaning | The name of the count or type code at fault, if any |
+
+A slot or an overlay is *filled* if it has a byte that's neither a space nor a low value.
 
 A count or a type code is *at fault* if some repeat or overlay can't use it: it's damaged, out of range
 or has no reading. Each overlay and each repeat of slots that it governs is then one unread piece, and
@@ -165,7 +167,8 @@ hidden.
 
 **`otherwise` takes a blank or refused type code too,** unless another reading names it. So the bytes
 of a farm that gave no type are read as that reading's answers. To keep them from being read, give
-those codes a reading that's only filler. Leave out `refused` if the code's field has no mark.
+those codes a reading that's only filler. `inspect` then shows the overlay as hidden, if it's filled.
+Leave out `refused` if the code's field has no mark.
 ```
 kind: text 1 refused "*"
 overlay by kind {
@@ -268,7 +271,8 @@ fail one of the run-time checks below.
 - Which problems `inspect` reports, where each piece begins, and which pieces are doubtful, filler,
   unused, hidden or unread. So it's only tested that a record which doesn't decode keeps all the
   answers that it should. tests/damage.tests damages the made-up records, and compares each
-  inspection with its own.
+  inspection with its own. tests/hidden.tests puts made-up figures under a blank or refused count or
+  type code, and expects them to be hidden.
 - Which bytes a mark stands for, and in which of those three ways it's matched. The tests compare each
   layout with the same one without its mark, and key each short quoted mark in every column.
   tests/binary.tests tries every two bytes as a binary field's mark.

@@ -20,6 +20,16 @@ pub data Overlay { type_code: Control, readings: List<Reading>, size: Size }
 // One with no codes is the last, and is for any code that the others don't have.
 pub data Reading { name: Text, codes: List<Value>, block: Block }
 
+// Whether there's a field at any depth, in any reading.
+pub fn Block.has_field(self) -> Bool {
+  @items.any(item => match item {
+    :field(_, _) => true
+    :filler(_) => false
+    :repeat(repeat) => repeat.group.has_field()
+    :overlay(overlay) => overlay.readings.any(reading => reading.block.has_field())
+  })
+}
+
 // Whether the names in a block tell its fields apart, and the sizes of its inner blocks are right.
 pub spec fn Block.is_sound(self) -> Bool {
   every later, item in @items {

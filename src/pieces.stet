@@ -5,9 +5,11 @@ import ./shapes { Field, Shape }
 
 // What a piece is. A `doubtful` field is in a record whose size isn't confirmed, so it's for
 // finding the farm and not for totals. `unused` is a slot beyond its count, and `hidden` is one
-// that has something in it though its count is blank or refused. Each has the slot's name. `unread`
-// is bytes that can't be given a meaning. It has the name of the count or type code that's at
-// fault, or none if it's the rest of a record whose size isn't confirmed.
+// that has something in it though its count is blank or refused. Each has the slot's name. An
+// overlay is `hidden` too, with its type code's name, if it has something in it though that code is
+// blank or refused and its reading is only filler. `unread` is bytes that can't be given a meaning.
+// It has the name of the count or type code that's at fault, or none if it's the rest of a record
+// whose size isn't confirmed.
 pub type Content =
   | answer(Field)
   | doubtful(Field)
@@ -70,6 +72,35 @@ pub fn Pieces.add(edit self, end: Size, take content: Content) {
 
   @list.push(Piece { offset: @end, size: end - @end, content })
   @end = end
+}
+
+// Makes one piece of those from `first` on.
+pub fn Pieces.join(edit self, first: Size, take content: Content) {
+  proved require first < @list.size, content is not :answer(_)
+  proved require every piece in @list[first..] { piece.content is not :answer(_) }
+
+  claim @end == old @end and answers_in(@list) == answers_in(old @list)
+
+  offset = @list[first].offset
+  end = @end
+  proof first_pieces_cover(@list, end, first)
+  prove @list == @list[..first] + @list[first..]
+  prove answers_in(@list[first..]).is_empty()
+  @list.truncate(first)
+  @end = offset
+  @add(end, content)
+}
+
+proof fn first_pieces_cover(pieces: [Piece], size: Int, count: Int) {
+  require covers(pieces, size), 0 <= count < pieces.size
+  decreases count
+
+  claim covers(pieces[..count], pieces[count].offset)
+
+  if count > 0 {
+    first_pieces_cover(pieces, size, count - 1)
+    prove pieces[..count] == pieces[..count - 1] + [pieces[count - 1]]
+  }
 }
 
 // Returns the pieces that end by `stop`, with each answer made doubtful.

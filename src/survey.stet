@@ -5,8 +5,8 @@ part proofs/survey
 
 import ./ebcdic { space }
 import ./formats { Format, Value }
-import ./items { Block, Control, Item, Overlay, Repeat }
-import ./pieces { Content, Inspection, Pieces, answers_in, covers }
+import ./items { Block, Control, Item, Overlay, Reading, Repeat }
+import ./pieces { Content, Inspection, Piece, Pieces, answers_in, covers }
 import ./problems { Problem, wrong_size }
 import ./samples { Cursor, Sample, after, after_all, beginning, group_prefix, plus, sample_of }
 import ./shapes { Field, Place, Shape }
@@ -331,8 +331,8 @@ fn Survey.spare_slots(edit self, repeat: Repeat, used: Size, prefix: Str, is_uns
   size = repeat.group.size
   for number in used + 1..repeat.slots + 1 {
     name = "{prefix}{repeat.name}[{number}]"
-    is_filled = @next_bytes(size) is some(bytes) and bytes.any(byte => byte != space and byte != 0)
-    @skip(size, if is_unsaid and is_filled { :hidden(name) } else { :unused(name) })
+    is_hidden = is_unsaid and @next_bytes(size) is some(bytes) and is_filled(bytes)
+    @skip(size, if is_hidden { :hidden(name) } else { :unused(name) })
   }
 }
 
@@ -359,10 +359,34 @@ fn Survey.overlay(edit self, overlay: Overlay, prefix: Str) {
     return @skip(overlay.size, :unread(place.name))
   }
 
+  first_piece = @pieces.list.size
   @block(reading.block, "{prefix}{reading.name}.")
   rest = Size.of(overlay.size - reading.block.size) else panic("the parser measured the block")
   @skip(rest, :filler)
+  if code is :blank | :refused { @hide_if_filled(overlay, reading, first_piece, place.name) }
 }
+
+// Joins the pieces of the overlay that was just passed, if they'd let its figures pass for filler.
+// That's only known afterward, since the counts and codes inside a reading choose its pieces.
+fn Survey.hide_if_filled(edit self, overlay: Overlay, reading: Reading, first: Size, name: Str) {
+  claim @has_skipped(0, old self)
+
+  // The record may end before the overlay does.
+  start = (@pieces.list.get(first) else return).offset
+  bytes = @record.slice(start, start + overlay.size) else return
+  if is_only_filler(reading, @pieces.list[first..]) and is_filled(bytes) {
+    @pieces.join(first, :hidden(name))
+  }
+}
+
+// Whether a reading that gave these pieces is only filler. With no fields, so are its spare slots.
+fn is_only_filler(reading: Reading, pieces: [Piece]) -> Bool {
+  pieces.all(piece => piece.content is :filler)
+    or (pieces.all(piece => piece.content is :filler | :unused(_) | :hidden(_))
+      and not reading.block.has_field())
+}
+
+fn is_filled(bytes: [u8]) -> Bool { bytes.any(byte => byte != space and byte != 0) }
 
 // Passes over bytes that have no field to list.
 fn Survey.skip(edit self, size: Size, take content: Content) {

@@ -267,6 +267,26 @@ test "a hidden overlay isn't a problem, and isn't decoded" {
     == ["kind"]
 }
 
+// Returns the pieces after n and k, in an overlay whose blank code has this reading.
+fn untyped(reading: Str, hex: Str) -> Text {
+  readings = "crop when \"C\" \{ ha: packed 999 } unsaid when blank \{ {reading} }"
+  listed = pieces("n: zoned 9  k: text 1  overlay by k \{ {readings} }", hex)
+  listed.cut_text("k=blank; ").1 else panic("k isn't blank")
+}
+
+const slot_of_fields = `repeat r 1 slots counted by n { x: packed 9 }`
+
+// A reading keeps its own pieces if it has a field or a fault, or if the record ends inside it.
+test untyped {
+  "x: packed 9", "f0 40 1f7f"  => "2+1 answer unsaid.x=1; 3+1 filler"
+  slot_of_fields, "f0 40 1f7f" => "2+1 unused unsaid.r[1]; 3+1 filler"
+  slot_of_fields, "40 40 1f7f" => "2+1 hidden unsaid.r[1]; 3+1 filler"
+  by_n, "f0 40 1f7f"           => "2+2 hidden k"
+  by_n, "f2 40 1f7f"           => "2+1 unread n; 3+1 filler"
+  "filler 1", "f0 40 1f"       => "2+1 filler"
+  "filler 1", "f0 40 1f7f 40"  => "2+2 hidden k; 4+1 unread"
+}
+
 test "the figure of a farm that gave no type is hidden, in README.md's layout" {
   layout = `
     kind: text 1 refused "*"
