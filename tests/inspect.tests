@@ -299,3 +299,32 @@ test "the figure of a farm that gave no type is hidden, in README.md's layout" {
 
   expect pieces(layout, "40 7f") == "0+1 answer kind=blank; 1+1 hidden kind"
 }
+
+const hectares = `n: zoned 9  repeat c 2 slots counted by n { ha: binary 9(4) }`
+const coded = `n: zoned 9  repeat c 3 slots counted by n { code: text 1  ha: binary 9(4) }`
+
+const binary_crop =
+  `k: text 1  overlay by k { crop when "C" { ha: binary 9(4) } unsaid when blank { filler 2 } }`
+
+const crop_in_slot = `
+  n: zoned 9
+  repeat c 1 slots counted by n {
+    k: text 1
+    overlay by k { crop when "C" { ha: binary 9(4) } other otherwise { note: text 2 } }
+  }
+  `
+
+// As a binary number, 00 40 is 64.
+test pieces {
+  hectares, "40 0040 0041"   => "0+1 answer n=blank; 1+2 hidden c[1]; 3+2 hidden c[2]"
+  binary_crop, "40 0040"     => "0+1 answer k=blank; 1+2 hidden k"
+  binary_crop, "40 0000"     => "0+1 answer k=blank; 1+2 filler"
+  crop_in_slot, "40 40 0040" => "0+1 answer n=blank; 1+3 hidden c[1]"
+}
+
+test "a binary field only fills its slot if it's neither all spaces nor all low values" {
+  expect pieces(coded, "40 400040 400000 404040")
+    == "0+1 answer n=blank; 1+3 hidden c[1]; 4+3 unused c[2]; 7+3 unused c[3]"
+  expect pieces(coded, "f0 400040 400000 404040")
+    == "0+1 answer n=0; 1+3 unused c[1]; 4+3 unused c[2]; 7+3 unused c[3]"
+}
