@@ -57,7 +57,7 @@ fn Digits.size(self) -> Int {
   }
 }
 
-fn Question.is_binary(self) -> Bool { @digits is some(digits) and digits.usage == :binary }
+pub fn Question.is_binary(self) -> Bool { @digits is some(digits) and digits.usage == :binary }
 
 // In a signed binary field, a run of FF is -1, but a run of 80 is outside every picture.
 fn Question.high_value(self) -> u8 {

@@ -120,7 +120,28 @@ fn Draft.add_slot(edit self, name: Str, group: [Part], count: Control) {
 // Whether these parts would be filled if they came next.
 fn Draft.is_filled(self, parts: [Part]) -> Bool {
   bytes = @record.slice(@at, @at + size_of(parts)) else return false
-  not bytes.all(byte => byte is 0 | 0x40)
+  not bytes.all(byte => byte is 0 | 0x40) or binary_fields(parts)
+    .any(((offset, size)) => { Set.of(bytes[offset..offset + size]).size > 1 })
+}
+
+// Returns the offset and the size of each binary field, in every slot and every reading.
+fn binary_fields(parts: [Part], start: Int = 0) -> List<(Int, Int)> {
+  var found = List<(Int, Int)>()
+  for i, part in parts {
+    at = start + size_of(parts[..i])
+    match part {
+      :answer(question) | :control(question) => {
+        if question.is_binary() { found.push((at, question.size())) }
+      }
+      :filler(_) => {}
+      :repeat(_, group) => for n in 0..slots {
+        found += binary_fields(group, at + n * size_of(group))
+      }
+      :overlay(_, readings) => found += readings.flat_map(it => binary_fields(it.parts, at))
+    }
+  }
+
+  found
 }
 
 fn Draft.fault_of(self, control: Control) -> Problem? {
@@ -231,16 +252,35 @@ fn damaged_census(seed: u32) -> (Layout, List<List<u8>>) {
   (layout, List.filled_by(6, _ => damaged(farm, edit rng)))
 }
 
+fn compare_with_model(layout: Layout, parts: [Part], record: [u8]) {
+  (inspection, expected) = (layout.inspect(record), modeled(parts, record))
+  expect inspection.pieces == expected.pieces
+  expect inspection.problems.map(problem => if problem is :wrong_size(_) {
+    some_wrong_size
+  } else {
+    problem
+  }) == expected.problems
+}
+
 test "a damaged record has the model's pieces and problems" (seed: u32) {
   (layout, records) = damaged_census(seed)
-  for record in records {
-    (inspection, expected) = (layout.inspect(record), modeled(made_up_layout(seed), record))
-    expect inspection.pieces == expected.pieces
-    expect inspection.problems.map(problem => if problem is :wrong_size(_) {
-      some_wrong_size
-    } else {
-      problem
-    }) == expected.problems
+  for record in records { compare_with_model(layout, made_up_layout(seed), record) }
+}
+
+// Nearly every count and type code is blank here, and only a binary field can fill what it governs.
+test "a record of just spaces and low values has the model's pieces and problems" (seed: u32) {
+  parts = made_up_layout(seed)
+  layout = Layout.parse(description_of(parts))
+  size = size_of(parts.filter(part => part is not :repeat(:up_to(_), _)))
+  var rng = random.new(u64(seed) + 3)
+  for _ in 0..12 {
+    var record = List.filled(size, u8(0x40))
+    for _ in 0..=rng.below(2) {
+      start = rng.below(size)
+      record[start..min(start + 1 + rng.below(8), size)].fill(0)
+    }
+
+    compare_with_model(layout, parts, record)
   }
 }
 

@@ -8,15 +8,18 @@ import /src/formats { Value }
 import /src/pieces { Piece }
 import ./model { description_of, made_up_farm, made_up_group, size_of }
 
-// Returns some bytes for a group: a farm's, and padding with one character in it.
+// Returns some bytes for a group: a farm's, and padding with one character or with the other kind
+// of padding in it.
 fn fillings(seed: u32) -> List<List<u8>> {
   group = made_up_group(seed)
   var rng = random.new(u64(seed) + 2)
   var found: List<List<u8>> = [made_up_farm(group, u64(seed) + 1).spread]
-  for padding in [u8(0), 0x40] {
-    var bytes = List.filled(size_of(group), padding)
-    bytes[rng.below(bytes.size)] = 0xF7
-    found.push(bytes)
+  for (padding, odd) in [(u8(0), u8(0xF7)), (0x40, 0xF7), (0, 0x40), (0x40, 0)] {
+    for _ in 0..4 {
+      var bytes = List.filled(size_of(group), padding)
+      bytes[rng.below(bytes.size)] = odd
+      found.push(bytes)
+    }
   }
 
   found
