@@ -4,10 +4,7 @@
 1. Should a binary field of all low values (00 00) be blank, as a packed one is? Today it's zero, since
    a binary zero has no other bytes, and rule 1 outranks "just like a packed number". So if a file
    left unanswered binary fields as low values, they read as zeros.
-2. Should a slot be hidden if its binary numbers have only the bytes 00 and 40, as 0 and 64 do? Today
-   it's unused, like any slot of just spaces and low values, so `inspect` doesn't point it out under a
-   blank or refused count.
-3. With `zoned 99 refused 99`, should "9Z" (F9 E9) be refused? Today it's damaged. That mark is matched
+2. With `zoned 99 refused 99`, should "9Z" (F9 E9) be refused? Today it's damaged. That mark is matched
    by value, and a zoned field with the sign A or E has none, so calling it a refusal would be a guess
    (rules 6 and 7).
 

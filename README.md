@@ -91,7 +91,9 @@ The pieces are in byte order. Each has an `offset`, a `size` and a `content`, wh
 | `hidden` | A filled slot whose count is blank or refused. Or a whole filled overlay, if its type code is blank or refused and its reading is only filler. It isn't a problem, so look for it. | The slot's name, or the type code's |
 | `unread` | Bytes that can't be given a meaning | The name of the count or type code at fault, if any |
 
-A slot or an overlay is *filled* if it has a byte that's neither a space nor a low value.
+A slot or an overlay is *filled* if it has a byte that's neither a space nor a low value, or if any
+binary field in it is neither all spaces nor all low values, as with 00 40, which is 64. That takes in
+the fields of every inner slot and every reading, whatever the counts and codes say.
 
 A count or a type code is *at fault* if some repeat or overlay can't use it: it's damaged, out of range
 or has no reading. Each overlay and each repeat of slots that it governs is then one unread piece, and
@@ -198,8 +200,8 @@ a correction to 10000 is refused.
 
 **Only spaces (40 40) are blank.** Low values (00 00) are a blank in a packed field, but they're a
 binary field's zero, and read as that. So a count of low values is 0, and its slots are unused and not
-hidden. Under a blank or refused count, a slot that has only the bytes 00 and 40 is unused too, even if
-they're the binary numbers 0 or 64.
+hidden. A binary zero doesn't fill a slot or an overlay, so a slot of nothing else is unused even under
+a blank or refused count.
 
 **A quoted or hex mark whose bytes are a number in the picture is a mistake,** and the message gives
 that number. With an S, `all hex "FF"` is -1, and since a binary number has only one set of bytes, a

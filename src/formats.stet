@@ -286,7 +286,7 @@ pub fn Kind.size(self) -> Width {
   }
 }
 
-fn Kind.is_binary(self) -> Bool { self is :numeric(picture) and picture.storage == :binary }
+pub fn Kind.is_binary(self) -> Bool { self is :numeric(picture) and picture.storage == :binary }
 
 fn Kind.read(self, bytes: [u8]) -> Value {
   require bytes.size == @size()

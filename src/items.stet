@@ -60,7 +60,7 @@ pub spec fn Block.is_rigid(self) -> Bool {
 pub spec fn Item.is_elastic(self) -> Bool { self is :repeat(repeat) and repeat.is_elastic }
 
 // The most bytes that the item can take.
-pub spec fn Item.size(self) -> Int {
+pub fn Item.size(self) -> Int {
   match self {
     :field(_, format) => format.size()
     :filler(size) => size

@@ -3,7 +3,7 @@
 
 part proofs/survey
 
-import ./ebcdic { space }
+import ./filled { fills_overlay, fills_slot }
 import ./formats { Format, Value }
 import ./items { Block, Control, Item, Overlay, Reading, Repeat }
 import ./pieces { Content, Inspection, Piece, Pieces, answers_in, covers }
@@ -331,7 +331,7 @@ fn Survey.spare_slots(edit self, repeat: Repeat, used: Size, prefix: Str, is_uns
   size = repeat.group.size
   for number in used + 1..repeat.slots + 1 {
     name = "{prefix}{repeat.name}[{number}]"
-    is_hidden = is_unsaid and @next_bytes(size) is some(bytes) and is_filled(bytes)
+    is_hidden = is_unsaid and @next_bytes(size) is some(bytes) and fills_slot(bytes, repeat.group)
     @skip(size, if is_hidden { :hidden(name) } else { :unused(name) })
   }
 }
@@ -374,7 +374,7 @@ fn Survey.hide_if_filled(edit self, overlay: Overlay, reading: Reading, first: S
   // The record may end before the overlay does.
   start = (@pieces.list.get(first) else return).offset
   bytes = @record.slice(start, start + overlay.size) else return
-  if is_only_filler(reading, @pieces.list[first..]) and is_filled(bytes) {
+  if is_only_filler(reading, @pieces.list[first..]) and fills_overlay(bytes, overlay) {
     @pieces.join(first, :hidden(name))
   }
 }
@@ -385,8 +385,6 @@ fn is_only_filler(reading: Reading, pieces: [Piece]) -> Bool {
     or (pieces.all(piece => piece.content is :filler | :unused(_) | :hidden(_))
       and not reading.block.has_field())
 }
-
-fn is_filled(bytes: [u8]) -> Bool { bytes.any(byte => byte != space and byte != 0) }
 
 // Passes over bytes that have no field to list.
 fn Survey.skip(edit self, size: Size, take content: Content) {

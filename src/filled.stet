@@ -1,0 +1,51 @@
+// Whether there's anything in a slot or an overlay that isn't being read.
+
+import ./ebcdic { space }
+import ./formats { Width }
+import ./items { Block, Overlay, Repeat }
+
+pub fn fills_slot(bytes: [u8], group: Block) -> Bool {
+  not is_padding(bytes) or has_binary_figure(group, bytes)
+}
+
+pub fn fills_overlay(bytes: [u8], overlay: Overlay) -> Bool {
+  not is_padding(bytes) or in_any_reading(overlay, bytes)
+}
+
+fn is_padding(bytes: [u8]) -> Bool { bytes.all(byte => byte == space or byte == 0) }
+
+fn is_blank_or_zero(bytes: [u8]) -> Bool {
+  bytes.all(byte => byte == space) or bytes.all(byte => byte == 0)
+}
+
+// A mix of spaces and low values can be a binary number, as 00 40 is 64. The counts and type codes
+// here can't be trusted, so this looks at the binary fields of every slot and every reading.
+fn has_binary_figure(block: Block, bytes: [u8]) -> Bool {
+  // This is usual, and then no field inside can be anything else.
+  if is_blank_or_zero(bytes) { return false }
+
+  var rest = bytes
+  for item in block.items {
+    own = rest.slice(0, item.size()) else panic("the parser measured the block")
+    rest = rest[own.size..]
+    is_found = match item {
+      :field(_, format) => format.kind.is_binary() and not is_blank_or_zero(own)
+      :filler(_) => false
+      :repeat(repeat) => in_any_slot(repeat, own)
+      :overlay(overlay) => in_any_reading(overlay, own)
+    }
+
+    if is_found { return true }
+  }
+
+  false
+}
+
+fn in_any_slot(repeat: Repeat, bytes: [u8]) -> Bool {
+  size = Width.of(repeat.group.size) else panic("the parser refuses an empty block")
+  bytes.chunks(size).any(slot => has_binary_figure(repeat.group, slot))
+}
+
+fn in_any_reading(overlay: Overlay, bytes: [u8]) -> Bool {
+  overlay.readings.any(reading => has_binary_figure(reading.block, bytes))
+}
