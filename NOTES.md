@@ -1,10 +1,7 @@
 # Notes
 
 ## Open questions about the spec
-1. Should a binary field of all low values (00 00) be blank, as a packed one is? Today it's zero, since
-   a binary zero has no other bytes, and rule 1 outranks "just like a packed number". So if a file
-   left unanswered binary fields as low values, they read as zeros.
-2. With `zoned 99 refused 99`, should "9Z" (F9 E9) be refused? Today it's damaged. That mark is matched
+1. With `zoned 99 refused 99`, should "9Z" (F9 E9) be refused? Today it's damaged. That mark is matched
    by value, and a zoned field with the sign A or E has none, so calling it a refusal would be a guess
    (rules 6 and 7).
 
@@ -30,10 +27,9 @@
 11. No answer rests on a count or code that's at fault. However I repair just those, every other
     answer then decodes as it was inspected.
 12. A binary number outside its picture is never returned as a number, and never written as one.
-13. A layout with no binary field gives the same answers and bytes as it did before there were any.
-14. A binary number in its picture reads as refused only if the layout gives that very number as its
+13. A binary number in its picture reads as refused only if the layout gives that very number as its
     mark.
-15. Inspecting never calls a filled slot unused if its count is blank or refused, nor a whole filled
+14. Inspecting never calls a filled slot unused if its count is blank or refused, nor a whole filled
     overlay filler if its type code is.
 
 ## Other rules
@@ -58,7 +54,8 @@
 - `all` takes one character. With more that look like a number, as in `all "99"`, the mistake is the
   one about quoted numbers, unless a zoned field would read those characters as a number.
 - A packed or zoned number is blank if it's all spaces or all low values (0x00), and a binary one only
-  if it's all spaces. Text is blank with any mix of them.
+  if it's all spaces. Its low values are zero, even in a file that left unanswered fields that way.
+  Text is blank with any mix of them.
 - A quoted mark that looks like a number is always a mistake on a binary field, even if its bytes are
   a number in the picture, as "99" (F9 F9) is in `binary S9(4)`.
 - A corrected blank is written as spaces. A corrected packed or zoned number gets the sign C or D, or F

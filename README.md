@@ -282,8 +282,6 @@ fail one of the run-time checks below.
   tests/quoted.tests tries each short mark that it can make of digits, spaces, signs and points.
 - Which characters a text's bytes are (against iconv), that a text which is padded with low values is
   read whole, and that a number which mixes spaces and low values is damaged.
-- That a layout with no binary field gives the same answers and bytes as it did before there were
-  any. No proof compares the two versions.
 - That no layout, name, text or `places` aborts a C caller, and that threads can share a layout.
 - `census_Number_parse`, `census_Number_to_text` and the C caller.
 
