@@ -154,20 +154,9 @@ fn Mark.matches(self, bytes: [u8], value: Value) -> Bool {
 fn is_same_unspaced(a: [u8], b: [u8]) -> Bool {
   claim result == is_shifted(a, b)
 
-  (x, y) = (unspaced(a), unspaced(b))
-  spec apart = indent(b) - indent(a)
-  prove if x == y { is_shifted_by(a, b, apart) }
-  prove every shift: Int {
-    if is_shifted_by(a, b, shift) { x == y }
-  } by {
-    if is_shifted_by(a, b, shift) {
-      shifts_add_up(x, a, b, indent(a), shift)
-      shifts_add_up(x, b, y, indent(a) + shift, -indent(b))
-      unspaced_has_one_place(x, y, shift - apart)
-    }
-  }
-
-  x == y
+  // They line up where each one's first character is.
+  prove if unspaced(a) == unspaced(b) { is_shifted_by(a, b, indent(b) - indent(a)) }
+  unspaced(a) == unspaced(b)
 }
 
 // Makes the field say `value`. If it already does, it keeps its own sign digit and padding.

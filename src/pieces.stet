@@ -84,7 +84,6 @@ pub fn Pieces.join(edit self, first: Size, take content: Content) {
   offset = @list[first].offset
   end = @end
   proof first_pieces_cover(@list, end, first)
-  prove @list == @list[..first] + @list[first..]
   prove answers_in(@list[first..]).is_empty()
   @list.truncate(first)
   @end = offset
@@ -97,10 +96,7 @@ proof fn first_pieces_cover(pieces: [Piece], size: Int, count: Int) {
 
   claim covers(pieces[..count], pieces[count].offset)
 
-  if count > 0 {
-    first_pieces_cover(pieces, size, count - 1)
-    prove pieces[..count] == pieces[..count - 1] + [pieces[count - 1]]
-  }
+  if count > 0 { first_pieces_cover(pieces, size, count - 1) }
 }
 
 // Returns the pieces that end by `stop`, with each answer made doubtful.

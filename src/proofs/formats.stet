@@ -18,18 +18,3 @@ spec fn column(bytes: [u8], at: Int) -> u8 { bytes.get(at) else 0x40 }
 spec fn indent(bytes: [u8]) -> Int { bytes.find_where(byte => byte != 0x40) else 0 }
 
 spec fn is_unspaced(bytes: [u8]) -> Bool { bytes.first() != 0x40 and bytes.last() != 0x40 }
-
-// With no spaces at their ends, two runs of bytes can only line up if they're the same.
-proof fn unspaced_has_one_place(x: [u8], y: [u8], shift: Int) {
-  require is_unspaced(x), is_unspaced(y), is_shifted_by(x, y, shift)
-
-  claim x == y
-
-  prove x.size == y.size and (x.size == 0 or shift == 0)
-}
-
-proof fn shifts_add_up(a: [u8], b: [u8], c: [u8], first: Int, second: Int) {
-  require is_shifted_by(a, b, first), is_shifted_by(b, c, second)
-
-  claim is_shifted_by(a, c, first + second)
-}
