@@ -104,6 +104,15 @@ inspects 0 "$work/slots.layout" "$work/hidden" <<END
 2+1 unused crops[2] hex:00
 END
 
+# Nor is a hidden overlay, which has its type code's name.
+echo 'k: text 1  overlay by k { crop when "C" { ha: binary 9(4) } unsaid when blank { filler 1 } }' \
+  > "$work/overlay.layout"
+printf '\100\000\100' > "$work/untyped"
+inspects 0 "$work/overlay.layout" "$work/untyped" <<END
+0+1 answer k=blank
+1+2 hidden k hex:0040
+END
+
 printf '\367\137\157\100' > "$work/long"
 inspects 1 "$work/slots.layout" "$work/long" <<END
 0+1 doubtful n=7

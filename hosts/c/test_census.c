@@ -56,6 +56,17 @@ static size_t count_problems(const census_Layout *layout, census_Bytes record) {
   return count;
 }
 
+static size_t count_hidden(const census_Layout *layout, census_Bytes record) {
+  census_Inspection inspection = census_Layout_inspect(layout, record);
+  size_t count = 0;
+  for (size_t i = 0; i < inspection.pieces.size; i++) {
+    count += inspection.pieces.data[i].content.kind == census_Content_hidden;
+  }
+
+  census_drop_Inspection(&inspection);
+  return count;
+}
+
 static census_Field number_field(const char *name, int64_t units, int64_t places) {
   return (census_Field){list_of(name), {.kind = census_Value_number, .number = {units, places}}};
 }
@@ -226,6 +237,30 @@ static void *try_the_largest_record(void *unused) {
   memset(bytes, 0xE7, sizeof bytes);
   layout = parse("repeat r 16380 times { k: text 1 overlay by k { c when \"C\" { filler 1 } } }");
   EXPECT(count_problems(&layout, full) == 16380);
+  census_drop_Layout(&layout);
+
+  // As many hidden overlays as a record can have. Each has a blank type code and the number 64.
+  for (size_t i = 0; i < sizeof bytes; i++) bytes[i] = i % 3 == 1 ? 0x00 : 0x40;
+  layout = parse("repeat r 10920 times { k: text 1"
+                 " overlay by k { c when \"C\" { ha: binary 99 } u otherwise { filler 1 } } }");
+  EXPECT(count_problems(&layout, full) == 0 && count_hidden(&layout, full) == 10920);
+  census_drop_Layout(&layout);
+
+  // One slot, whose only figure is in its last bytes and as deeply nested as a layout allows.
+  memset(bytes, 0x40, sizeof bytes);
+  bytes[sizeof bytes - 2] = 0x00;
+  strcpy(description, "n: zoned 99 ");
+  for (int depth = 1; depth < 49; depth++) strcat(description, "repeat r 1 slots counted by n { ");
+  strcat(description, "repeat r 16379 times { ha: binary 99 ");
+  for (int depth = 0; depth < 49; depth++) strcat(description, "}");
+  layout = parse(description);
+  EXPECT(count_problems(&layout, full) == 0 && count_hidden(&layout, full) == 1);
+  census_drop_Layout(&layout);
+
+  // As many refusals as can be keyed at the right.
+  for (size_t i = 0; i < sizeof bytes; i++) bytes[i] = i % 2 ? 0xE7 : 0x40;
+  layout = parse("repeat r 16380 times { workers: zoned 99 refused \"X\" }");
+  expect_round_trip(&layout, full, 16380);
   census_drop_Layout(&layout);
   return unused;
 }
