@@ -139,8 +139,8 @@ be something that reads as a blank or a zero.
 
 **On a zoned field, a quoted mark matches with any spaces before and after it,** even where those bytes
 could be a number. With `zoned S99 refused "R"`, both "R " and " R" are refused, and "0R" is -9. The
-mark `"{"` is a mistake there, since " {" (40 C0) is a zero. This isn't so for a hex mark, for one
-that looks like a number, or on any other kind of field.
+mark `"{"` is a mistake there, since " {" (40 C0) is a zero. A mark doesn't move like this if it's in
+hex, if it looks like a number, or if the field isn't zoned.
 
 **If a refusal was keyed as a number, give it without quotes.** A quoted mark *looks like a number*
 if it has a digit, and nothing but digits, spaces, `+`, `-` and `.`. It could mean the number or the
@@ -185,8 +185,8 @@ A count or a type code is an earlier field of the same block or of one around it
 length prefix (RDW). Separate signs aren't supported.
 
 ### Binary numbers
-A layout can say `binary` wherever it can say `packed`, with the same pictures and kinds of mark, and the
-field can be a count or a type code. No bytes are skipped to align it.
+A layout can say `binary` wherever it can say `packed`, with the same pictures and kinds of mark, and
+the field can be a count or a type code. No bytes are skipped to align it.
 
 | Digits, with those after the V | Bytes | Example |
 |-|-|-|
@@ -250,7 +250,7 @@ These hold for any layout that parses, any record and any corrections.
 - A field reads as refused just when it has a mark and matches it: by value, by bytes, or by bytes with
   any spaces before and after them. Any other bytes read as they would with no mark.
 - A binary number in its picture only reads as refused if the mark is matched by value, and is that
-  number. That only a number without quotes makes such a mark is only tested.
+  number. It's only tested that a quoted or hex mark on a binary field is never matched by value.
 - A field can hold any number that fits its picture and has `places` from 0 to 18, unless writing it
   would give the field's mark. That's no promise that `encode` or `repair` accepts the correction. They
   also refuse a count that's out of range, for example, or a type code that has no reading.
