@@ -1,10 +1,5 @@
 # Notes
 
-## Open questions about the spec
-1. With `zoned 99 refused 99`, should "9Z" (F9 E9) be refused? Today it's damaged. That mark is matched
-   by value, and a zoned field with the sign A or E has none, so calling it a refusal would be a guess
-   (rules 6 and 7).
-
 ## Rules that must always hold
 1. A blank, a refusal and a zero are never mistaken for each other, when read or when written,
    wherever in a zoned field its mark was keyed.
@@ -18,19 +13,17 @@
 6. A damaged record, a mistaken layout or a correction that makes no sense is reported. It's never
    guessed at, and never crashes the batch job. For a `kind` that isn't one of the header's, or a
    lack of memory or stack, it's enough that `census_TRY` catches it.
-7. An answer reads as refused only if it is the refusal that the layout describes.
-8. On a packed, zoned or binary field, a quoted mark that looks like a number is either matched by its
-   value or reported as a mistake. It never lets that refusal pass as an answer.
-9. When I inspect a record, every byte of it lies in exactly one piece.
+7. An answer reads as refused only if it is the refusal that the layout describes, so a binary number
+   in its picture does only if the layout gives that very number as its mark. On a packed, zoned or
+   binary field, a quoted mark that looks like a number never lets that refusal pass as an answer: it's
+   either matched by its value or reported as a mistake.
+8. A binary number outside its picture is never returned as a number, and never written as one.
+9. When I inspect a record, every byte of it lies in exactly one piece. A filled slot is never called
+   unused if its count is blank or refused, nor a whole filled overlay filler if its type code is.
 10. A record that decodes has no problems, and its answers are exactly what decoding gives. Any other
     record has at least one problem.
 11. No answer rests on a count or code that's at fault. However I repair just those, every other
     answer then decodes as it was inspected.
-12. A binary number outside its picture is never returned as a number, and never written as one.
-13. A binary number in its picture reads as refused only if the layout gives that very number as its
-    mark.
-14. Inspecting never calls a filled slot unused if its count is blank or refused, nor a whole filled
-    overlay filler if its type code is.
 
 ## Other rules
 - A layout is in a small language of its own, which keeps COBOL's pictures. Its text is in code page
@@ -62,6 +55,8 @@
   if its picture has no S.
 - The signs C and F read as plus, and B and D as minus. A and E are plus in a packed number. Minus zero
   reads as zero.
+- A zoned field with the sign A or E has no value for a mark to match. With `zoned 99 refused 99`,
+  "9Z" (F9 E9) is damaged.
 - A zoned number may have spaces in place of its leading zeros.
 - A number is damaged if it has a bad digit or sign, or is outside its picture. Text is damaged if it
   has a control code, other than trailing low values.
