@@ -1,7 +1,8 @@
-import codec
-
 import ./src/numbers { Number }
 import ./src/problems { BadValue, Sizes }
+import ./tests/helpers {
+  bytes, decoded, encoded, fields_of, latin_1, mistake_in, rejection, repaired,
+}
 
 const plain = """
   farm:    zoned 9(3)
@@ -9,26 +10,6 @@ const plain = """
   filler 2
   area:    packed S9(3)V99 refused 999.99
   """
-
-// Spaces only separate the fields.
-fn bytes(hex: Str) -> List<u8> { codec.from_hex(hex.replace(" ", "")) else panic("bad hex") }
-
-fn as_text(raw: [u8]) -> Text { raw.utf8() else panic("not UTF-8") }
-
-fn decoded(description: Str, hex: Str) -> Text {
-  fields = Layout.parse(description).decode(bytes(hex))
-  fields.map(field => "{as_text(field.name)}={shown(field)}").join(" ")
-}
-
-fn shown(field: Field) -> Text {
-  match field.value {
-    :blank => "blank"
-    :refused => "refused"
-    :number(number) => number.to_text()
-    :text(text) => "'{as_text(text)}'"
-    :damaged(raw) => "damaged:{codec.hex(raw)}"
-  }
-}
 
 test decoded {
   plain, "f0f4f2 c1959540 dead 01250c" => "farm=42 holder='Ann' area=12.50"
@@ -46,19 +27,9 @@ test "a mistake in a layout says where it is" {
   expect Layout.parse("a: text 1\nb text 1") fails LayoutError { line: 2, column: 3, .. }
 }
 
-// Returns the description with each ? changed to Latin-1's é, which isn't UTF-8.
-fn latin_1(description: Str) -> List<u8> {
-  description.bytes.map(byte => if byte == '?' { 0xE9 } else { byte })
-}
-
 test "a layout's comments needn't be UTF-8" {
   description = latin_1(each("# caf?\na: text 1 b: text 1", "a: text 1 #??\nb: text 1 # caf?"))
   expect Layout.parse(description).decode(bytes("c1 c2")) == fields_of("a='A' b='B'")
-}
-
-fn mistake_in(description: [u8]) -> Text {
-  _ = Layout.parse(description) catch e { return "{e.line}:{e.column} {e.message}" }
-  "none"
 }
 
 fn latin_1_mistake(description: Str) -> Text { mistake_in(latin_1(description)) }
@@ -84,35 +55,6 @@ test "a layout may begin with a byte-order mark" {
   expect Layout.parse("a: text 1\n\u{feff}b: text 1") fails LayoutError { line: 2, column: 1, .. }
 }
 
-// Reads corrections such as "area=12.5 holder='Ann'", which is how `decoded` shows them.
-fn fields_of(text: Str) -> List<Field> {
-  text.words().map(word => {
-    (name, value) = word.cut('=')
-    Field { name: name.bytes, value: value_of(value else panic("no value")) }
-  })
-}
-
-fn value_of(text: Str) -> Value {
-  match text {
-    "blank" => :blank
-    "refused" => :refused
-    else => if Number.parse(text) is some(n) {
-      :number(n)
-    } else {
-      :text(text.trim_chars("'").bytes)
-    }
-  }
-}
-
-fn encoded(description: Str, hex: Str, corrections: Str) -> List<u8> {
-  Layout.parse(description).encode(bytes(hex), fields_of(corrections))
-}
-
-fn refusal(description: Str, hex: Str, corrections: Str) -> Text {
-  _ = encoded(description, hex, corrections) catch Problem(problem) { return problem.message() }
-  "none"
-}
-
 // Its signs and padding aren't the ones that the library would write.
 const ann = "40f4c2 c1959500 dead 01250f"
 
@@ -125,7 +67,7 @@ test encoded {
   plain, ann, "holder='Bo' area=refused" => bytes("40f4c2 c2964040 dead 99999c")
 }
 
-test refusal {
+test rejection {
   plain, ann, "farm=1 area=1000" => "area: the number has too many digits"
   plain, ann, "holder='Annie'"   => "holder: the text is too long"
   plain, ann, "acres=1"          => "acres: the record has no such field"
@@ -265,10 +207,6 @@ test "a crop's bytes never become livestock" {
   expect encoded(overlaid, "c3 f12cee c1", "kind='X'") fails Problem.unknown_code("kind")
 }
 
-fn repaired(description: Str, hex: Str, corrections: Str) -> List<u8> {
-  Layout.parse(description).repair(bytes(hex), fields_of(corrections))
-}
-
 test repaired {
   overlaid, "e7 012cee c1", "kind='C'"             => bytes("c3 012cee c1")
   overlaid, "c3 f12cee c1", "kind='L' clerk=blank" => bytes("d3 f12cee 40")
@@ -298,11 +236,11 @@ test "only a repair takes a record that doesn't decode" {
 }
 
 test "each problem's message names its field" {
-  expect refusal(slotted, two_crops, "n=4") == "n: the count is damaged or out of range"
-  expect refusal(slotted, two_crops, "n=1.5") == "n: the number has too many decimal places"
-  expect refusal(slotted, two_crops, "n=3")
+  expect rejection(slotted, two_crops, "n=4") == "n: the count is damaged or out of range"
+  expect rejection(slotted, two_crops, "n=1.5") == "n: the number has too many decimal places"
+  expect rejection(slotted, two_crops, "n=3")
     == "crops[3].ha: the corrections add this field, but give it no value"
-  expect refusal(with_default, "11 c1", "") == "kind: the type code is damaged or has no reading"
+  expect rejection(with_default, "11 c1", "") == "kind: the type code is damaged or has no reading"
 }
 
 // X is a 7 with the sign digit E, which only a packed number may have.
@@ -407,7 +345,7 @@ test "a number that would be written as the mark can be kept, but not put in" {
   r_mark = `change: zoned S9 refused "R"`
   expect decoded(r_mark, "d9") == "change=refused"
   expect decoded(r_mark, "b9") == "change=-9"
-  expect refusal(r_mark, each("f1", "d9"), "change=-9")
+  expect rejection(r_mark, each("f1", "d9"), "change=-9")
     == "change: the value would be read as a refusal"
   expect encoded(r_mark, "b9", each("change=-9", "change=-9.0")) == bytes("b9")
 }
@@ -418,7 +356,8 @@ const b_count = `n: zoned S9 refused "B"  repeat crops up to 2 counted by n { ha
 test "a count that would be written as the mark can be kept, but not put in" {
   expect encoded(b_count, "f2 1f2f", "n=2 crops[2].ha=3") == bytes("f2 1f3f")
   expect repaired(b_count, "f2 1f2f", "n=2.0") == bytes("f2 1f2f")
-  expect refusal(b_count, "f1 1f", "n=2 crops[2].ha=3") == "n: the value would be read as a refusal"
+  expect rejection(b_count, "f1 1f", "n=2 crops[2].ha=3")
+    == "n: the value would be read as a refusal"
 }
 
 test "a mark on a text field matches whatever its padding" {
@@ -429,7 +368,7 @@ test "a mark on a text field matches whatever its padding" {
 test "leftover bytes don't let an added field take a number that would be written as the mark" {
   changes = `n: zoned 9  repeat years 1 slots counted by n { change: zoned S9 refused "R" }`
   expect encoded(changes, "f1 b9", "n=1 years[1].change=-9") == bytes("f1 b9")
-  expect refusal(changes, each("f0 b9", "f0 40"), "n=1 years[1].change=-9")
+  expect rejection(changes, each("f0 b9", "f0 40"), "n=1 years[1].change=-9")
     == "years[1].change: the value would be read as a refusal"
 }
 

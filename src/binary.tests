@@ -1,7 +1,9 @@
 import codec
 
+import /tests/helpers
+
 fn read_hex(word: Word, hex: Str, is_signed: Bool) -> i128 {
-  word.read(codec.from_hex(hex) else panic("bad hex"), is_signed)
+  word.read(helpers.bytes(hex), is_signed)
 }
 
 fn write_hex(word: Word, units: Int) -> Text { codec.hex(word.write(units)) }

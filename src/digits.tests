@@ -1,14 +1,14 @@
 import codec
 
+import /tests/helpers
+
 const packed_s5 = Picture { storage: :decimal(:packed), digits: 5, places: 0, is_signed: true }
 const packed_4 = Picture { storage: :decimal(:packed), digits: 4, places: 0, is_signed: false }
 const packed_s18 = Picture { storage: :decimal(:packed), digits: 18, places: 0, is_signed: true }
 const zoned_s3 = Picture { storage: :decimal(:zoned), digits: 3, places: 0, is_signed: true }
 const zoned_3 = Picture { storage: :decimal(:zoned), digits: 3, places: 0, is_signed: false }
 
-fn read_hex(picture: Picture, hex: Str) -> Int? {
-  picture.read(codec.from_hex(hex) else panic("bad hex"))
-}
+fn read_hex(picture: Picture, hex: Str) -> Int? { picture.read(helpers.bytes(hex)) }
 
 fn write_hex(picture: Picture, units: Int) -> Text { codec.hex(picture.write(units)) }
 

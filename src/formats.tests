@@ -1,9 +1,9 @@
 import codec
 
-fn from_hex(hex: Str) -> List<u8> { codec.from_hex(hex) else panic("bad hex") }
+import /tests/helpers
 
 fn marked(kind: Kind, mark: Str) -> Format {
-  Format.with_refusal(kind, from_hex(mark), :by_value) catch _ { panic("bad mark") }
+  Format.with_refusal(kind, helpers.bytes(mark), :by_value) catch _ { panic("bad mark") }
 }
 
 const s99v9 =
@@ -20,10 +20,10 @@ const name = marked(:text(3, :us_canada), "d94040")
 
 fn number(text: Str) -> Value { :number(Number.parse(text) else panic("bad number")) }
 
-fn read_hex(format: Format, hex: Str) -> Value { format.read(from_hex(hex)) }
+fn read_hex(format: Format, hex: Str) -> Value { format.read(helpers.bytes(hex)) }
 
 fn overwrite(format: Format, hex: Str, value: Value) -> Text {
-  var bytes = from_hex(hex)
+  var bytes = helpers.bytes(hex)
   format.write(edit bytes, value)
   codec.hex(bytes)
 }
@@ -79,7 +79,7 @@ test "a value that doesn't fit is refused" {
 }
 
 test "a blank or a zero can't be the mark for a refusal" {
-  mark = from_hex(each("4040", "0000", "000c", "000d"))
+  mark = helpers.bytes(each("4040", "0000", "000c", "000d"))
   expect Format.with_refusal(s99v9, mark, each(Matching.all)) fails :blank_or_zero
 }
 

@@ -1,9 +1,6 @@
-fn size_of(description: Str) -> Int { parse(description).size }
+import /tests/helpers { mistake_in }
 
-fn mistake_in(description: Str) -> Text {
-  _ = parse(description) catch e { return "{e.line}:{e.column} {e.message}" }
-  "none"
-}
+fn size_of(description: Str) -> Int { parse(description).size }
 
 // Returns how the first field writes a refusal.
 fn mark_of(description: Str) -> Text {

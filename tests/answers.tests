@@ -6,6 +6,7 @@ import random { Rng }
 
 import /src/formats { Value }
 import /src/numbers { Number }
+import ./helpers { bytes }
 
 type Usage = packed | zoned | binary
 
@@ -122,7 +123,7 @@ pub fn Question.made_up_code(self, most: Int, edit rng: Rng) -> Value {
 }
 
 // Returns a code as a layout gives it.
-pub fn shown(code: Value) -> Text {
+pub fn description_of_code(code: Value) -> Text {
   match code {
     :blank => "blank"
     :refused => "refused"
@@ -201,5 +202,5 @@ fn Digits.written(self, units: Int, hand: Hand) -> List<u8> {
     }
   }
 
-  codec.from_hex(hex) else panic("bad hex")
+  bytes(hex)
 }

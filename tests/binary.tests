@@ -8,40 +8,7 @@ import /src/formats { Value }
 import /src/numbers { Number }
 import /src/problems { Problem, Sizes }
 import /src/shapes { Field }
-
-// Spaces only separate the fields.
-fn bytes(hex: Str) -> List<u8> { codec.from_hex(hex.replace(" ", "")) else panic("bad hex") }
-
-fn value_of(text: Str) -> Value {
-  match text {
-    "blank" => :blank
-    "refused" => :refused
-    else => :number(Number.parse(text) else panic("bad number"))
-  }
-}
-
-fn shown(value: Value) -> Text {
-  match value {
-    :blank => "blank"
-    :refused => "refused"
-    :number(number) => number.to_text()
-    :text(text) => text.utf8_lossy()
-    :damaged(raw) => "damaged:{codec.hex(raw)}"
-  }
-}
-
-fn decoded(description: Str, hex: Str) -> Text {
-  fields = Layout.parse(description).decode(bytes(hex))
-  fields.map(field => "{field.name.utf8_lossy()}={shown(field.value)}").join(" ")
-}
-
-// Returns the new bytes, or the problem's message.
-fn corrected(description: Str, hex: Str, name: Str, value: Str) -> Text {
-  changes = [Field { name: name.bytes, value: value_of(value) }]
-  codec.hex(Layout.parse(description).encode(bytes(hex), changes)) catch Problem(problem) {
-    problem.message()
-  }
-}
+import ./helpers { bytes, decoded, encoded, mistake_in, rejection, repaired }
 
 const head = "head: binary 9(4)"
 const change = "change: binary S9(4)"
@@ -74,20 +41,23 @@ test decoded {
   high_values, "0063"                   => "workers=99"
 }
 
-test corrected {
-  head, "2710", "head", "300"               => "012c"
-  head, "2710", "head", "10000"             => "head: the number has too many digits"
-  change, "fffe", "change", "-300"          => "fed4"
-  change, "fffe", "change", "10000"         => "change: the number has too many digits"
-  change, "fffe", "change", "-10000"        => "change: the number has too many digits"
-  area, "0000109a", "area", "9.5"           => "000003b6"
-  area, "0000109a", "area", "blank"         => "40404040"
-  area, "0000109a", "area", "1000"          => "area: the number has too many digits"
-  area, "0000109a", "area", "1.234"         => "area: the number has too many decimal places"
-  area, "0000109a", "area", "-1"            => "area: the field has no sign"
-  nines, "0007", "workers", "refused"       => "0063"
-  nines, "0007", "workers", "99"            => "workers: the value would be read as a refusal"
-  high_values, "0007", "workers", "refused" => "ffff"
+test encoded {
+  head, "2710", "head=300"               => bytes("012c")
+  change, "fffe", "change=-300"          => bytes("fed4")
+  area, "0000109a", "area=9.5"           => bytes("000003b6")
+  area, "0000109a", "area=blank"         => bytes("40404040")
+  nines, "0007", "workers=refused"       => bytes("0063")
+  high_values, "0007", "workers=refused" => bytes("ffff")
+}
+
+test rejection {
+  head, "2710", "head=10000"      => "head: the number has too many digits"
+  change, "fffe", "change=10000"  => "change: the number has too many digits"
+  change, "fffe", "change=-10000" => "change: the number has too many digits"
+  area, "0000109a", "area=1000"   => "area: the number has too many digits"
+  area, "0000109a", "area=1.234"  => "area: the number has too many decimal places"
+  area, "0000109a", "area=-1"     => "area: the field has no sign"
+  nines, "0007", "workers=99"     => "workers: the value would be read as a refusal"
 }
 
 test "three bytes are a wrong size" {
@@ -101,8 +71,8 @@ test "in every picture, low values are zero and spaces are blank" {
   (zero, blank) = ("00".repeat(size), "40".repeat(size))
   expect decoded(description, zero) == "n=0"
   expect decoded(description, blank) == "n=blank"
-  expect corrected(description, zero, "n", "blank") == blank
-  expect corrected(description, blank, "n", "0") == zero
+  expect encoded(description, zero, "n=blank") == bytes(blank)
+  expect encoded(description, blank, "n=0") == bytes(zero)
 }
 
 test "any two bytes are a number just if it's in the picture, and are written back unchanged" {
@@ -151,21 +121,18 @@ test "a quoted number is a mistake, even if its bytes are in the picture" {
   }
 }
 
-// Returns the mistake in a field whose mark begins at line 2, column 1.
-fn mistake_in(field: Str, mark: Str) -> Text? {
-  _ = Layout.parse("{field} refused\n{mark}") catch e { return "{e.line}:{e.column} {e.message}" }
-  none
-}
+// The mark begins at line 2, column 1.
+fn marked(field: Str, mark: Str) -> Text { "{field} refused\n{mark}" }
 
-fn is_the_number(number: Str) -> Text? {
+fn is_the_number(number: Str) -> Text {
   "2:1 the mark's bytes are the number {number}: give that without quotes, or bytes that are"
     + " outside the picture"
 }
 
 test mistake_in {
-  change, `all hex "FF"` => is_the_number("-1")
-  area, `hex "0000109A"` => is_the_number("42.50")
-  change, `"X"`          => is_the_number("-6336")
+  marked(change, `all hex "FF"`) => is_the_number("-1")
+  marked(area, `hex "0000109A"`) => is_the_number("42.50")
+  marked(change, `"X"`)          => is_the_number("-6336")
 }
 
 test decoded {
@@ -190,11 +157,11 @@ fn try_marks(field: Str, mark: [u8]) {
   answer = Layout.parse(field).decode(mark)[0].value
   if answer is :blank or (answer is :number(number) and number.units == 0) {
     for way in ways {
-      expect mistake_in(field, way) == "2:1 a refusal can't be marked by a blank or a zero"
+      expect mistake_in(marked(field, way)) == "2:1 a refusal can't be marked by a blank or a zero"
     }
   } else if answer is :number(number) {
     for way in ways {
-      expect mistake_in(field, way) == is_the_number(number.to_text())
+      expect mistake_in(marked(field, way)) == is_the_number(number.to_text())
     }
 
     expect decoded("{field} refused {number.to_text()}", hex) == "n=refused"
@@ -229,16 +196,14 @@ test "a binary number can be a count" {
   expect decoded(crops, "0002 5f 6f") == "n=2 crops[1].area=5 crops[2].area=6"
   expect decoded(crops, "0000") == "n=0"
   expect decoded(crops, "4040") == "n=blank"
-  expect corrected(crops, "0002 5f 6f", "n", "1") == "00015f"
-  expect corrected(crops, "0002 5f 6f", "n", "0") == "0000"
+  expect encoded(crops, "0002 5f 6f", "n=1") == bytes("00015f")
+  expect encoded(crops, "0002 5f 6f", "n=0") == bytes("0000")
 }
 
 test "a binary number can be a type code" {
   expect decoded(kinds, "0002 7f") == "kind=2 stock.head=7"
   expect decoded(kinds, "0003 7f") fails Problem.unknown_code("kind")
-
-  repairs = [Field { name: "kind", value: value_of("1") }]
-  expect Layout.parse(kinds).repair(bytes("0003 7f"), repairs) == bytes("0001 7f")
+  expect repaired(kinds, "0003 7f", "kind=1") == bytes("0001 7f")
   expect decoded(kinds, "0001 7f") == "kind=1 crop.ha=7"
 }
 
@@ -252,7 +217,7 @@ test "a number that's the mark is always a refusal, so it can't have a reading" 
   field = "k: binary S9 refused -1"
   expect decoded(field, "ffff") == "k=refused"
   expect decoded(field, "fffe") == "k=-2"
-  expect corrected(field, "0001", "k", "-1") == "k: the value would be read as a refusal"
+  expect rejection(field, "0001", "k=-1") == "k: the value would be read as a refusal"
   expect Layout.parse("{field} overlay by k \{ lost when\n-1 \{ filler 1 } }") fails LayoutError {
     line: 2,
     column: 1,

@@ -1,29 +1,14 @@
 // Inspects records by hand-written cases.
 
-import codec
-
 import /census { Layout }
-import /src/formats { Value }
 import /src/pieces { Content }
 import /src/problems { Problem, Sizes }
-
-// Spaces only separate the fields.
-fn bytes(hex: Str) -> List<u8> { codec.from_hex(hex.replace(" ", "")) else panic("bad hex") }
-
-fn shown(value: Value) -> Text {
-  match value {
-    :blank => "blank"
-    :refused => "refused"
-    :number(number) => number.to_text()
-    :text(text) => text.utf8_lossy()
-    :damaged(raw) => "damaged:{codec.hex(raw)}"
-  }
-}
+import ./helpers { bytes, shown }
 
 fn described(content: Content) -> Text {
   match content {
-    :answer(field) => "answer {field.name.utf8_lossy()}={shown(field.value)}"
-    :doubtful(field) => "doubtful {field.name.utf8_lossy()}={shown(field.value)}"
+    :answer(field) => "answer {shown(field)}"
+    :doubtful(field) => "doubtful {shown(field)}"
     :filler => "filler"
     :unused(slot) => "unused {slot}"
     :hidden(slot) => "hidden {slot}"
@@ -56,7 +41,7 @@ const farm = `
 
 const stock_farm = "f4f2 d3 7fee f1 5f6f aa f0"
 
-const stock_pieces = "0+2 answer farm=42; 2+1 answer kind=L; 3+1 answer stock.head=7; 4+1 filler;"
+const stock_pieces = "0+2 answer farm=42; 2+1 answer kind='L'; 3+1 answer stock.head=7; 4+1 filler;"
   + " 5+1 answer n=1; 6+1 answer crops[1].area=5; 7+1 unused crops[2]; 8+1 filler;"
   + " 9+1 answer hands=0"
 
@@ -70,7 +55,7 @@ test "a slot that's filled under a blank or refused count is hidden" {
     each(("40", "blank", "hidden"), ("f9", "refused", "hidden"), ("f0", "0", "unused"))
   record = "f4f2 c3 012f {count} 5f40 aa 1a"
   expect pieces(farm, record)
-    == "0+2 answer farm=42; 2+1 answer kind=C; 3+2 answer crop.ha=12; 5+1 answer n={said};"
+    == "0+2 answer farm=42; 2+1 answer kind='C'; 3+2 answer crop.ha=12; 5+1 answer n={said};"
       + " 6+1 {first} crops[1]; 7+1 unused crops[2]; 8+1 filler; 9+1 answer hands=damaged:1a"
   expect problems(farm, record) == []
 }
@@ -83,8 +68,8 @@ test "any mix of spaces and low values hides nothing, but one other byte does" {
 
 test "each filler is a piece of its own" {
   padded = `k: text 1 overlay by k { a when "A" { filler 1 } b otherwise { filler 3 } } filler 2`
-  expect pieces(padded, "c1 000000 0000") == "0+1 answer k=A; 1+1 filler; 2+2 filler; 4+2 filler"
-  expect pieces(padded, "c2 000000 0000") == "0+1 answer k=B; 1+3 filler; 4+2 filler"
+  expect pieces(padded, "c1 000000 0000") == "0+1 answer k='A'; 1+1 filler; 2+2 filler; 4+2 filler"
+  expect pieces(padded, "c2 000000 0000") == "0+1 answer k='B'; 1+3 filler; 4+2 filler"
 }
 
 const elastic = `farm: zoned 99  n: zoned 9  repeat crops up to 3 counted by n { area: packed 9 }  hands: packed 9`
@@ -106,7 +91,7 @@ test "no bytes at all give a wrong size, and no pieces" {
 test "a bad type code and a bad count each lose only what they govern" {
   record = "f4f2 e7 7fee f7 5f6f aa 40"
   expect pieces(farm, record)
-    == "0+2 answer farm=42; 2+1 answer kind=X; 3+2 unread kind; 5+1 answer n=7; 6+2 unread n;"
+    == "0+2 answer farm=42; 2+1 answer kind='X'; 3+2 unread kind; 5+1 answer n=7; 6+2 unread n;"
       + " 8+1 filler; 9+1 answer hands=blank"
   expect problems(farm, record) == [:unknown_code("kind"), :bad_count("n")]
 }
@@ -130,7 +115,7 @@ test "a count is at fault if a repeat inside its own slots can't use it" {
 test "a fault in one group leaves the others alone" {
   plots = `repeat plots 2 times { use: text 1  overlay by use { crop when "C" { ha: packed 9 } } }`
   expect pieces(plots, "e7 5f c3 6f")
-    == "0+1 answer plots[1].use=X; 1+1 unread plots[1].use; 2+1 answer plots[2].use=C;"
+    == "0+1 answer plots[1].use='X'; 1+1 unread plots[1].use; 2+1 answer plots[2].use='C';"
       + " 3+1 answer plots[2].crop.ha=6"
   expect problems(plots, "e7 5f c3 6f") == [:unknown_code("plots[1].use")]
 }
@@ -165,9 +150,9 @@ test "an overlay only has a say if the count around it leads to it" {
 fn wrong_size(needed: Int, given: Int) -> Problem { :wrong_size(Sizes { needed, given }) }
 
 test pieces {
-  farm, "f4f2 c3 01"   => "0+2 doubtful farm=42; 2+1 doubtful kind=C; 3+1 unread"
-  farm, "f4f2 e7 7fee" => "0+2 doubtful farm=42; 2+1 doubtful kind=X; 3+2 unread kind"
-  farm, "f4f2 e7 7f"   => "0+2 doubtful farm=42; 2+1 doubtful kind=X; 3+1 unread"
+  farm, "f4f2 c3 01"   => "0+2 doubtful farm=42; 2+1 doubtful kind='C'; 3+1 unread"
+  farm, "f4f2 e7 7fee" => "0+2 doubtful farm=42; 2+1 doubtful kind='X'; 3+2 unread kind"
+  farm, "f4f2 e7 7f"   => "0+2 doubtful farm=42; 2+1 doubtful kind='X'; 3+1 unread"
   farm, "f4"           => "0+1 unread"
 }
 
@@ -257,7 +242,7 @@ test pieces {
   unsaid, "40 007f" => "0+1 answer kind=blank; 1+2 hidden kind"
   unsaid, "5c 007f" => "0+1 answer kind=refused; 1+2 hidden kind"
   unsaid, "40 4000" => "0+1 answer kind=blank; 1+1 filler; 2+1 filler"
-  unsaid, "d5 007f" => "0+1 answer kind=N; 1+1 filler; 2+1 filler"
+  unsaid, "d5 007f" => "0+1 answer kind='N'; 1+1 filler; 2+1 filler"
 }
 
 test "a hidden overlay isn't a problem, and isn't decoded" {

@@ -8,6 +8,7 @@ import /src/ebcdic { CodePage }
 import /src/formats { Value }
 import /src/numbers { Number }
 import /src/shapes { Field }
+import ./helpers
 
 // `leads` has the bytes that are tried before the last, in hex.
 table Sample  | picture: Str   | size: Int | leads: Str {
@@ -36,9 +37,7 @@ fn Sample.spellings(self) -> List<List<u8>> {
   var found = List<List<u8>>()
   for lead in @leads.split(' ') {
     if @is_binary() {
-      for last in "00 02 07 f9 ff 40".split(' ') {
-        found.push(codec.from_hex(lead + last) else panic("bad hex"))
-      }
+      for last in "00 02 07 f9 ff 40".split(' ') { found.push(helpers.bytes(lead + last)) }
 
       continue
     }
@@ -46,7 +45,7 @@ fn Sample.spellings(self) -> List<List<u8>> {
     for digit in [0, 2, 7] {
       for sign in "5abcdef".chars {
         last = if @picture.starts_with("zoned") { "{sign}{digit}" } else { "{digit}{sign}" }
-        found.push(codec.from_hex(lead + last) else panic("bad hex"))
+        found.push(helpers.bytes(lead + last))
       }
     }
   }
@@ -91,12 +90,12 @@ fn whole(units: Int) -> Value { :number(Number { units, places: 0 }) }
 fn record_with(field: [u8]) -> List<u8> { concat([field, [0xC1, 0xC2]]) }
 
 // Returns none if the record doesn't decode.
-fn decoded(layout: Layout, field: [u8]) -> List<Field>? {
+fn fields_in(layout: Layout, field: [u8]) -> List<Field>? {
   layout.decode(record_with(field)) catch _ { return none }
 }
 
 // Returns the new bytes, or the problem's message.
-fn corrected(layout: Layout, field: [u8], value: Value, is_repair: Bool) -> Text {
+fn outcome(layout: Layout, field: [u8], value: Value, is_repair: Bool) -> Text {
   record = record_with(field)
   changes = [Field { name: "n", value }]
   bytes = (if is_repair {
@@ -151,9 +150,9 @@ test "only the mark reads as refused, and other bytes read as if there were none
   sample = each(Sample.all)
   for trial in sample.trials(each(Role.all)) {
     for field in sample.spellings() {
-      var expected = decoded(trial.unmarked, trial.stand_in(field))
+      var expected = fields_in(trial.unmarked, trial.stand_in(field))
       if trial.is_refusal(field) and edit expected is some(fields) { fields[0].value = :refused }
-      expect decoded(trial.marked, field) == expected
+      expect fields_in(trial.marked, field) == expected
     }
   }
 }
@@ -162,7 +161,7 @@ test "whatever the mark, a record that's written back keeps its bytes" {
   sample = each(Sample.all)
   for trial in sample.trials(each(Role.all)) {
     for field in sample.spellings() {
-      fields = decoded(trial.marked, field) else continue
+      fields = fields_in(trial.marked, field) else continue
       record = record_with(field)
       expect trial.marked.encode(record, fields) == record
       expect trial.marked.repair(record, fields) == record
@@ -182,14 +181,14 @@ test "a mark only stops a correction that would have to write it" {
     is_taken = trial.bare.bytes_for(value) is some(written) and trial.is_refusal(written)
     for field in sample.spellings() {
       stand_in = trial.stand_in(field)
-      can_start = is_repair or decoded(trial.unmarked, stand_in) is not none
+      can_start = is_repair or fields_in(trial.unmarked, stand_in) is not none
       expected = if can_start and is_taken and trial.bare.read(stand_in) != whole(units) {
         "n: the value would be read as a refusal"
       } else {
-        corrected(trial.unmarked, stand_in, value, is_repair)
+        outcome(trial.unmarked, stand_in, value, is_repair)
       }
 
-      expect corrected(trial.marked, field, value, is_repair) == expected
+      expect outcome(trial.marked, field, value, is_repair) == expected
     }
   }
 }

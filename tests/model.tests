@@ -6,7 +6,7 @@ import random { Rng }
 import /census { Layout, LayoutError }
 import /src/formats { Value }
 import /src/shapes { Field }
-import ./answers { Question, made_up_count, made_up_number, made_up_word, shown }
+import ./answers { Question, description_of_code, made_up_count, made_up_number, made_up_word }
 
 // A Text is the name of a count or a type code.
 pub type Spacing = times | slots(Text) | up_to(Text)
@@ -126,7 +126,7 @@ pub fn description_of(parts: [Part]) -> Text {
       :overlay(type_code, readings) => {
         var listed = ""
         for r, reading in readings {
-          codes = reading.codes.map(code => shown(code)).join(", ")
+          codes = reading.codes.map(code => description_of_code(code)).join(", ")
           when = if reading.is_default { "otherwise" } else { "when {codes}" }
           listed.add("{name}-{r} {when} \{ {description_of(reading.parts)} } ")
         }

@@ -7,6 +7,7 @@ import /census { Layout }
 import /src/ebcdic { CodePage }
 import /src/formats { Value }
 import /src/shapes { Field }
+import ./helpers { bytes, mistake_in }
 
 // `digits` is how many the numbers that are tried have.
 table Sample  | kind: Str       | size: Int | digits: Int {
@@ -32,8 +33,6 @@ fn texts(alphabet: Str, size: Int) -> List<Text> {
   found
 }
 
-fn from_hex(hex: Str) -> List<u8> { codec.from_hex(hex) else panic("bad hex") }
-
 // Returns the numbers that are made of 0, 7 and 9, with three sign digits, and with leading spaces.
 // A binary one is just plus or minus.
 fn Sample.spellings(self) -> List<List<u8>> {
@@ -47,12 +46,12 @@ fn Sample.spellings(self) -> List<List<u8>> {
 
     for sign in "cdf".chars {
       if @kind.starts_with("packed") {
-        found.push(from_hex("{digits}{sign}".pad_start(2 * @size, '0')))
+        found.push(bytes("{digits}{sign}".pad_start(2 * @size, '0')))
       } else {
         leading = digits[..@size - 1].char_list().map(digit => "f{digit}").join("")
         last = "{sign}{digits[@size - 1..]}"
-        found.push(from_hex(leading + last))
-        if leading.starts_with("f0") { found.push(from_hex("40" + leading[2..] + last)) }
+        found.push(bytes(leading + last))
+        if leading.starts_with("f0") { found.push(bytes("40" + leading[2..] + last)) }
       }
     }
   }
@@ -79,17 +78,12 @@ fn Quoted.filled(self, count: Int) -> Text {
 // The mark begins at line 2, column 1.
 fn Quoted.layout(self, sample: Sample, page: CodePage, is_hex: Bool = false) -> Text {
   padded = if @is_all { @text } else { @text.pad_end(sample.size) }
-  bytes = page.write(padded) else panic("not in the code page")
-  given = if is_hex { "hex \"{codec.hex(bytes)}\"" } else { "\"{@text}\"" }
+  written = page.write(padded) else panic("not in the code page")
+  given = if is_hex { "hex \"{codec.hex(written)}\"" } else { "\"{@text}\"" }
   "code_page {page.number} n: {sample.kind} refused\n{if @is_all { "all " } else { "" }}{given}"
 }
 
-fn mistake_in(description: Str) -> Text? {
-  _ = Layout.parse(description) catch e { return "{e.line}:{e.column} {e.message}" }
-  none
-}
-
-fn read(layout: Layout, bytes: [u8]) -> Value { layout.decode(bytes)[0].value }
+fn read(layout: Layout, field: [u8]) -> Value { layout.decode(field)[0].value }
 
 test "a quoted number that's accepted finds each refusal that was keyed so, and nothing else" {
   sample = each(Sample.all.filter(sample => sample != :text))
@@ -99,10 +93,10 @@ test "a quoted number that's accepted finds each refusal that was keyed so, and 
     keyed = mark.filled(sample.digits).trim().replace(".", "").to_int()
     expect keyed is not none
 
-    for bytes in sample.spellings() {
-      answer = read(unmarked, bytes)
+    for field in sample.spellings() {
+      answer = read(unmarked, field)
       is_refusal = answer is :number(number) and keyed == number.units
-      expect read(marked, bytes) == if is_refusal { :refused } else { answer }
+      expect read(marked, field) == if is_refusal { :refused } else { answer }
     }
   }
 }
@@ -116,7 +110,7 @@ test "a quoted number is a mistake, unless its digits reach the end of a zoned f
       and text.size == sample.size
       and text.trim_start().bytes.all(byte => byte.is_digit())
 
-    expected: Text? = if not fills_zoned {
+    expected: Text = if not fills_zoned {
       "2:1 the mark could be a number or characters: give the number without quotes, or the bytes"
         + " in hex"
     } else if mark.is_all and mark.text.size > 1 {
@@ -124,7 +118,7 @@ test "a quoted number is a mistake, unless its digits reach the end of a zoned f
     } else if not text.has('9') {
       "2:1 a refusal can't be marked by a blank or a zero"
     } else {
-      none
+      "none"
     }
 
     expect mistake_in(mark.layout(sample, page)) == expected
@@ -141,12 +135,12 @@ test "any other quoted mark has the same bytes and mistakes as in hex, and takes
     (quoted, in_hex) = (mark.layout(sample, page), mark.layout(sample, page, is_hex: true))
     mistake = mistake_in(quoted)
     expect mistake == mistake_in(in_hex)
-    if mistake is not none { continue }
+    if mistake != "none" { continue }
 
     (marked, twin) = (Layout.parse(quoted), Layout.parse(in_hex))
     own = page.write(mark.filled(sample.size).pad_end(sample.size)) else panic("not in the page")
     expect read(marked, own) == :refused
-    for bytes in spellings { expect read(marked, bytes) == read(twin, bytes) }
+    for field in spellings { expect read(marked, field) == read(twin, field) }
   }
 }
 
@@ -174,8 +168,8 @@ test "on a zoned field, a quoted mark is a refusal wherever it's keyed, and noth
     }
 
     marked = Layout.parse(description)
-    for (entry, bytes, answer) in entries {
-      expect read(marked, bytes) == if entry.trim() == text.trim() { :refused } else { answer }
+    for (entry, record, answer) in entries {
+      expect read(marked, record) == if entry.trim() == text.trim() { :refused } else { answer }
     }
 
     refusal = [Field { name: "n", value: :refused }]
