@@ -264,7 +264,7 @@ fail one of the run-time checks below.
 
 **Only tested:**
 - That the parser reads a description as this page says, including which field a count or a type
-  code names. tests/model.tests makes up layouts with every kind of part, and compares records byte
+  code names. tests/sweeps/model.tests makes up layouts with every kind of part, and compares records byte
   for byte with its own.
 - That `encode` and `repair` accept a correction that changes something and ought to be accepted,
   including text that fits. Also which problem is reported, and which sign digit a correction writes.
@@ -272,14 +272,14 @@ fail one of the run-time checks below.
   12.50, or a text with trailing spaces. It's only proved for the value just as `decode` returns it.
 - Which problems `inspect` reports, where each piece begins, and which pieces are doubtful, filler,
   unused, hidden or unread. So it's only tested that a record which doesn't decode keeps all the
-  answers that it should. tests/damage.tests damages the made-up records, and compares each
-  inspection with its own. tests/hidden.tests puts made-up figures under a blank or refused count or
+  answers that it should. tests/sweeps/damage.tests damages the made-up records, and compares each
+  inspection with its own. tests/sweeps/hidden.tests puts made-up figures under a blank or refused count or
   type code, and expects them to be hidden.
 - Which bytes a mark stands for, and in which of those three ways it's matched. The tests compare each
   layout with the same one without its mark, and key each short quoted mark in every column.
-  tests/binary.tests tries every two bytes as a binary field's mark.
+  tests/sweeps/binary_marks.tests tries every two bytes as a binary field's mark.
 - That a quoted mark which looks like a number is either matched by value or reported as a mistake.
-  tests/quoted.tests tries each short mark that it can make of digits, spaces, signs and points.
+  tests/sweeps/quoted_marks.tests tries each short mark that it can make of digits, spaces, signs and points.
 - Which characters a text's bytes are (against iconv), that a text which is padded with low values is
   read whole, and that a number which mixes spaces and low values is damaged.
 - That no layout, name, text or `places` aborts a C caller, and that threads can share a layout.

@@ -1,13 +1,7 @@
 // Reads and corrects binary numbers, by hand-written cases.
 
-import codec
-
 import /census { Layout, LayoutError }
-import /src/ebcdic { CodePage, looks_like_number }
-import /src/formats { Value }
-import /src/numbers { Number }
 import /src/problems { Problem, Sizes }
-import /src/shapes { Field }
 import ./helpers { bytes, decoded, encoded, mistake_in, rejection, repaired }
 
 const head = "head: binary 9(4)"
@@ -64,38 +58,6 @@ test "three bytes are a wrong size" {
   expect decoded(head, "00012c") fails Problem.wrong_size(Sizes { needed: 2, given: 3 })
 }
 
-test "in every picture, low values are zero and spaces are blank" {
-  digits = each(1..=18)
-  description = "n: binary {each("", "S")}9({digits})"
-  size = if digits < 5 { 2 } else if digits < 10 { 4 } else { 8 }
-  (zero, blank) = ("00".repeat(size), "40".repeat(size))
-  expect decoded(description, zero) == "n=0"
-  expect decoded(description, blank) == "n=blank"
-  expect encoded(description, zero, "n=blank") == bytes(blank)
-  expect encoded(description, blank, "n=0") == bytes(zero)
-}
-
-test "any two bytes are a number just if it's in the picture, and are written back unchanged" {
-  (picture, lowest, highest) = each(("9", 0, 9), ("9(4)", 0, 9999), ("S9(4)", -9999, 9999))
-  layout = Layout.parse("n: binary {picture}")
-  for bits in 0..=0xFFFF {
-    record = u16(bits).be_bytes()
-    units = if lowest < 0 and bits >= 0x8000 { bits - 0x1_0000 } else { bits }
-    number = Value.number(Number { units, places: 0 })
-    fits = lowest <= units <= highest
-    value: Value = if fits { number } else if bits == 0x4040 { :blank } else { :damaged(record) }
-    expect layout.decode(record) == [Field { name: "n", value }]
-    expect layout.encode(record, [Field { name: "n", value }]) == record
-
-    changes = [Field { name: "n", value: number }]
-    if fits {
-      expect layout.encode([0x40, 0x40], changes) == record
-    } else {
-      expect layout.encode(record, changes) fails :bad_value(_)
-    }
-  }
-}
-
 test "a mark can't be a blank, a zero or outside the picture" {
   (mark, message) = each(
     (`0`, "a refusal can't be marked by a blank or a zero"),
@@ -121,18 +83,16 @@ test "a quoted number is a mistake, even if its bytes are in the picture" {
   }
 }
 
-// The mark begins at line 2, column 1.
-fn marked(field: Str, mark: Str) -> Text { "{field} refused\n{mark}" }
+test "a quoted or hex mark whose bytes are a binary number is a mistake" {
+  (field, mark, number) = each(
+    (change, `all hex "FF"`, "-1"),
+    (area, `hex "0000109A"`, "42.50"),
+    (change, `"X"`, "-6336"),
+  )
 
-fn is_the_number(number: Str) -> Text {
-  "2:1 the mark's bytes are the number {number}: give that without quotes, or bytes that are"
-    + " outside the picture"
-}
-
-test mistake_in {
-  marked(change, `all hex "FF"`) => is_the_number("-1")
-  marked(area, `hex "0000109A"`) => is_the_number("42.50")
-  marked(change, `"X"`)          => is_the_number("-6336")
+  expect mistake_in("{field} refused\n{mark}")
+    == "2:1 the mark's bytes are the number {number}: give that without quotes, or bytes that are"
+      + " outside the picture"
 }
 
 test decoded {
@@ -140,51 +100,6 @@ test decoded {
   "{change} refused hex \"8000\"", "8000" => "change=refused"
   "{change} refused hex \"8000\"", "ffff" => "change=-1"
   "{head} refused all hex \"FF\"", "ffff" => "head=refused"
-}
-
-// Gives some bytes as a mark in each way that a layout can. If they're a number, only that number
-// may be the mark. Otherwise each way makes them a refusal.
-fn try_marks(field: Str, mark: [u8]) {
-  hex = codec.hex(mark)
-  var ways: List<Text> = ["hex \"{hex}\""]
-  if mark.all(byte => byte == mark[0]) { ways.push("all hex \"{hex[..2]}\"") }
-
-  // quoted.tests has the marks that look like a number.
-  if CodePage.us_canada.read(mark) is some(text) and not text.has('"') {
-    if not looks_like_number(mark) { ways.push("\"{text}\"") }
-  }
-
-  answer = Layout.parse(field).decode(mark)[0].value
-  if answer is :blank or (answer is :number(number) and number.units == 0) {
-    for way in ways {
-      expect mistake_in(marked(field, way)) == "2:1 a refusal can't be marked by a blank or a zero"
-    }
-  } else if answer is :number(number) {
-    for way in ways {
-      expect mistake_in(marked(field, way)) == is_the_number(number.to_text())
-    }
-
-    expect decoded("{field} refused {number.to_text()}", hex) == "n=refused"
-  } else {
-    for way in ways { expect decoded("{field} refused {way}", hex) == "n=refused" }
-  }
-}
-
-test "two bytes that are a number can only be a mark as that number" {
-  field = "n: binary {each("9(4)", "S999V9")}"
-  for bits in 0..=0xFFFF { try_marks(field, u16(bits).be_bytes()) }
-}
-
-test "in every picture, a number can only be a mark as that number" (drawn: Int, byte: u8) {
-  digits = each(1..=18)
-  field = "n: binary {each("", "S")}{each("", "V")}9({digits})"
-  size = if digits < 5 { 2 } else if digits < 10 { 4 } else { 8 }
-  limit = Int(10).pow(digits)
-  for units in [drawn, drawn % limit, -1, limit - 1, limit, 1 - limit, -limit] {
-    try_marks(field, u64.wrap(units).be_bytes()[8 - size..])
-  }
-
-  try_marks(field, List.filled(size, byte))
 }
 
 const crops = `n: binary 9(4)  repeat crops up to 3 counted by n { area: packed 9 }`

@@ -7,7 +7,7 @@ import /census { Layout }
 import /src/ebcdic { CodePage }
 import /src/formats { Value }
 import /src/shapes { Field }
-import ./helpers { bytes, mistake_in }
+import ../helpers { bytes, mistake_in }
 
 // `digits` is how many the numbers that are tried have.
 table Sample  | kind: Str       | size: Int | digits: Int {

@@ -6,7 +6,7 @@ import random { Rng }
 
 import /src/formats { Value }
 import /src/numbers { Number }
-import ./helpers { bytes }
+import ../helpers { bytes }
 
 type Usage = packed | zoned | binary
 

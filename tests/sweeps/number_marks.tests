@@ -8,7 +8,7 @@ import /src/ebcdic { CodePage }
 import /src/formats { Value }
 import /src/numbers { Number }
 import /src/shapes { Field }
-import ./helpers
+import ../helpers
 
 // `leads` has the bytes that are tried before the last, in hex.
 table Sample  | picture: Str   | size: Int | leads: Str {
