@@ -243,135 +243,6 @@ test "each problem's message names its field" {
   expect rejection(with_default, "11 c1", "") == "kind: the type code is damaged or has no reading"
 }
 
-// X is a 7 with the sign digit E, which only a packed number may have.
-const x_mark = `workers: zoned 9 refused "X"`
-
-test decoded {
-  x_mark, "e7"                                   => "workers=refused"
-  x_mark, "f7"                                   => "workers=7"
-  x_mark, "c7"                                   => "workers=7"
-  x_mark, "f0"                                   => "workers=0"
-  x_mark, "40"                                   => "workers=blank"
-  `pigs: packed 9 refused all "*"`, "5c"         => "pigs=refused"
-  `pigs: packed 9 refused all "*"`, "5f"         => "pigs=5"
-  `area: packed 9(3) refused hex "999C"`, "999c" => "area=refused"
-  `area: packed 9(3) refused hex "999C"`, "999f" => "area=999"
-  `workers: zoned 99 refused " X"`, "40e7"       => "workers=refused"
-  `workers: zoned 99 refused " X"`, "f0f7"       => "workers=7"
-  `workers: zoned 99 refused " X"`, "40f7"       => "workers=7"
-}
-
-test "a mark and the digit that it resembles are written back as they came" {
-  layout = Layout.parse(x_mark)
-  record = bytes(each("e7", "f7", "c7", "f0", "40"))
-  expect layout.encode(record, layout.decode(record)) == record
-}
-
-test encoded {
-  x_mark, "f3", "workers=7"       => bytes("f7")
-  x_mark, "e7", "workers=7"       => bytes("f7")
-  x_mark, "f7", "workers=refused" => bytes("e7")
-}
-
-test "a count isn't lost to a mark that resembles it" {
-  counted = `n: zoned 9 refused "X"  repeat crops 8 slots counted by n { ha: packed 9 }`
-  expect decoded(counted, "f7 1f2f3f4f5f6f7f8f")
-    == "n=7 crops[1].ha=1 crops[2].ha=2 crops[3].ha=3 crops[4].ha=4 crops[5].ha=5 crops[6].ha=6"
-      + " crops[7].ha=7"
-  expect decoded(counted, "e7 1f2f3f4f5f6f7f8f") == "n=refused"
-}
-
-test "a type code isn't lost to a mark that resembles it" {
-  coded = `
-    kind: zoned 9 refused "X"
-    overlay by kind { orchard when 7 { trees: packed 9(3) } unsaid when refused { filler 2 } }
-    `
-
-  expect decoded(coded, "f7 120f") == "kind=7 orchard.trees=120"
-  expect decoded(coded, "e7 120f") == "kind=refused"
-}
-
-test "a mark that's a number or quoted digits matches with any sign digit" {
-  expect decoded("area: packed 9(3) refused 999", each("999c", "999f")) == "area=refused"
-
-  nines = `change: zoned S99 refused all "9"`
-  expect decoded(nines, each("f9f9", "f9c9")) == "change=refused"
-  expect decoded(nines, "f9d9") == "change=-99"
-}
-
-const unclear =
-  "the mark could be a number or characters: give the number without quotes, or the bytes in hex"
-
-test "a quoted mark that could be a number or characters is a mistake" {
-  mark = each(`all "9"`, `"99"`, `" 9"`, `"999"`)
-  expect mistake_in("area: packed 9(3) refused {mark}") == "1:27 {unclear}"
-}
-
-test mistake_in {
-  `workers: zoned 9(3) refused "99"`   => "1:29 {unclear}"
-  `workers: zoned 9(3) refused "9 9"`  => "1:29 {unclear}"
-  `workers: zoned 9(3) refused "9999"` => "1:29 {unclear}"
-  `change: packed S9(3) refused "-1"`  => "1:30 {unclear}"
-  `change: zoned S99 refused "-1"`     => "1:27 {unclear}"
-  `ha: zoned 9(3)V99 refused "99.99"`  => "1:27 {unclear}"
-}
-
-// These marks can only mean one thing.
-test decoded {
-  `area: packed 9(3) refused 999`, "999f"           => "area=refused"
-  `area: packed 9(3) refused 999`, "999c"           => "area=refused"
-  `area: packed 9(3) refused 999`, "f9f9"           => "area=damaged:f9f9"
-  `change: zoned S99 refused hex "60F1"`, "60f1"    => "change=refused"
-  `change: zoned S99 refused hex "60F1"`, "f0d1"    => "change=-1"
-  `workers: zoned 9(3) refused " 99"`, "f0f9f9"     => "workers=refused"
-  `workers: zoned 9(3) refused " 99"`, "40f9f9"     => "workers=refused"
-  `workers: zoned 9(3) refused " 99"`, "f0f9c9"     => "workers=refused"
-  `ha: zoned 9(3)V99 refused all "9"`, "f9f9f9f9f9" => "ha=refused"
-  `ha: zoned 9(3) refused all "-"`, "606060"        => "ha=refused"
-  `ha: zoned 99 refused "9X"`, "f9e7"               => "ha=refused"
-  `ha: zoned 99 refused "9X"`, "f9f7"               => "ha=97"
-  `code: text 3 refused "99"`, "f9f940"             => "code=refused"
-  `code: text 3 refused "99"`, "f0f9f9"             => "code='099'"
-}
-
-test "a letter that's also a zero can't be a mark" {
-  expect Layout.parse(`w: zoned 9 refused "{"`) fails LayoutError {
-    message: "a refusal can't be marked by a blank or a zero",
-    ..,
-  }
-}
-
-test "a number that would be written as the mark can be kept, but not put in" {
-  r_mark = `change: zoned S9 refused "R"`
-  expect decoded(r_mark, "d9") == "change=refused"
-  expect decoded(r_mark, "b9") == "change=-9"
-  expect rejection(r_mark, each("f1", "d9"), "change=-9")
-    == "change: the value would be read as a refusal"
-  expect encoded(r_mark, "b9", each("change=-9", "change=-9.0")) == bytes("b9")
-}
-
-// In `zoned S9`, a correction would write 2 as B (C2).
-const b_count = `n: zoned S9 refused "B"  repeat crops up to 2 counted by n { ha: packed 9 }`
-
-test "a count that would be written as the mark can be kept, but not put in" {
-  expect encoded(b_count, "f2 1f2f", "n=2 crops[2].ha=3") == bytes("f2 1f3f")
-  expect repaired(b_count, "f2 1f2f", "n=2.0") == bytes("f2 1f2f")
-  expect rejection(b_count, "f1 1f", "n=2 crops[2].ha=3")
-    == "n: the value would be read as a refusal"
-}
-
-test "a mark on a text field matches whatever its padding" {
-  mark = each(`"R"`, `hex "D940"`, `hex "D900"`)
-  expect decoded("holder: text 2 refused {mark}", each("d940", "d900")) == "holder=refused"
-}
-
-test "leftover bytes don't let an added field take a number that would be written as the mark" {
-  changes = `n: zoned 9  repeat years 1 slots counted by n { change: zoned S9 refused "R" }`
-  expect encoded(changes, "f1 b9", "n=1 years[1].change=-9") == bytes("f1 b9")
-  expect rejection(changes, each("f0 b9", "f0 40"), "n=1 years[1].change=-9")
-    == "years[1].change: the value would be read as a refusal"
-}
-
 test "an added field is written afresh, even if its leftover bytes read as its value" {
   expect encoded(slotted, "f0 00aa 2cbb 3fcc", "n=2 crops[1].ha=blank crops[2].ha=2")
     == bytes("c2 40aa 2fbb 3fcc")
@@ -405,40 +276,6 @@ test "a correction that isn't UTF-8 is refused" {
   expect layout.repair(bytes(ann), bad_name) fails Problem.no_such_field("ar\u{fffd}a")
 }
 
-const x_in_three = `workers: zoned 9(3) refused "X"`
-const r_in_two = `change: zoned S99 refused "R"`
-
-// Only a quoted mark on a zoned field may be keyed anywhere in it.
-test decoded {
-  `workers: zoned 99 refused "X"`, "e740"        => "workers=refused"
-  `workers: zoned 99 refused "X"`, "40e7"        => "workers=refused"
-  x_in_three, "4040f7"                           => "workers=7"
-  `workers: zoned 9(3) refused "NA"`, "40d5c1"   => "workers=refused"
-  `workers: zoned 9(3) refused "NA"`, "d540c1"   => "workers=damaged:d540c1"
-  r_in_two, "40d9"                               => "change=refused"
-  r_in_two, "f0d9"                               => "change=-9"
-  `change: zoned S99 refused hex "D940"`, "40d9" => "change=-9"
-  `change: packed S9(3) refused "*"`, "405c"     => "change=405"
-}
-
-test "a refusal may be keyed at the left, in the middle or at the right" {
-  description = "workers: zoned 9(3) refused {each(`"X"`, `" X"`)}"
-  record = each("e74040", "40e740", "4040e7")
-  expect decoded(description, record) == "workers=refused"
-  expect encoded(description, record, "workers=refused") == bytes(record)
-}
-
-test encoded {
-  x_in_three, "f0f0f7", "workers=refused"                         => bytes("e74040")
-  `workers: zoned 9(3) refused " X"`, "f0f0f7", "workers=refused" => bytes("40e740")
-  r_in_two, "40d9", "change=-9"                                   => bytes("f0d9")
-}
-
-test "a letter that's a zero when it's keyed at the right can't be a mark" {
-  expect mistake_in(`change: zoned S99 refused "{"`)
-    == "1:27 a refusal can't be marked by a blank or a zero"
-}
-
 const three_digits = "workers: zoned 9(3)"
 
 // The letters S to Z have the sign E, and s to z have A. A to R can't be told from signed digits.
@@ -452,14 +289,6 @@ test decoded {
   "change: zoned S9(3)", "f1f0b6" => "change=-106"
   "workers: packed 9(3)", "102e"  => "workers=102"
   "workers: packed 9(3)", "102a"  => "workers=102"
-  x_mark, "e2"                    => "workers=damaged:e2"
-  x_in_three, "f0f0e7"            => "workers=damaged:f0f0e7"
-}
-
-test "a number that ends in a letter has no value, so it doesn't match a mark that's a number" {
-  description = "workers: zoned 99 refused {each("99", `all "9"`)}"
-  record = each("f9e9", "f9a9")
-  expect decoded(description, record) == "workers=damaged:{record}"
 }
 
 test "a number that ends in a letter is written back as it came" {

@@ -2,12 +2,6 @@ import /tests/helpers { mistake_in }
 
 fn size_of(description: Str) -> Int { parse(description).size }
 
-// Returns how the first field writes a refusal.
-fn mark_of(description: Str) -> Text {
-  [:field(_, format), ..] = parse(description).items else panic("no field")
-  codec.hex(format.bytes_for(:refused))
-}
-
 test size_of {
   "a: text 20"                            => 20
   "a: packed S9(5)V99"                    => 4
@@ -27,37 +21,17 @@ test size_of {
   "a: text 32760"                         => 32_760
 }
 
-test mark_of {
-  "a: packed S99V9 refused -1"          => "010d"
-  `a: zoned 999 refused all "*"`        => "5c5c5c"
-  `a: zoned 999 refused "R"`            => "d94040"
-  `a: packed 999 refused all hex "FF"`  => "ffff"
-  `a: packed 999 refused hex "0001"`    => "0001"
-  `code_page 273 a: text 1 refused "Ä"` => "4a"
-}
-
 test mistake_in {
-  ""                              => "1:1 expected a field"
-  "code_page 9"                   => "1:11 expected code page 037, 273 or 500"
-  "a: text 1\na: text 1"          => "2:1 the name a is already taken"
-  "a: float"                      => "1:4 expected text, packed, zoned or binary"
-  "a: text 0"                     => "1:9 expected a number from 1 to 32760"
-  "a: text 32760 filler 1"        => "1:15 a record can't be longer than 32760 bytes"
-  "a: zoned 9(19)"                => "1:10 a number can't have more than 18 digits"
-  "a: binary 9(19)"               => "1:11 a number can't have more than 18 digits"
-  "a: zoned 9(18)V9"              => "1:10 expected a picture such as S9(5)V99, of 1 to 18 digits"
-  "a: zoned 99PP"                 => "1:10 expected a picture such as S9(5)V99, of 1 to 18 digits"
-  "a: zoned 99 refused 0"         => "1:21 a refusal can't be marked by a blank or a zero"
-  `a: zoned 99 refused all "0"`   => "1:21 a refusal can't be marked by a blank or a zero"
-  `a: text 2 refused ""`          => "1:19 a refusal can't be marked by a blank or a zero"
-  "a: zoned 99 refused 999"       => "1:21 the number has too many digits"
-  `a: text 2 refused "REF"`       => "1:19 the mark doesn't fit the field"
-  `a: text 2 refused hex "FF"`    => "1:19 the mark doesn't fit the field"
-  `a: text 2 refused all "AB"`    => "1:19 expected one byte after all"
-  `a: text 2 refused all hex "F"` => "1:27 expected pairs of hex digits"
-  `a: text 2 refused "€"`         => "1:19 the code page lacks one of the characters"
-  "a: zoned 99 refused R"         => "1:21 expected a number or a quoted text"
-  `a: text 2 refused "R`          => "1:21 expected a closing quote"
+  ""                       => "1:1 expected a field"
+  "code_page 9"            => "1:11 expected code page 037, 273 or 500"
+  "a: text 1\na: text 1"   => "2:1 the name a is already taken"
+  "a: float"               => "1:4 expected text, packed, zoned or binary"
+  "a: text 0"              => "1:9 expected a number from 1 to 32760"
+  "a: text 32760 filler 1" => "1:15 a record can't be longer than 32760 bytes"
+  "a: zoned 9(19)"         => "1:10 a number can't have more than 18 digits"
+  "a: binary 9(19)"        => "1:11 a number can't have more than 18 digits"
+  "a: zoned 9(18)V9"       => "1:10 expected a picture such as S9(5)V99, of 1 to 18 digits"
+  "a: zoned 99PP"          => "1:10 expected a picture such as S9(5)V99, of 1 to 18 digits"
 }
 
 test "a repeat's mistakes are found" {

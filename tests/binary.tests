@@ -1,15 +1,12 @@
-// Reads and corrects binary numbers, by hand-written cases.
+// Cases about binary numbers. Those about their marks are in marks.tests.
 
-import /census { Layout, LayoutError }
 import /src/problems { Problem, Sizes }
-import ./helpers { bytes, decoded, encoded, mistake_in, rejection, repaired }
+import ./helpers { bytes, decoded, encoded, rejection, repaired }
 
 const head = "head: binary 9(4)"
 const change = "change: binary S9(4)"
 const area = "area: binary 9(3)V99"
 const income = "income: binary S9(18)"
-const nines = "workers: binary 99 refused 99"
-const high_values = `workers: binary 99 refused all hex "FF"`
 
 test decoded {
   head, "012c"                          => "head=300"
@@ -29,19 +26,13 @@ test decoded {
   income, "f21f494c589c0001"            => "income=-999999999999999999"
   income, "8000000000000000"            => "income=damaged:8000000000000000"
   "n: binary 9(18)", "ffffffffffffffff" => "n=damaged:ffffffffffffffff"
-  nines, "0063"                         => "workers=refused"
-  nines, "0007"                         => "workers=7"
-  high_values, "ffff"                   => "workers=refused"
-  high_values, "0063"                   => "workers=99"
 }
 
 test encoded {
-  head, "2710", "head=300"               => bytes("012c")
-  change, "fffe", "change=-300"          => bytes("fed4")
-  area, "0000109a", "area=9.5"           => bytes("000003b6")
-  area, "0000109a", "area=blank"         => bytes("40404040")
-  nines, "0007", "workers=refused"       => bytes("0063")
-  high_values, "0007", "workers=refused" => bytes("ffff")
+  head, "2710", "head=300"       => bytes("012c")
+  change, "fffe", "change=-300"  => bytes("fed4")
+  area, "0000109a", "area=9.5"   => bytes("000003b6")
+  area, "0000109a", "area=blank" => bytes("40404040")
 }
 
 test rejection {
@@ -51,55 +42,10 @@ test rejection {
   area, "0000109a", "area=1000"   => "area: the number has too many digits"
   area, "0000109a", "area=1.234"  => "area: the number has too many decimal places"
   area, "0000109a", "area=-1"     => "area: the field has no sign"
-  nines, "0007", "workers=99"     => "workers: the value would be read as a refusal"
 }
 
 test "three bytes are a wrong size" {
   expect decoded(head, "00012c") fails Problem.wrong_size(Sizes { needed: 2, given: 3 })
-}
-
-test "a mark can't be a blank, a zero or outside the picture" {
-  (mark, message) = each(
-    (`0`, "a refusal can't be marked by a blank or a zero"),
-    (`all hex "00"`, "a refusal can't be marked by a blank or a zero"),
-    (`all " "`, "a refusal can't be marked by a blank or a zero"),
-    (`100`, "the number has too many digits"),
-  )
-
-  expect Layout.parse("n: binary 99 refused {mark}") fails LayoutError {
-    line: 1,
-    column: 22,
-    message,
-  }
-}
-
-test "a quoted number is a mistake, even if its bytes are in the picture" {
-  picture = each("packed 99", "binary 99", "binary S9(4)")
-  expect Layout.parse("workers: {picture} refused\n\"99\"") fails LayoutError {
-    line: 2,
-    column: 1,
-    message: "the mark could be a number or characters: give the number without quotes, or the"
-      + " bytes in hex",
-  }
-}
-
-test "a quoted or hex mark whose bytes are a binary number is a mistake" {
-  (field, mark, number) = each(
-    (change, `all hex "FF"`, "-1"),
-    (area, `hex "0000109A"`, "42.50"),
-    (change, `"X"`, "-6336"),
-  )
-
-  expect mistake_in("{field} refused\n{mark}")
-    == "2:1 the mark's bytes are the number {number}: give that without quotes, or bytes that are"
-      + " outside the picture"
-}
-
-test decoded {
-  "{change} refused -1", "ffff"           => "change=refused"
-  "{change} refused hex \"8000\"", "8000" => "change=refused"
-  "{change} refused hex \"8000\"", "ffff" => "change=-1"
-  "{head} refused all hex \"FF\"", "ffff" => "head=refused"
 }
 
 const crops = `n: binary 9(4)  repeat crops up to 3 counted by n { area: packed 9 }`
@@ -126,16 +72,4 @@ test "a type code of low values has zero's reading, and not a blank's" {
   layout = `k: binary 9 overlay by k { z when 0 { a: packed 9 } b when blank { a: packed 9 } }`
   expect decoded(layout, "0000 7f") == "k=0 z.a=7"
   expect decoded(layout, "4040 7f") == "k=blank b.a=7"
-}
-
-test "a number that's the mark is always a refusal, so it can't have a reading" {
-  field = "k: binary S9 refused -1"
-  expect decoded(field, "ffff") == "k=refused"
-  expect decoded(field, "fffe") == "k=-2"
-  expect rejection(field, "0001", "k=-1") == "k: the value would be read as a refusal"
-  expect Layout.parse("{field} overlay by k \{ lost when\n-1 \{ filler 1 } }") fails LayoutError {
-    line: 2,
-    column: 1,
-    message: "the value would be read as a refusal",
-  }
 }
