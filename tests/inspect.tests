@@ -1,4 +1,4 @@
-// Inspects records by hand-written cases.
+// Cases about `inspect`: the pieces and the problems that it finds.
 
 import /census { Layout }
 import /src/pieces { Content }
