@@ -44,8 +44,8 @@ cmp $original "$work/same"
 farm $original workers=0 > "$work/corrected"
 test "$(cmp -l $original "$work/corrected" | tr -s " \n" " ")" = "23 100 360 24 100 360 "
 
-# A refusal exits with 1, says why, and writes nothing.
-refuses() {
+# A call that's turned away exits with 1, says why, and writes nothing.
+rejects() {
   message=$1
   shift
   status=0
@@ -55,14 +55,14 @@ refuses() {
   grep -F "$message" "$work/error"
 }
 
-refuses "workers: the number has too many digits" farm $original debt=1 workers=100
-refuses "livestock.cattle: the corrections add this field" farm $original kind=text:L
-refuses "holder: the text isn't UTF-8" farm $original "holder=text:$(printf '\377')"
-refuses "but it needs at least" farm /dev/null
-refuses "/dev/null:1:1: expected a field" "$work/farm" /dev/null $original
+rejects "workers: the number has too many digits" farm $original debt=1 workers=100
+rejects "livestock.cattle: the corrections add this field" farm $original kind=text:L
+rejects "holder: the text isn't UTF-8" farm $original "holder=text:$(printf '\377')"
+rejects "but it needs at least" farm /dev/null
+rejects "/dev/null:1:1: expected a field" "$work/farm" /dev/null $original
 
 echo 'area: packed 9(3) refused all "9"' > "$work/nines.layout"
-refuses "nines.layout:1:27: the mark could be a number" "$work/farm" "$work/nines.layout" $original
+rejects "nines.layout:1:27: the mark could be a number" "$work/farm" "$work/nines.layout" $original
 
 # Inspects a record, and expects this exit status, and the lines on standard input.
 inspects() {
@@ -92,8 +92,8 @@ END
 repair() { "$work/farm" --repair examples/farm.layout examples/damaged.record "$@"; }
 repair kind=text:C crop_count=2 > "$work/repaired"
 cmp $original "$work/repaired"
-refuses "kind: the type code is damaged or has no reading" repair crop_count=2
-refuses "usage: farm" repair
+rejects "kind: the type code is damaged or has no reading" repair crop_count=2
+rejects "usage: farm" repair
 
 # A hidden slot isn't a problem.
 echo 'n: zoned 9  repeat crops 2 slots counted by n { ha: packed 9 }' > "$work/slots.layout"
@@ -126,4 +126,4 @@ inspects 1 "$work/slots.layout" /dev/null <<END
 problem: the record's size is 0, but it needs at least 1
 END
 
-refuses "usage: farm" "$work/farm" --inspect examples/farm.layout $original workers=0
+rejects "usage: farm" "$work/farm" --inspect examples/farm.layout $original workers=0

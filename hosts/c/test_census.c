@@ -71,7 +71,7 @@ static census_Field number_field(const char *name, int64_t units, int64_t places
   return (census_Field){list_of(name), {.kind = census_Value_number, .number = {units, places}}};
 }
 
-static void test_a_refusal_names_its_field_and_reason(void) {
+static void test_a_rejection_names_its_field_and_reason(void) {
   census_Layout layout = parse("area: packed 99V9");
   census_Bytes record = {(const uint8_t *)"\x12\x5F", 2};
   census_Field correction = number_field("area", 1255, 2);
@@ -87,7 +87,7 @@ static int is_text(census_Text text, const char *expected) {
   return text.size == strlen(expected) && !memcmp(text.data, expected, text.size);
 }
 
-static void expect_refusal(const census_Layout *layout, census_Bytes record, census_Field correction,
+static void expect_rejection(const census_Layout *layout, census_Bytes record, census_Field correction,
                            const char *expected) {
   census_FieldSlice corrections = {&correction, 1};
   census_U8ListOrProblem results[] = {census_Layout_encode(layout, record, corrections),
@@ -108,7 +108,7 @@ static void test_no_correction_stops_the_job(void) {
   int64_t places[] = {-1, 19, INT64_MIN, INT64_MAX};
   for (int i = 0; i < 4; i++) {
     census_Field correction = number_field("area", 1, places[i]);
-    expect_refusal(&layout, record, correction, "area: the number's places aren't from 0 to 18");
+    expect_rejection(&layout, record, correction, "area: the number's places aren't from 0 to 18");
     census_Text logged = census_Number_to_text(&correction.value.number);
     census_drop_Text(&logged);
   }
@@ -117,11 +117,11 @@ static void test_no_correction_stops_the_job(void) {
   const char *texts[] = {"Zo\xEB", "Zo\xC3", "\xC1\x81", "\xED\xA0\x80"};
   for (int i = 0; i < 4; i++) {
     census_Field correction = {list_of("holder"), {.kind = census_Value_text, .text = list_of(texts[i])}};
-    expect_refusal(&layout, record, correction, "holder: the text isn't UTF-8");
+    expect_rejection(&layout, record, correction, "holder: the text isn't UTF-8");
     EXPECT(!census_Number_parse(bytes_of(texts[i])).is_some);
   }
 
-  expect_refusal(&layout, record, number_field("caf\xE9", 1, 0), "caf\xEF\xBF\xBD: the record has no such field");
+  expect_rejection(&layout, record, number_field("caf\xE9", 1, 0), "caf\xEF\xBF\xBD: the record has no such field");
   expect_round_trip(&layout, record, 2);
   census_drop_Layout(&layout);
 }
@@ -138,7 +138,7 @@ static void test_a_binary_number_keeps_to_its_picture(void) {
     EXPECT(fields.data[0].value.kind == census_Value_damaged);
     census_drop_FieldList(&fields);
     expect_round_trip(&layout, record, 1);
-    expect_refusal(&layout, record, number_field("income", outside[i], 0), "income: the number has too many digits");
+    expect_rejection(&layout, record, number_field("income", outside[i], 0), "income: the number has too many digits");
   }
 
   census_drop_Layout(&layout);
@@ -201,76 +201,115 @@ static void test_a_code_page_agrees_with_iconv(const char *number) {
   census_drop_Layout(&layout);
 }
 
-static void *try_the_largest_record(void *unused) {
-  static uint8_t bytes[census_max_record_size];
-  for (size_t i = 0; i < sizeof bytes; i++) bytes[i] = (uint8_t)(i * 7);
+enum { largest = census_max_record_size, deepest = 49 };
+
+// Fills a record of the largest size with every byte in turn, sound or not.
+static census_Bytes fill_with_every_byte(uint8_t bytes[largest]) {
+  for (size_t i = 0; i < largest; i++) bytes[i] = (uint8_t)(i * 7);
+  return (census_Bytes){bytes, largest};
+}
+
+// Parses `start`, and then blocks as deeply nested as a layout allows. Only the last is `innermost`.
+static census_Layout parse_nested(const char *start, const char *outer, const char *innermost) {
+  char description[2000];
+  strcpy(description, start);
+  for (int depth = 1; depth < deepest; depth++) strcat(description, outer);
+  strcat(description, innermost);
+  for (int depth = 0; depth < deepest; depth++) strcat(description, "}");
+  return parse(description);
+}
+
+static void test_the_most_groups(void) {
+  uint8_t bytes[largest];
+  census_Bytes record = fill_with_every_byte(bytes);
   memcpy(bytes, "\x32\x75\x7F", 3);
-  census_Bytes full = {bytes, sizeof bytes}, empty = {(const uint8_t *)"\0\0\x0F", 3};
-
   census_Layout layout = parse("n: packed 9(5) repeat crops up to 32757 counted by n { ha: packed S9 }");
-  expect_round_trip(&layout, full, 32758);
-  EXPECT(count_problems(&layout, full) == 0 && count_problems(&layout, (census_Bytes){NULL, 0}) == 1);
+  expect_round_trip(&layout, record, 32758);
+  EXPECT(count_problems(&layout, record) == 0 && count_problems(&layout, (census_Bytes){NULL, 0}) == 1);
+
   census_Field no_crops = number_field("n", 0, 0);
-  expect_encoded(&layout, full, (census_FieldSlice){&no_crops, 1}, empty);
+  expect_encoded(&layout, record, (census_FieldSlice){&no_crops, 1}, (census_Bytes){(const uint8_t *)"\0\0\x0F", 3});
   census_drop_Layout(&layout);
+}
 
-  // The same bytes, as deeply nested as a layout allows.
-  char description[2000] = "";
-  for (int depth = 1; depth < 49; depth++) strcat(description, "repeat r 1 times { ");
-  strcat(description, "repeat r 32760 times { a: text 1 ");
-  for (int depth = 0; depth < 49; depth++) strcat(description, "}");
-  layout = parse(description);
-  expect_round_trip(&layout, full, 32760);
-  EXPECT(count_problems(&layout, full) == 0 && count_problems(&layout, (census_Bytes){bytes, sizeof bytes - 1}) == 1);
+static void test_the_most_fields_at_the_deepest_level(void) {
+  uint8_t bytes[largest];
+  census_Bytes record = fill_with_every_byte(bytes);
+  census_Layout layout = parse_nested("", "repeat r 1 times { ", "repeat r 32760 times { a: text 1 ");
+  expect_round_trip(&layout, record, 32760);
+  EXPECT(count_problems(&layout, record) == 0 && count_problems(&layout, (census_Bytes){bytes, largest - 1}) == 1);
   census_drop_Layout(&layout);
+}
 
-  // As many binary numbers as a record can have, under a binary count.
+static void test_the_most_binary_numbers(void) {
+  uint8_t bytes[largest];
+  census_Bytes record = fill_with_every_byte(bytes);
   memcpy(bytes, "\x00\x00\x3F\xFA", 4);
-  layout = parse("n: binary 9(5) repeat herds up to 16378 counted by n { change: binary S9(4) }");
-  expect_round_trip(&layout, full, 16379);
-  EXPECT(count_problems(&layout, full) == 0);
+  census_Layout layout = parse("n: binary 9(5) repeat herds up to 16378 counted by n { change: binary S9(4) }");
+  expect_round_trip(&layout, record, 16379);
+  EXPECT(count_problems(&layout, record) == 0);
+
   census_Field no_herds = number_field("n", 0, 0);
-  expect_encoded(&layout, full, (census_FieldSlice){&no_herds, 1}, (census_Bytes){(const uint8_t *)"\0\0\0\0", 4});
+  expect_encoded(&layout, record, (census_FieldSlice){&no_herds, 1}, (census_Bytes){(const uint8_t *)"\0\0\0\0", 4});
   census_drop_Layout(&layout);
+}
 
-  // As many faults as a record can have.
-  memset(bytes, 0xE7, sizeof bytes);
-  layout = parse("repeat r 16380 times { k: text 1 overlay by k { c when \"C\" { filler 1 } } }");
-  EXPECT(count_problems(&layout, full) == 16380);
+static void test_the_most_faults(void) {
+  uint8_t bytes[largest];
+  memset(bytes, 0xE7, largest);
+  census_Layout layout = parse("repeat r 16380 times { k: text 1 overlay by k { c when \"C\" { filler 1 } } }");
+  EXPECT(count_problems(&layout, (census_Bytes){bytes, largest}) == 16380);
   census_drop_Layout(&layout);
+}
 
-  // As many hidden overlays as a record can have. Each has a blank type code and the number 64.
-  for (size_t i = 0; i < sizeof bytes; i++) bytes[i] = i % 3 == 1 ? 0x00 : 0x40;
-  layout = parse("repeat r 10920 times { k: text 1"
-                 " overlay by k { c when \"C\" { ha: binary 99 } u otherwise { filler 1 } } }");
-  EXPECT(count_problems(&layout, full) == 0 && count_hidden(&layout, full) == 10920);
+// Each has a blank type code and the number 64.
+static void test_the_most_hidden_overlays(void) {
+  uint8_t bytes[largest];
+  for (size_t i = 0; i < largest; i++) bytes[i] = i % 3 == 1 ? 0x00 : 0x40;
+  census_Bytes record = {bytes, largest};
+  census_Layout layout = parse("repeat r 10920 times { k: text 1"
+                               " overlay by k { c when \"C\" { ha: binary 99 } u otherwise { filler 1 } } }");
+  EXPECT(count_problems(&layout, record) == 0 && count_hidden(&layout, record) == 10920);
   census_drop_Layout(&layout);
+}
 
-  // One slot, whose only figure is in its last bytes and as deeply nested as a layout allows.
-  memset(bytes, 0x40, sizeof bytes);
-  bytes[sizeof bytes - 2] = 0x00;
-  strcpy(description, "n: zoned 99 ");
-  for (int depth = 1; depth < 49; depth++) strcat(description, "repeat r 1 slots counted by n { ");
-  strcat(description, "repeat r 16379 times { ha: binary 99 ");
-  for (int depth = 0; depth < 49; depth++) strcat(description, "}");
-  layout = parse(description);
-  EXPECT(count_problems(&layout, full) == 0 && count_hidden(&layout, full) == 1);
+// The outermost slot's only figure is in the record's last two bytes.
+static void test_a_hidden_figure_at_the_deepest_level(void) {
+  uint8_t bytes[largest];
+  memset(bytes, 0x40, largest);
+  bytes[largest - 2] = 0x00;
+  census_Bytes record = {bytes, largest};
+  census_Layout layout =
+      parse_nested("n: zoned 99 ", "repeat r 1 slots counted by n { ", "repeat r 16379 times { ha: binary 99 ");
+  EXPECT(count_problems(&layout, record) == 0 && count_hidden(&layout, record) == 1);
   census_drop_Layout(&layout);
+}
 
-  // As many refusals as can be keyed at the right.
-  for (size_t i = 0; i < sizeof bytes; i++) bytes[i] = i % 2 ? 0xE7 : 0x40;
-  layout = parse("repeat r 16380 times { workers: zoned 99 refused \"X\" }");
-  expect_round_trip(&layout, full, 16380);
+static void test_the_most_refusals_keyed_at_the_right(void) {
+  uint8_t bytes[largest];
+  for (size_t i = 0; i < largest; i++) bytes[i] = i % 2 ? 0xE7 : 0x40;
+  census_Layout layout = parse("repeat r 16380 times { workers: zoned 99 refused \"X\" }");
+  expect_round_trip(&layout, (census_Bytes){bytes, largest}, 16380);
   census_drop_Layout(&layout);
+}
+
+static void *try_the_largest_records(void *unused) {
+  test_the_most_groups();
+  test_the_most_fields_at_the_deepest_level();
+  test_the_most_binary_numbers();
+  test_the_most_faults();
+  test_the_most_hidden_overlays();
+  test_a_hidden_figure_at_the_deepest_level();
+  test_the_most_refusals_keyed_at_the_right();
   return unused;
 }
 
 // The thread has just the stack that README.md asks for.
-static void test_the_largest_record(void) {
+static void test_the_largest_records(void) {
   pthread_attr_t attributes;
   pthread_t thread;
   EXPECT(!pthread_attr_init(&attributes) && !pthread_attr_setstacksize(&attributes, 2 << 20));
-  EXPECT(!pthread_create(&thread, &attributes, try_the_largest_record, NULL) && !pthread_join(thread, NULL));
+  EXPECT(!pthread_create(&thread, &attributes, try_the_largest_records, NULL) && !pthread_join(thread, NULL));
   pthread_attr_destroy(&attributes);
 }
 
@@ -296,14 +335,14 @@ static void test_threads_share_a_layout(void) {
 }
 
 int main(void) {
-  test_a_refusal_names_its_field_and_reason();
+  test_a_rejection_names_its_field_and_reason();
   test_no_byte_in_a_layout_stops_the_job();
   test_no_correction_stops_the_job();
   test_a_binary_number_keeps_to_its_picture();
   test_a_code_page_agrees_with_iconv("037");
   test_a_code_page_agrees_with_iconv("273");
   test_a_code_page_agrees_with_iconv("500");
-  test_the_largest_record();
+  test_the_largest_records();
   test_threads_share_a_layout();
   return 0;
 }
