@@ -58,6 +58,9 @@ rejects() {
 rejects "workers: the number has too many digits" farm $original debt=1 workers=100
 rejects "livestock.cattle: the corrections add this field" farm $original kind=text:L
 rejects "holder: the text isn't UTF-8" farm $original "holder=text:$(printf '\377')"
+rejects "workers isn't NAME=VALUE" farm $original workers
+rejects "many isn't blank, refused, a number or text:..." farm $original workers=many
+rejects "can't read missing" farm missing
 rejects "but it needs at least" farm /dev/null
 rejects "/dev/null:1:1: expected a field" "$work/farm" /dev/null $original
 

@@ -3,7 +3,7 @@
 import /census { Layout }
 import /src/pieces { Content }
 import /src/problems { Problem, Sizes }
-import ./helpers { bytes, shown }
+import ./helpers { bytes, encoded, shown }
 
 fn described(content: Content) -> Text {
   match content {
@@ -58,6 +58,13 @@ test "a slot that's filled under a blank or refused count is hidden" {
     == "0+2 answer farm=42; 2+1 answer kind='C'; 3+2 answer crop.ha=12; 5+1 answer n={said};"
       + " 6+1 {first} crops[1]; 7+1 unused crops[2]; 8+1 filler; 9+1 answer hands=damaged:1a"
   expect problems(farm, record) == []
+}
+
+test "slots that `encode` withdrew are hidden too" {
+  counted = `n: zoned 9 refused 9  repeat c 2 slots counted by n { ha: packed 9 }`
+  expect encoded(counted, "f2 5f6f", "n=refused") == bytes("f9 5f6f")
+  expect pieces(counted, "f9 5f6f") == "0+1 answer n=refused; 1+1 hidden c[1]; 2+1 hidden c[2]"
+  expect problems(counted, "f9 5f6f") == []
 }
 
 test "any mix of spaces and low values hides nothing, but one other byte does" {

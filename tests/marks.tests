@@ -92,6 +92,19 @@ test "a number that ends in a letter has no value, so it doesn't match a mark th
   expect decoded(description, record) == "workers=damaged:{record}"
 }
 
+test "only spaces may stand around a mark, and not low values" {
+  record = each("00e7", "e700")
+  expect decoded(`workers: zoned 99 refused "X"`, record) == "workers=damaged:{record}"
+}
+
+test "the picture places the point in a quoted number" {
+  field = `ha: zoned 9(3)V99 refused "  999"`
+  expect decoded(field, each("f0f0f9f9f9", "4040f9f9f9")) == "ha=refused"
+  expect decoded(field, "f9f9f9f0f0") == "ha=999.00"
+  expect encoded(field, "f9f9f9f0f0", "ha=refused") == bytes("4040f9f9f9")
+  expect rejection(field, "f9f9f9f0f0", "ha=9.99") == "ha: the value would be read as a refusal"
+}
+
 test "a mark on a text field matches whatever its padding" {
   mark = each(`"R"`, `hex "D940"`, `hex "D900"`)
   expect decoded("holder: text 2 refused {mark}", each("d940", "d900")) == "holder=refused"
@@ -179,6 +192,22 @@ test "a type code isn't lost to a mark that resembles it" {
 
   expect decoded(coded, "f7 120f") == "kind=7 orchard.trees=120"
   expect decoded(coded, "e7 120f") == "kind=refused"
+}
+
+test "a type code that would be written as the mark can have a reading, but can't be put in" {
+  coded = `
+    k: zoned S9 refused "R"
+    overlay by k {
+      lost when -9 { head: packed 9 }
+      kept when 1 { head: packed 9 }
+      unsaid when refused { filler 1 }
+    }
+    `
+
+  expect decoded(coded, "b9 7f") == "k=-9 lost.head=7"
+  expect decoded(coded, "d9 7f") == "k=refused"
+  expect encoded(coded, "b9 7f", "k=-9 lost.head=3") == bytes("b9 3f")
+  expect rejection(coded, "f1 7f", "k=-9 lost.head=3") == "k: the value would be read as a refusal"
 }
 
 test "a number that's the mark is always a refusal, so it can't have a reading" {

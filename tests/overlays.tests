@@ -1,5 +1,6 @@
 // Cases about overlays and their type codes: decoding, correcting and repairing them.
 
+import /census { Layout }
 import /src/problems { Problem }
 import ./helpers { bytes, decoded, encoded, rejection, repaired }
 
@@ -44,6 +45,14 @@ test by_kind {
   "text 1", `unsaid when blank { filler 1 }`, "40 7f"         => "kind=blank"
   starred, `unsaid when blank { filler 1 }`, "5c 7f"          => "kind=refused other.head=7"
   starred, `unsaid when blank, refused { filler 1 }`, "5c 7f" => "kind=refused"
+}
+
+test "`otherwise` takes a miskeyed type code without a word, and a list of codes doesn't" {
+  open =
+    `k: text 1  overlay by k { crop when "C" { ha: packed 9 } other otherwise { head: packed 9 } }`
+  expect decoded(open, "83 7f") == "k='c' other.head=7"
+  expect Layout.parse(open).inspect(bytes("83 7f")).problems == []
+  expect decoded(open.replace("otherwise", `when "L"`), "83 7f") fails Problem.unknown_code("k")
 }
 
 test "a type code with no reading is never guessed at" {

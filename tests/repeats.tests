@@ -103,6 +103,14 @@ test encoded {
   elastic, mixed_farm, "n=0 m=2 herds[2].head=8" => bytes("f0f2 ee 7a8f c1")
 }
 
+const withdrawable =
+  `n: zoned 9 refused 9  repeat c up to 3 counted by n { ha: packed 9 }  z: packed 9`
+
+test "correcting a count to blank or refused removes its groups" {
+  expect encoded(withdrawable, "f2 5f6f 7f", "n=blank") == bytes("40 7f")
+  expect encoded(withdrawable, "f2 5f6f 7f", "n=refused") == bytes("f9 7f")
+}
+
 // ---- Repairing a count ----
 
 test repaired {
@@ -124,4 +132,23 @@ test "a repaired count has to leave a record that decodes" {
     needed: 7,
     given: 9,
   })
+}
+
+test "a repair removes no groups" {
+  expect repaired(withdrawable, "f2 5f6f 7f", "n=blank") fails Problem(problem)
+    and problem.message() == "the record's size is 4, but it needs only 2"
+}
+
+test "a wrong guess at one count shows as a fault in a later one" {
+  two_counts = `
+    n: zoned 9  repeat a up to 3 counted by n { ha: packed 9 }
+    m: zoned 9  repeat b up to 3 counted by m { head: packed 9 }
+    `
+
+  record = "e7 5f6f f1 7f"
+  expect repaired(two_counts, record, "n=2") == bytes("f2 5f6f f1 7f")
+  expect repaired(two_counts, record, "n=1") fails Problem.bad_count("m")
+
+  // Correcting both overwrites the second crop, as README.md warns.
+  expect repaired(two_counts, record, "n=1 m=2") == bytes("f1 5f f2 f17f")
 }
