@@ -5,6 +5,9 @@ import unicode
 
 pub const space: u8 = 0x40
 
+// COBOL's LOW-VALUE, which a program often leaves in a field that it never set.
+pub const low_value: u8 = 0
+
 const alphabet_size = 0xFF - 0x40
 
 type Alphabet = [Char; alphabet_size]

@@ -1,35 +1,29 @@
 // Whether there's anything in a slot or an overlay that isn't being read.
 
-import ./ebcdic { space }
 import ./formats { Width }
 import ./items { Block, Overlay, Repeat }
+import ./padding { is_all_padding, is_unmixed_padding }
 
 pub fn fills_slot(bytes: [u8], group: Block) -> Bool {
-  not is_padding(bytes) or has_binary_figure(group, bytes)
+  not is_all_padding(bytes) or has_binary_figure(group, bytes)
 }
 
 pub fn fills_overlay(bytes: [u8], overlay: Overlay) -> Bool {
-  not is_padding(bytes) or in_any_reading(overlay, bytes)
-}
-
-fn is_padding(bytes: [u8]) -> Bool { bytes.all(byte => byte == space or byte == 0) }
-
-fn is_blank_or_zero(bytes: [u8]) -> Bool {
-  bytes.all(byte => byte == space) or bytes.all(byte => byte == 0)
+  not is_all_padding(bytes) or in_any_reading(overlay, bytes)
 }
 
 // A mix of spaces and low values can be a binary number, as 00 40 is 64. The counts and type codes
 // here can't be trusted, so this looks at the binary fields of every slot and every reading.
 fn has_binary_figure(block: Block, bytes: [u8]) -> Bool {
   // This is usual, and then no field inside can be anything else.
-  if is_blank_or_zero(bytes) { return false }
+  if is_unmixed_padding(bytes) { return false }
 
   var rest = bytes
   for item in block.items {
     own = rest.slice(0, item.size()) else panic("the parser measured the block")
     rest = rest[own.size..]
     is_found = match item {
-      :field(_, format) => format.kind.is_binary() and not is_blank_or_zero(own)
+      :field(_, format) => format.kind.is_binary() and not is_unmixed_padding(own)
       :filler(_) => false
       :repeat(repeat) => in_any_slot(repeat, own)
       :overlay(overlay) => in_any_reading(overlay, own)

@@ -5,6 +5,7 @@ part proofs/formats
 import ./digits { Picture }
 import ./ebcdic { CodePage, space }
 import ./numbers { Number }
+import ./padding { is_unmixed_padding, unpadded }
 
 // This is the longest ordinary record that a mainframe file can have.
 export const max_record_size = 32_760
@@ -316,10 +317,9 @@ fn Kind.read(self, bytes: [u8]) -> Value {
         return :number(Number { units, places: picture.places })
       }
 
-      // A mix of the two could be a packed number that lost its sign. A binary number's low values
+      // Mixed padding could be a packed number that lost its sign. A binary number's low values
       // were read above, as its zero, and its spaces are outside every picture.
-      is_blank = bytes.all(byte => byte == space) or bytes.all(byte => byte == 0)
-      if is_blank { :blank } else { :damaged(bytes) }
+      if is_unmixed_padding(bytes) { :blank } else { :damaged(bytes) }
     }
   }
 }
@@ -350,12 +350,6 @@ fn Kind.text_bytes(self, text: Str) -> List<u8> fails Misfit {
   var bytes = copy content
   bytes.grow_to(width, space)
   bytes
-}
-
-// Drops trailing spaces, and the zero bytes that COBOL calls low values.
-fn unpadded(bytes: [u8]) -> [u8] {
-  last = bytes.find_last_where(byte => byte != space and byte != 0) else return bytes[..0]
-  bytes[..last + 1]
 }
 
 // Drops the spaces at both ends.
