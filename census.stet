@@ -9,7 +9,6 @@ part proofs/census
 
 import ./src/corrections { Corrections, has_just }
 import ./src/ebcdic { space }
-import ./src/formats { Value }
 import ./src/items { Block }
 import ./src/names
 import ./src/parser
@@ -21,6 +20,7 @@ import ./src/rules {
 import ./src/samples { Sample, sample_of }
 import ./src/shapes { Field, Place, Position, Shape }
 import ./src/survey
+import ./src/values { Value }
 import ./src/walk { is_guided, is_turned_away, sample_by }
 
 // A mistake in a layout's description. Lines and columns count from 1.

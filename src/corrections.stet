@@ -1,8 +1,8 @@
 // The values that a caller wants changed, by name.
 
-import ./formats { Value }
 import ./problems { BadValue, Problem }
 import ./shapes { Field, Place, Shape }
+import ./values { Value }
 
 pub type Corrections { pub readonly values: Map<Text, Value> }
 

@@ -1,8 +1,8 @@
 // Whether there's anything in a slot or an overlay that isn't being read.
 
-import ./formats { Width }
 import ./items { Block, Overlay, Repeat }
 import ./padding { is_all_padding, is_unmixed_padding }
+import ./sizes { Width }
 
 pub fn fills_slot(bytes: [u8], group: Block) -> Bool {
   not is_all_padding(bytes) or has_binary_figure(group, bytes)

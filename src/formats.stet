@@ -2,37 +2,11 @@
 
 part proofs/formats
 
-import ./digits { Picture }
-import ./ebcdic { CodePage, space }
+import ./ebcdic { space }
+import ./kinds { Kind }
 import ./numbers { Number }
-import ./padding { is_unmixed_padding, unpadded }
-
-// This is the longest ordinary record that a mainframe file can have.
-export const max_record_size = 32_760
-
-pub type Width = Int where 1 <= it <= max_record_size
-
-// What a field says. `blank` is no answer, `refused` is the layout's mark for a refusal, and zero
-// is a `number` like any other. A `text` is UTF-8, and has no trailing spaces. `damaged` has the
-// bytes of a field that makes no sense, such as a packed number with no sign.
-pub type Value = blank | refused | number(Number) | text(List<u8>) | damaged(List<u8>)
-
-// Why a value can't go in a field.
-pub table Misfit  | explanation: Str {
-  too_large       | "the number has too many digits"
-  too_precise     | "the number has too many decimal places"
-  negative        | "the field has no sign"
-  too_long        | "the text is too long"
-  bad_character   | "the code page lacks one of the characters"
-  wrong_kind      | "the field can't hold that kind of value"
-  looks_blank     | "the text would be read as blank"
-  looks_refused   | "the value would be read as a refusal"
-  no_refusal_mark | "the field has no mark for a refusal"
-  bad_places      | "the number's places aren't from 0 to 18"
-  not_utf8        | "the text isn't UTF-8"
-}
-
-pub type Kind = text(Width, CodePage) | numeric(Picture)
+import ./sizes { Width }
+import ./values { Misfit, Value }
 
 // How a refusal is found. `by_value` takes any bytes that read as the mark does, whatever their
 // sign digit or padding. `by_bytes` takes only the mark's own, since R is no -9, though it reads as
@@ -50,7 +24,7 @@ pub type Format { pub readonly kind: Kind, refusal: Mark? = none }
       and match mark.matching {
         :by_value => true
         :by_bytes => not (@kind.is_binary() and mark.value is :number(_))
-        :anywhere => not @kind.is_binary() and not @kind.is_zero_at_right(mark.bytes)
+        :anywhere => not @kind.is_binary() and not is_zero_at_right(@kind, mark.bytes)
       }
   }
 
@@ -72,7 +46,7 @@ pub fn Format.with_refusal(kind: Kind, mark: [u8], matching: Matching) -> Format
 
   value = kind.read(mark)
   if is_blank_or_zero(value) { fail :blank_or_zero }
-  if matching == :anywhere and kind.is_zero_at_right(mark) { fail :blank_or_zero }
+  if matching == :anywhere and is_zero_at_right(kind, mark) { fail :blank_or_zero }
 
   // A binary number has no other bytes, so every farm that gave it would read as refused.
   if kind.is_binary() and matching == :by_bytes and value is :number(number) {
@@ -83,13 +57,13 @@ pub fn Format.with_refusal(kind: Kind, mark: [u8], matching: Matching) -> Format
 }
 
 // Whether the mark would be a zero if it were keyed at the right, where every number ends.
-fn Kind.is_zero_at_right(self, mark: [u8]) -> Bool {
-  require mark.size == @size()
+fn is_zero_at_right(kind: Kind, mark: [u8]) -> Bool {
+  require mark.size == kind.size()
 
   keyed = unspaced(mark)
   var bytes = List.filled(mark.size - keyed.size, space)
   bytes.extend(keyed)
-  self is :numeric(picture) and picture.read(bytes) == 0
+  kind is :numeric(picture) and picture.read(bytes) == 0
 }
 
 pub fn Format.size(self) -> Width { @kind.size() }
@@ -195,36 +169,6 @@ pub fn Format.as_corrected(self, current: Value, value: Value) -> Value fails Mi
   if current.is_already(value) { current } else { @as_stored(value) }
 }
 
-fn Value.is_already(self, value: Value) -> Bool { self == value or @is_same_number(value) }
-
-// Whether both are numbers that are worth the same, as 12.5 and 12.50 are.
-fn Value.is_same_number(self, other: Value) -> Bool {
-  self is :number(own)
-    and other is :number(number)
-    and own.has_valid_places()
-    and number.units_at(own.places) is some(units)
-    and units == own.units
-}
-
-// Whether a value that was read is the one that was `given`, apart from a number's trailing zeros
-// and a text's trailing spaces.
-pub spec fn Value.says(self, given: Value) -> Bool {
-  match given {
-    :number(number) => self is :number(found) and number.is_worth(found.units, found.places)
-    :text(text) => self is :text(found)
-      and found.utf8() is some(short)
-      and text.utf8() is some(long)
-      and is_padded(short.char_list(), long.char_list())
-    else => self == given
-  }
-}
-
-spec fn is_padded(short: [Char], long: [Char]) -> Bool {
-  short.size <= long.size and every i in 0..long.size {
-    long[i] == if i < short.size { short[i] } else { ' ' }
-  }
-}
-
 pub fn Format.bytes_for(self, value: Value) -> List<u8> fails Misfit {
   claim if succeeds { result.size == @size() and @read(result).says(value) }
   claim if value is :blank or (value is :refused and @refusal is not none) { succeeds }
@@ -267,89 +211,6 @@ pub fn Format.as_found(self, value: Value) -> Value fails Misfit {
 // Whether the mark is matched by its bytes, and those are one way to spell this number.
 fn Format.resembles_mark(self, value: Value) -> Bool {
   @refusal is some(mark) and mark.matching != :by_value and mark.value.is_same_number(value)
-}
-
-pub fn Kind.size(self) -> Width {
-  match self {
-    :text(width, _) => width
-    :numeric(picture) => picture.size()
-  }
-}
-
-pub fn Kind.is_binary(self) -> Bool { self is :numeric(picture) and picture.storage == :binary }
-
-fn Kind.read(self, bytes: [u8]) -> Value {
-  require bytes.size == @size()
-
-  claim match result {
-    :blank => bytes.all(byte => byte == 0x40 or byte == 0)
-    :refused => false
-    :number(number) => self is :numeric(picture)
-      and number.places == picture.places
-      and picture.holds(number.units)
-      and picture.means(bytes, number.units)
-    :text(_) => self is :text(_, _)
-    :damaged(raw) => raw == bytes
-  }
-
-  claim if self is :numeric(picture) {
-    every units: Int {
-      if picture.holds(units) and picture.means(bytes, units) { result is :number(_) }
-    }
-  }
-
-  // Text is damaged just when it has a control code before its padding.
-  claim if self is :text(_, _) {
-    (result is :damaged(_)) == any at, byte in bytes {
-      not 0x40 <= byte < 0xFF and any later in at..bytes.size { bytes[later] is not 0x40 | 0 }
-    }
-  }
-
-  match self {
-    :text(_, page) => {
-      content = unpadded(bytes)
-      if content.is_empty() { return :blank }
-      text = page.read(content) else return :damaged(bytes)
-      :text(text.into_bytes())
-    }
-    :numeric(picture) => {
-      if picture.read(bytes) is some(units) {
-        return :number(Number { units, places: picture.places })
-      }
-
-      // Mixed padding could be a packed number that lost its sign. A binary number's low values
-      // were read above, as its zero, and its spaces are outside every picture.
-      if is_unmixed_padding(bytes) { :blank } else { :damaged(bytes) }
-    }
-  }
-}
-
-fn Kind.number_bytes(self, number: Number) -> List<u8> fails Misfit {
-  :numeric(picture) = self else fail :wrong_kind
-  if not number.has_valid_places() { fail :bad_places }
-  units = number.units_at(picture.places) else fail :too_precise
-  if units < 0 and not picture.is_signed { fail :negative }
-  if not picture.holds(units) { fail :too_large }
-  picture.write(Int(units))
-}
-
-fn Kind.text_bytes(self, text: Str) -> List<u8> fails Misfit {
-  claim if succeeds {
-    result.size == @size()
-      and @read(result) is :text(found)
-      and found.utf8() is some(short)
-      and is_padded(short.char_list(), text.char_list())
-  }
-
-  :text(width, page) = self else fail :wrong_kind
-  written = page.write(text) else fail :bad_character
-  content = unpadded(written)
-  if content.is_empty() { fail :looks_blank }
-  if content.size > width { fail :too_long }
-
-  var bytes = copy content
-  bytes.grow_to(width, space)
-  bytes
 }
 
 // Drops the spaces at both ends.

@@ -1,6 +1,7 @@
 import codec
 
 import /tests/helpers
+import ./digits { Picture }
 
 fn marked(kind: Kind, mark: Str) -> Format {
   Format.with_refusal(kind, helpers.bytes(mark), :by_value) catch _ { panic("bad mark") }

@@ -1,6 +1,8 @@
 // A layout, once its description has been read.
 
-import ./formats { Format, Value, Width, max_record_size }
+import ./formats { Format }
+import ./sizes { Width, max_record_size }
+import ./values { Value }
 
 pub type Item = field(Text, Format) | filler(Width) | repeat(Repeat) | overlay(Overlay)
 

@@ -5,9 +5,12 @@ import scan { ParseError, Scanner }
 
 import ./digits { Picture, Storage }
 import ./ebcdic { CodePage, looks_like_number, space }
-import ./formats { Format, Kind, MarkClash, Matching, Value, Width, max_record_size }
+import ./formats { Format, MarkClash, Matching }
 import ./items { Block, Control, Item, Overlay, Reading, Repeat, is_word }
+import ./kinds { Kind }
 import ./numbers { DigitCount, Number, max_digits }
+import ./sizes { Width, max_record_size }
+import ./values { Value }
 
 const name_bytes = ascii_set_where(c => c is 'a'..='z' | 'A'..='Z' | '0'..='9' | '_' | '-')
 const number_bytes = ascii_set_where(c => c is 'a'..='z' | 'A'..='Z' | '0'..='9' | '+' | '-' | '.')

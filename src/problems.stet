@@ -1,6 +1,6 @@
 // Why a record couldn't be read or written.
 
-import ./formats { Misfit }
+import ./values { Misfit }
 
 pub data Sizes { needed: Int, given: Int }
 pub data BadValue { field: Text, reason: Misfit }

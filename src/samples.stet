@@ -1,8 +1,8 @@
 // Says where a layout puts a record's fields, in the terms of README.md. Only claims use this.
 
-import ./formats { Value }
 import ./items { Block, Control, Item, Overlay, Reading, Repeat }
 import ./shapes { Position, Shape }
+import ./values { Value }
 
 // A shape that a record may have, and what each of its places reads as.
 pub spec data Sample { shape: Shape, values: [Value?] }

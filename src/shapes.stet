@@ -1,8 +1,9 @@
 // Where the fields of one record lie.
 
 import ./ebcdic { space }
-import ./formats { Format, Value }
+import ./formats { Format }
 import ./problems { BadValue, Problem }
+import ./values { Value }
 
 // A named value, which was read from a record or is a correction to one.
 pub data Field { name: List<u8>, value: Value }

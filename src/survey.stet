@@ -4,12 +4,13 @@
 part proofs/survey
 
 import ./filled { fills_overlay, fills_slot }
-import ./formats { Format, Value }
+import ./formats { Format }
 import ./items { Block, Control, Item, Overlay, Reading, Repeat }
 import ./pieces { Content, Inspection, Piece, Pieces, answers_in, covers }
 import ./problems { Problem, wrong_size }
 import ./samples { Cursor, Sample, after, after_all, beginning, group_prefix, plus, sample_of }
 import ./shapes { Field, Place, Shape }
+import ./values { Value }
 import ./walk { groups_for, is_for }
 
 // The counts and type codes that are at fault, by name.

@@ -1,10 +1,11 @@
 // Follows a layout to find the shape of one record.
 
-import ./formats { Value, Width }
 import ./items { Block, Control, Item, Overlay, Reading, Repeat }
 import ./problems { Problem }
 import ./samples { Cursor, Sample, after, after_all, plus }
 import ./shapes { Place, Shape }
+import ./sizes { Width }
+import ./values { Value }
 
 // `scope` has the position in the shape of each field that a Control can refer to.
 type Walk { shape: Shape, scope: List<Size> = [] }

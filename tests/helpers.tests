@@ -3,10 +3,10 @@
 import codec
 
 import /census { Layout }
-import /src/formats { Value }
 import /src/numbers { Number }
 import /src/problems { Problem }
 import /src/shapes { Field }
+import /src/values { Value }
 
 // Spaces only separate the fields.
 pub fn bytes(hex: Str) -> List<u8> { codec.from_hex(hex.replace(" ", "")) else panic("bad hex") }

@@ -4,8 +4,8 @@
 import codec
 import random { Rng }
 
-import /src/formats { Value }
 import /src/numbers { Number }
+import /src/values { Value }
 import ../helpers { bytes }
 
 type Usage = packed | zoned | binary

@@ -1,9 +1,9 @@
 // Tries zeros and blanks in every binary picture, and every two bytes as a binary number.
 
 import /census { Layout }
-import /src/formats { Value }
 import /src/numbers { Number }
 import /src/shapes { Field }
+import /src/values { Value }
 import ../helpers { bytes, decoded, encoded }
 
 test "in every picture, low values are zero and spaces are blank" {

@@ -5,11 +5,11 @@
 import random { Rng }
 
 import /census { Layout }
-import /src/formats { Value }
 import /src/numbers { Number }
 import /src/pieces { Content, Inspection, Piece }
 import /src/problems { Problem, Sizes }
 import /src/shapes { Field }
+import /src/values { Value }
 import ./answers { Question }
 import ./model {
   Farm, Part, Spacing, description_of, made_up_census, made_up_layout, name_of, size_of, slots,

@@ -4,8 +4,8 @@
 import random
 
 import /census { Layout }
-import /src/formats { Value }
 import /src/pieces { Piece }
+import /src/values { Value }
 import ./model { description_of, made_up_farm, made_up_group, size_of }
 
 // Returns some bytes for a group: a farm's, and padding with one character or with the other kind

@@ -4,8 +4,8 @@
 import random { Rng }
 
 import /census { Layout, LayoutError }
-import /src/formats { Value }
 import /src/shapes { Field }
+import /src/values { Value }
 import ./answers { Question, description_of_code, made_up_count, made_up_number, made_up_word }
 
 // A Text is the name of a count or a type code.

@@ -5,9 +5,9 @@ import codec
 
 import /census { Layout }
 import /src/ebcdic { CodePage }
-import /src/formats { Value }
 import /src/numbers { Number }
 import /src/shapes { Field }
+import /src/values { Value }
 import ../helpers
 
 // `leads` has the bytes that are tried before the last, in hex.

@@ -5,8 +5,8 @@ import codec
 
 import /census { Layout }
 import /src/ebcdic { CodePage }
-import /src/formats { Value }
 import /src/shapes { Field }
+import /src/values { Value }
 import ../helpers { bytes, mistake_in }
 
 // `digits` is how many the numbers that are tried have.
