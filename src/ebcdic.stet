@@ -43,15 +43,6 @@ pub fn CodePage.write(self, text: Str) -> List<u8>? {
   bytes
 }
 
-// Whether there's a digit, and nothing but digits, spaces, + (4E), - (60) and . (4B). These are the
-// same in every code page.
-pub fn looks_like_number(bytes: [u8]) -> Bool {
-  bytes.any(byte => is_digit(byte))
-    and bytes.all(byte => is_digit(byte) or byte is 0x40 | 0x4E | 0x60 | 0x4B)
-}
-
-fn is_digit(byte: u8) -> Bool { 0xF0 <= byte <= 0xF9 }
-
 fn is_printable(byte: u8) -> Bool { space <= byte < 0xFF }
 
 fn CodePage.char_for(self, byte: u8) -> Char {

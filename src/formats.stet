@@ -1,69 +1,23 @@
-// What one field's bytes mean, and which bytes stand for a value.
-
-part proofs/formats
+// Reads and writes one field. Its format is its kind, and its mark for a refusal if it has one.
 
 import ./ebcdic { space }
 import ./kinds { Kind }
+import ./marks { Mark, is_shifted }
 import ./numbers { Number }
 import ./sizes { Width }
 import ./values { Misfit, Value }
 
-// How a refusal is found. `by_value` takes any bytes that read as the mark does, whatever their
-// sign digit or padding. `by_bytes` takes only the mark's own, since R is no -9, though it reads as
-// one. `anywhere` takes the mark's own too, with any spaces before and after them.
-pub type Matching = by_value | by_bytes | anywhere
-
-// A refusal is written as `bytes`, which would otherwise read as `value`.
-type Mark { bytes: List<u8>, value: Value, matching: Matching }
-
 pub type Format { pub readonly kind: Kind, refusal: Mark? = none }
-  claim if @refusal is some(mark) {
-    mark.bytes.size == @kind.size()
-      and mark.value == @kind.read(mark.bytes)
-      and not is_blank_or_zero(mark.value)
-      and match mark.matching {
-        :by_value => true
-        :by_bytes => not (@kind.is_binary() and mark.value is :number(_))
-        :anywhere => not @kind.is_binary() and not is_zero_at_right(@kind, mark.bytes)
-      }
-  }
+  claim if @refusal is some(mark) { mark.suits(@kind) }
 
 pub fn Format.new(kind: Kind) -> Format { Format { kind } }
 
-// The answer that a mark would be mistaken for.
-pub type MarkClash = blank_or_zero | binary_number(Number)
+pub fn Format.with_refusal(kind: Kind, take mark: Mark) -> Format {
+  proved require mark.suits(kind)
 
-pub fn Format.with_refusal(kind: Kind, mark: [u8], matching: Matching) -> Format fails MarkClash {
-  require mark.size == kind.size()
-  proved require not (kind.is_binary() and matching == :anywhere)
+  claim result.kind == kind and result.refusal == old mark
 
-  claim if succeeds {
-    result.kind == kind
-      and result.refusal is some(kept)
-      and kept.bytes == mark
-      and kept.matching == matching
-  }
-
-  value = kind.read(mark)
-  if is_blank_or_zero(value) { fail :blank_or_zero }
-  if matching == :anywhere and is_zero_at_right(kind, mark) { fail :blank_or_zero }
-
-  // A binary number has no other bytes, so every farm that gave it would read as refused.
-  if kind.is_binary() and matching == :by_bytes and value is :number(number) {
-    fail :binary_number(number)
-  }
-
-  Format { kind, refusal: Mark { bytes: mark, value, matching } }
-}
-
-// Whether the mark would be a zero if it were keyed at the right, where every number ends.
-fn is_zero_at_right(kind: Kind, mark: [u8]) -> Bool {
-  require mark.size == kind.size()
-
-  keyed = unspaced(mark)
-  var bytes = List.filled(mark.size - keyed.size, space)
-  bytes.extend(keyed)
-  kind is :numeric(picture) and picture.read(bytes) == 0
+  Format { kind, refusal: mark }
 }
 
 pub fn Format.size(self) -> Width { @kind.size() }
@@ -116,22 +70,6 @@ pub fn Format.read(self, bytes: [u8]) -> Value {
 
   value = @kind.read(bytes)
   if @refusal is some(mark) and mark.matches(bytes, value) { :refused } else { value }
-}
-
-fn Mark.matches(self, bytes: [u8], value: Value) -> Bool {
-  match @matching {
-    :by_value => value == @value
-    :by_bytes => bytes == @bytes
-    :anywhere => is_same_unspaced(bytes, @bytes)
-  }
-}
-
-fn is_same_unspaced(a: [u8], b: [u8]) -> Bool {
-  claim result == is_shifted(a, b)
-
-  // They line up where each one's first character is.
-  prove if unspaced(a) == unspaced(b) { is_shifted_by(a, b, indent(b) - indent(a)) }
-  unspaced(a) == unspaced(b)
 }
 
 // Makes the field say `value`. If it already does, it keeps its own sign digit and padding.
@@ -205,23 +143,6 @@ fn Format.as_stored(self, value: Value) -> Value fails Misfit { @read(@bytes_for
 // Returns what the field reads as if it already holds `value`. A mark that's matched by its bytes
 // may stop a number from being written, but that number can still be found with another sign digit.
 pub fn Format.as_found(self, value: Value) -> Value fails Misfit {
-  if @resembles_mark(value) { Format.new(@kind).as_stored(value) } else { @as_stored(value) }
-}
-
-// Whether the mark is matched by its bytes, and those are one way to spell this number.
-fn Format.resembles_mark(self, value: Value) -> Bool {
-  @refusal is some(mark) and mark.matching != :by_value and mark.value.is_same_number(value)
-}
-
-// Drops the spaces at both ends.
-fn unspaced(bytes: [u8]) -> [u8] {
-  claim is_unspaced(result) and is_shifted_by(result, bytes, indent(bytes))
-
-  first = bytes.find_where(byte => byte != space) else return bytes[..0]
-  last = bytes.find_last_where(byte => byte != space) else first
-  bytes[first..last + 1]
-}
-
-fn is_blank_or_zero(value: Value) -> Bool {
-  value is :blank or (value is :number(number) and number.units == 0)
+  if @refusal is some(mark) and mark.resembles(value) { return Format.new(@kind).as_stored(value) }
+  @as_stored(value)
 }

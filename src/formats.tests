@@ -3,8 +3,9 @@ import codec
 import /tests/helpers
 import ./digits { Picture }
 
-fn marked(kind: Kind, mark: Str) -> Format {
-  Format.with_refusal(kind, helpers.bytes(mark), :by_value) catch _ { panic("bad mark") }
+fn marked(kind: Kind, hex: Str) -> Format {
+  mark = Mark.of(kind, helpers.bytes(hex), :by_value) catch _ { panic("bad mark") }
+  Format.with_refusal(kind, mark)
 }
 
 const s99v9 =
@@ -77,11 +78,6 @@ test "a value that doesn't fit is refused" {
   expect name.bytes_for(:text("R ")) fails :looks_refused
   expect name.bytes_for(number("1")) fails :wrong_kind
   expect Format.new(s99v9).bytes_for(:refused) fails :no_refusal_mark
-}
-
-test "a blank or a zero can't be the mark for a refusal" {
-  mark = helpers.bytes(each("4040", "0000", "000c", "000d"))
-  expect Format.with_refusal(s99v9, mark, each(Matching.all)) fails :blank_or_zero
 }
 
 test "whatever a two-byte field says can be written to a blank one, unless it's damaged" {

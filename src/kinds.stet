@@ -18,6 +18,10 @@ pub fn Kind.size(self) -> Width {
 
 pub fn Kind.is_binary(self) -> Bool { self is :numeric(picture) and picture.storage == :binary }
 
+pub fn Kind.is_zoned(self) -> Bool {
+  self is :numeric(picture) and picture.storage == :decimal(:zoned)
+}
+
 pub fn Kind.read(self, bytes: [u8]) -> Value {
   require bytes.size == @size()
 

@@ -4,10 +4,11 @@ import codec
 import scan { ParseError, Scanner }
 
 import ./digits { Picture, Storage }
-import ./ebcdic { CodePage, looks_like_number, space }
-import ./formats { Format, MarkClash, Matching }
+import ./ebcdic { CodePage }
+import ./formats { Format }
 import ./items { Block, Control, Item, Overlay, Reading, Repeat, is_word }
 import ./kinds { Kind }
+import ./marks { Mark, Notation, Run }
 import ./numbers { DigitCount, Number, max_digits }
 import ./sizes { Width, max_record_size }
 import ./values { Value }
@@ -21,14 +22,8 @@ const byte_order_mark = "\u{feff}"
 // This stands for bytes of the description that weren't UTF-8. No code page has it.
 const not_utf8 = "\u{fffd}"
 
-const unclear_mark =
-  "the mark could be a number or characters: give the number without quotes, or the bytes in hex"
-
 // COBOL has this many levels. The limit keeps the recursion here and in walk.stet shallow.
 const max_nesting = 49
-
-// How a layout gives a mark. A `numeral` is a number, with or without quotes.
-type Notation = numeral | quoted | hex
 
 type Parser {
   input: Scanner,
@@ -231,7 +226,7 @@ fn Parser.codes(edit self, format: Format, edit taken: Set<Value>) -> List<Value
 fn Parser.value(edit self) -> Value fails ParseError {
   if @eat("blank") { return :blank }
   if @eat("refused") { return :refused }
-  if @input.skip_to_token() == '"' { :text(@string().into_bytes()) } else { @number() }
+  if @input.skip_to_token() == '"' { :text(@string().into_bytes()) } else { :number(@number()) }
 }
 
 fn Parser.control(edit self) -> (Control, Format) fails ParseError {
@@ -301,66 +296,16 @@ fn Parser.nines(edit self) -> DigitCount fails ParseError {
 
 fn Parser.refusal(edit self, kind: Kind) -> Format fails ParseError {
   start = @next_offset()
-  (mark, notation) = @mark(kind)
-  if mark.size != kind.size() {
-    fail @input.error_at(start, "the mark doesn't fit the field")
-  }
-
-  matching: Matching = if kind is :numeric(picture) {
-    matching_for(picture.storage, notation)
-  } else {
-    :by_value
-  }
-
-  Format.with_refusal(kind, mark, matching) catch clash {
-    fail @input.error_at(start, explanation_of(clash))
-  }
+  notation = @notation()
+  mark = Mark(kind, notation) catch mistake { fail @input.error_at(start, mistake.explanation()) }
+  Format.with_refusal(kind, mark)
 }
 
-fn explanation_of(clash: MarkClash) -> Text {
-  match clash {
-    :blank_or_zero => "a refusal can't be marked by a blank or a zero"
-    :binary_number(number) => "the mark's bytes are the number {number.to_text()}: give that"
-      + " without quotes, or bytes that are outside the picture"
-  }
-}
-
-// Only a zoned number is made of characters, which may have been keyed in any column.
-table matching_for(storage: Storage, notation: Notation) -> Matching {
-  _                | :numeral => :by_value
-  :decimal(:zoned) | :quoted  => :anywhere
-  _                | _        => :by_bytes
-}
-
-fn Parser.mark(edit self, kind: Kind) -> (List<u8>, Notation) fails ParseError {
-  start = @next_offset()
+fn Parser.notation(edit self) -> Notation fails ParseError {
   is_all = @eat("all")
-  is_hex = @eat("hex")
-  if not (is_all or is_hex or @input.skip_to_token() == '"') {
-    number = @number()
-    bytes = Format.new(kind).bytes_for(number) catch misfit {
-      fail @input.error_at(start, misfit.explanation)
-    }
-
-    return (bytes, :numeral)
-  }
-
-  given = if is_hex { @hex() } else { @ebcdic() }
-  var bytes = if is_all and given is [byte] { List.filled(kind.size(), byte) } else { copy given }
-  if not is_hex { bytes.grow_to(kind.size(), space) }
-
-  // If the characters don't spell a number here, a refusal that was keyed as one would be missed.
-  // They can only spell a zoned one. As a signed binary number, "99" would be -1543.
-  is_numeral = not is_hex and looks_like_number(given)
-  if is_numeral and kind is :numeric(picture) {
-    is_zoned = picture.storage == :decimal(:zoned)
-    if not is_zoned or bytes.size != picture.size() or picture.read(bytes) is none {
-      fail @input.error_at(start, unclear_mark)
-    }
-  }
-
-  if is_all and given.size != 1 { fail @input.error_at(start, "expected one byte after all") }
-  (bytes, if is_numeral { :numeral } else if is_hex { :hex } else { :quoted })
+  if @eat("hex") { return :hex(Run { bytes: @hex(), is_all }) }
+  if is_all or @input.skip_to_token() == '"' { return :quoted(Run { bytes: @ebcdic(), is_all }) }
+  :number(@number())
 }
 
 fn Parser.hex(edit self) -> List<u8> fails ParseError {
@@ -386,10 +331,10 @@ fn Parser.string(edit self) -> Text fails ParseError {
   text
 }
 
-fn Parser.number(edit self) -> Value fails ParseError {
+fn Parser.number(edit self) -> Number fails ParseError {
   start = @next_offset()
-  number = Number.parse(@input.eat_word(number_bytes))
-  :number(number else fail @input.error_at(start, "expected a number or a quoted text"))
+  Number.parse(@input.eat_word(number_bytes))
+    else fail @input.error_at(start, "expected a number or a quoted text")
 }
 
 fn Parser.width(edit self) -> Width fails ParseError {

@@ -4,6 +4,8 @@
 import codec
 
 import /census { Layout, LayoutError }
+import /src/digits { Picture }
+import /src/marks { Mark, Matching }
 import /src/parser { parse }
 import ./helpers { bytes, decoded, encoded, mistake_in, rejection, repaired }
 
@@ -260,6 +262,12 @@ test "a quoted number is a mistake, even if its bytes are in the picture" {
     message: "the mark could be a number or characters: give the number without quotes, or the"
       + " bytes in hex",
   }
+}
+
+test "a blank or a zero can't be a mark, however it's matched" {
+  s99v9 = Picture { storage: :decimal(:packed), digits: 3, places: 1, is_signed: true }
+  mark = bytes(each("4040", "0000", "000c", "000d"))
+  expect Mark.of(:numeric(s99v9), mark, each(Matching.all)) fails :blank_or_zero
 }
 
 test "a letter that's also a zero can't be a mark" {

@@ -1,9 +1,9 @@
-// The words that a Format's claims use for a mark that's keyed in another column.
+// The words that claims use for a mark that's keyed in another column.
 
-part of formats
+part of marks
 
 // Whether one is the other moved to the left or the right, with spaces beyond the ends of both.
-spec fn is_shifted(a: [u8], b: [u8]) -> Bool {
+pub spec fn is_shifted(a: [u8], b: [u8]) -> Bool {
   any shift: Int { is_shifted_by(a, b, shift) }
 }
 
