@@ -30,7 +30,7 @@ pub fn Corrections.has(self, name: Str) -> Bool { @values.has(name) }
 // `current` is what it reads as now, if the record has it.
 pub fn Corrections.value_for(self, place: Place, current: Value?) -> Value? fails Problem {
   value = try @values.get(place.name)
-  place.format.as_corrected(current else :blank, value) catch reason {
+  place.format.read_after_correction(current else :blank, value) catch reason {
     fail :bad_value(BadValue { field: place.name, reason })
   }
 }

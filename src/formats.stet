@@ -92,19 +92,15 @@ pub fn Format.write(self, edit bytes: [u8], value: Value) fails Misfit {
   }
 
   claim if @bytes_for(value) returns _ { succeeds }
-  claim if succeeds and @as_corrected(@read(old bytes), value) returns new { @read(bytes) == new }
+  claim if succeeds and @read_after_correction(@read(old bytes), value) returns new {
+    @read(bytes) == new
+  }
 
   current = @read(bytes)
   if current.is_already(value) { return }
 
   replacement = @bytes_for(value)
   if @read(replacement) != current { bytes.copy_from(replacement) }
-}
-
-// Returns what a field that reads as `current` will read as once it's given `value`.
-pub fn Format.as_corrected(self, current: Value, value: Value) -> Value fails Misfit {
-  // This writes nothing, so it doesn't matter if a number would be written as a refusal.
-  if current.is_already(value) { current } else { @as_stored(value) }
 }
 
 pub fn Format.bytes_for(self, value: Value) -> List<u8> fails Misfit {
@@ -137,12 +133,23 @@ pub fn Format.bytes_for(self, value: Value) -> List<u8> fails Misfit {
   bytes
 }
 
-// Returns what the field would read as if `value` were written to it.
-fn Format.as_stored(self, value: Value) -> Value fails Misfit { @read(@bytes_for(value)) }
+// Returns what the field would read as if `value` were written over whatever it holds.
+fn Format.read_after_overwrite(self, value: Value) -> Value fails Misfit {
+  @read(@bytes_for(value))
+}
 
-// Returns what the field reads as if it already holds `value`. A mark that's matched by its bytes
-// may stop a number from being written, but that number can still be found with another sign digit.
-pub fn Format.as_found(self, value: Value) -> Value fails Misfit {
-  if @refusal is some(mark) and mark.resembles(value) { return Format.new(@kind).as_stored(value) }
-  @as_stored(value)
+// Returns what a field that reads as `current` will read as once `write` has given it `value`.
+pub fn Format.read_after_correction(self, current: Value, value: Value) -> Value fails Misfit {
+  // This writes nothing, so it doesn't matter if a number would be written as a refusal.
+  if current.is_already(value) { current } else { @read_after_overwrite(value) }
+}
+
+// Returns what the field reads as in a record whose type code is `given`. A mark that's matched by
+// its bytes may stop a number from being written, but a record can have it with another sign digit.
+pub fn Format.type_code_for(self, given: Value) -> Value fails Misfit {
+  if @refusal is some(mark) and mark.resembles(given) {
+    Format.new(@kind).read_after_overwrite(given)
+  } else {
+    @read_after_overwrite(given)
+  }
 }

@@ -212,7 +212,10 @@ fn Parser.codes(edit self, format: Format, edit taken: Set<Value>) -> List<Value
   loop {
     start = @next_offset()
     given = @value()
-    code = format.as_found(given) catch misfit { fail @input.error_at(start, misfit.explanation) }
+    code = format.type_code_for(given) catch misfit {
+      fail @input.error_at(start, misfit.explanation)
+    }
+
     if taken.has(code) {
       fail @input.error_at(start, "this code already has a reading")
     }

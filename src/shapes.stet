@@ -212,11 +212,13 @@ pub spec fn Place.is_changed(self, record: [u8], values: Map<Text, Value>) -> Bo
   values.get(@name) is some(value) and @value_in(record) != value
 }
 
-// Whether the field reads as `as_corrected` foretold, or has kept its bytes if it had no value.
+// Whether the field reads as `read_after_correction` foretold, or has kept its bytes if it had no
+// value.
 pub spec fn Place.is_written(self, before: [u8], after: [u8], values: Map<Text, Value>) -> Bool {
   value = values.get(@name) else return @bytes(after) == @bytes(before)
   if not (@value_in(after) is some(found) and found.says(value)) { return false }
-  if @value_in(before) is some(current) and @format.as_corrected(current, value) returns foretold {
+  if @value_in(before) is some(current)
+      and @format.read_after_correction(current, value) returns foretold {
     @value_in(after) == foretold
   }
 }
