@@ -22,6 +22,27 @@ pub data Overlay { type_code: Control, readings: List<Reading>, size: Size }
 // One with no codes is the last, and is for any code that the others don't have.
 pub data Reading { name: Text, codes: List<Value>, block: Block }
 
+// Returns how many groups a count calls for, or none if it makes no sense.
+pub fn Repeat.groups_for(self, count: Value) -> Size? {
+  match count {
+    :blank | :refused => 0
+    :number(number) if 0 <= number.units <= @slots => number.units
+    :number(_) | :text(_) | :damaged(_) => none
+  }
+}
+
+// Returns the reading that a type code calls for, if there is one.
+pub fn Overlay.reading_for(self, code: Value) -> read Reading? {
+  from self
+
+  @readings.first_where(reading => reading.is_for(code))
+}
+
+// A damaged code could have been any of them, so not even the default reading is for it.
+fn Reading.is_for(self, code: Value) -> Bool {
+  if @codes.is_empty() { code is not :damaged(_) } else { @codes.has(code) }
+}
+
 // Whether there's a field at any depth, in any reading.
 pub fn Block.has_field(self) -> Bool {
   @items.any(item => match item {

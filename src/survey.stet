@@ -11,7 +11,6 @@ import ./problems { Problem, wrong_size }
 import ./samples { Cursor, Sample, after, after_all, beginning, group_prefix, plus, sample_of }
 import ./shapes { Field, Place, Shape }
 import ./values { Value }
-import ./walk { groups_for, is_for }
 
 // The counts and type codes that are at fault, by name.
 type Faults = Map<Text, Problem>
@@ -258,7 +257,7 @@ fn Survey.repeat(edit self, repeat: Repeat, prefix: Str) {
 
     count = @consult(place) else return @skip_repeat(repeat, place)
     is_unsaid = count is :blank | :refused
-    used = groups_for(count, repeat.slots) else {
+    used = repeat.groups_for(count) else {
       @blame(place, :bad_count(place.name))
       return @skip_repeat(repeat, place)
     }
@@ -355,7 +354,7 @@ fn Survey.overlay(edit self, overlay: Overlay, prefix: Str) {
 
   place = copy @place_of(overlay.type_code)
   code = @consult(place) else return @skip(overlay.size, :unread(place.name))
-  reading = overlay.readings.first_where(reading => is_for(reading, code)) else {
+  reading = overlay.reading_for(code) else {
     @blame(place, :unknown_code(place.name))
     return @skip(overlay.size, :unread(place.name))
   }

@@ -2,11 +2,10 @@
 
 part proofs/walk
 
-import ./items { Block, Control, Item, Overlay, Reading, Repeat }
+import ./items { Block, Control, Item, Overlay, Repeat }
 import ./problems { Problem }
 import ./samples { Cursor, Sample, after, after_all, plus }
 import ./shapes { Place, Shape }
-import ./sizes { Width }
 import ./values { Value }
 
 // `scope` has the position in the shape of each field that a Control can refer to.
@@ -116,7 +115,7 @@ fn Walk.repeat(edit self, repeat: Repeat, prefix: Str, value_of: fn(Place) -> Va
   var used: Size = repeat.slots
   if repeat.count is some(control) {
     place = @place_of(control)
-    used = groups_for(value_of(place), repeat.slots) else fail :bad_count(place.name)
+    used = repeat.groups_for(value_of(place)) else fail :bad_count(place.name)
   }
 
   start = @shape.size
@@ -144,15 +143,6 @@ fn Walk.repeat(edit self, repeat: Repeat, prefix: Str, value_of: fn(Place) -> Va
   }
 }
 
-// Returns none if the count makes no sense.
-pub fn groups_for(count: Value, slots: Width) -> Size? {
-  match count {
-    :blank | :refused => 0
-    :number(number) if 0 <= number.units <= slots => number.units
-    :number(_) | :text(_) | :damaged(_) => none
-  }
-}
-
 fn Walk.overlay(
   edit self,
   overlay: Overlay,
@@ -173,18 +163,11 @@ fn Walk.overlay(
   }
 
   place = @place_of(overlay.type_code)
-  code = value_of(place)
-  reading = overlay.readings.first_where(reading => is_for(reading, code))
-    else fail :unknown_code(place.name)
+  reading = overlay.reading_for(value_of(place)) else fail :unknown_code(place.name)
 
   start = @shape.size
   @block(reading.block, "{prefix}{reading.name}.", value_of)
   @shape.pad(start, overlay.size)
-}
-
-// A damaged code could have been any of them, so not even the default reading is for it.
-pub fn is_for(reading: Reading, code: Value) -> Bool {
-  if reading.codes.is_empty() { code is not :damaged(_) } else { reading.codes.has(code) }
 }
 
 fn Walk.place_of(self, control: Control) -> read Place {
