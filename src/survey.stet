@@ -5,10 +5,11 @@ part proofs/survey
 
 import ./filled { fills_overlay, fills_slot }
 import ./formats { Format }
-import ./items { Block, Control, Item, Overlay, Reading, Repeat }
+import ./items { Block, Item, Overlay, Reading, Repeat }
 import ./pieces { Content, Inspection, Piece, Pieces, answers_in, covers }
 import ./problems { Problem, wrong_size }
 import ./samples { Cursor, Sample, after, after_all, beginning, group_prefix, plus, sample_of }
+import ./scopes { Scope }
 import ./shapes { Field, Place, Shape }
 import ./values { Value }
 
@@ -21,7 +22,7 @@ type Survey {
   known: read Faults,
   found: Faults = Map(),
   shape: Shape = Shape.new(),
-  scope: List<Size> = [],  // The position in the shape of each field that a Control can refer to.
+  scope: Scope = Scope.new(),
   pieces: Pieces = Pieces.new(),
   elastic_counts: Set<Text> = Set(),
   is_lost: Bool = false,       // An `up to` had no count to go by, so no later byte can be placed.
@@ -170,7 +171,7 @@ fn Survey.block(edit self, block: Block, prefix: Str) {
     }
   }
 
-  outer_scope = @scope.size
+  start = @scope.start_of_block()
   for i, item in block.items {
     invariant every sample: Sample {
       @is_going_as(
@@ -191,7 +192,7 @@ fn Survey.block(edit self, block: Block, prefix: Str) {
     @item(item, prefix)
   }
 
-  @scope.truncate(outer_scope)
+  @scope.end_block(start)
 }
 
 fn Survey.item(edit self, item: Item, prefix: Str) {
@@ -199,8 +200,7 @@ fn Survey.item(edit self, item: Item, prefix: Str) {
   proved require item.is_sound()
 
   claim @extends(old self) and @shape.end() == after((old @shape).end(), item)
-  claim @scope
-    == if item is :field(_, _) { old @scope + [old @shape.places.size] } else { old @scope }
+  claim @scope.is_past(item, old @scope, old @shape)
   claim every sample: Sample {
     @went_as(sample.after_item(item, prefix, (old self).cursor()), old self, sample)
   }
@@ -230,8 +230,7 @@ fn Survey.field(edit self, name: Str, format: read Format) {
     }))
   }
 
-  @scope.push(@shape.places.size)
-  @shape.add_field(name, format)
+  @scope.add_field(edit @shape, name, format)
 }
 
 fn Survey.repeat(edit self, repeat: Repeat, prefix: Str) {
@@ -252,7 +251,7 @@ fn Survey.repeat(edit self, repeat: Repeat, prefix: Str) {
 
   var used: Size = repeat.slots, is_unsaid = false
   if repeat.count is some(control) {
-    place = copy @place_of(control)
+    place = copy @scope.place_of(control, @shape)
     if repeat.is_elastic { @elastic_counts.add(place.name) }
 
     count = @consult(place) else return @skip_repeat(repeat, place)
@@ -352,7 +351,7 @@ fn Survey.overlay(edit self, overlay: Overlay, prefix: Str) {
     }
   }
 
-  place = copy @place_of(overlay.type_code)
+  place = copy @scope.place_of(overlay.type_code, @shape)
   code = @consult(place) else return @skip(overlay.size, :unread(place.name))
   reading = overlay.reading_for(code) else {
     @blame(place, :unknown_code(place.name))
@@ -420,9 +419,4 @@ fn Survey.blame(edit self, place: Place, take problem: Problem) {
   proved require problem.blames(place.name.bytes)
 
   if not @found.has(place.name) { @found[place.name] = problem }
-}
-
-fn Survey.place_of(self, control: Control) -> read Place {
-  position = @scope.get(control) else panic("the parser only refers to a field that's in scope")
-  @shape.places.get(position) else panic("a field that's in scope has a place")
 }

@@ -2,14 +2,14 @@
 
 part proofs/walk
 
-import ./items { Block, Control, Item, Overlay, Repeat }
+import ./items { Block, Item, Overlay, Repeat }
 import ./problems { Problem }
 import ./samples { Cursor, Sample, after, after_all, plus }
+import ./scopes { Scope }
 import ./shapes { Place, Shape }
 import ./values { Value }
 
-// `scope` has the position in the shape of each field that a Control can refer to.
-type Walk { shape: Shape, scope: List<Size> = [] }
+type Walk { shape: Shape, scope: Scope = Scope.new() }
 
 // `value_of` is asked for each count and type code that the shape depends on.
 pub fn shape_of(root: Block, value_of: fn(Place) -> Value fails Problem) -> Shape fails Problem {
@@ -49,7 +49,7 @@ fn Walk.block(edit self, block: Block, prefix: Str, value_of: fn(Place) -> Value
     @went_as(expected, old self, succeeds, sample, value_of)
   }
 
-  outer_scope = @scope.size
+  start = @scope.start_of_block()
   for i, item in block.items {
     invariant @shape.end() == after_all((old @shape).end(), block.items[..i])
     invariant every sample: Sample {
@@ -66,7 +66,7 @@ fn Walk.block(edit self, block: Block, prefix: Str, value_of: fn(Place) -> Value
     @item(item, prefix, value_of)
   }
 
-  @scope.truncate(outer_scope)
+  @scope.end_block(start)
 }
 
 fn Walk.item(edit self, item: Item, prefix: Str, value_of: fn(Place) -> Value fails Problem)
@@ -76,9 +76,7 @@ fn Walk.item(edit self, item: Item, prefix: Str, value_of: fn(Place) -> Value fa
 
   claim (old @shape).leads_to(@shape)
   claim if succeeds {
-    @shape.end() == after((old @shape).end(), item)
-      and @scope
-        == if item is :field(_, _) { old @scope + [old @shape.places.size] } else { old @scope }
+    @shape.end() == after((old @shape).end(), item) and @scope.is_past(item, old @scope, old @shape)
   }
 
   claim every sample: Sample {
@@ -87,10 +85,7 @@ fn Walk.item(edit self, item: Item, prefix: Str, value_of: fn(Place) -> Value fa
   }
 
   match item {
-    :field(name, format) => {
-      @scope.push(@shape.places.size)
-      @shape.add_field("{prefix}{name}", format)
-    }
+    :field(name, format) => @scope.add_field(edit @shape, "{prefix}{name}", format)
     :filler(size) => @shape.add_filler(size)
     :repeat(repeat) => @repeat(repeat, prefix, value_of)
     :overlay(overlay) => @overlay(overlay, prefix, value_of)
@@ -114,7 +109,7 @@ fn Walk.repeat(edit self, repeat: Repeat, prefix: Str, value_of: fn(Place) -> Va
 
   var used: Size = repeat.slots
   if repeat.count is some(control) {
-    place = @place_of(control)
+    place = @scope.place_of(control, @shape)
     used = repeat.groups_for(value_of(place)) else fail :bad_count(place.name)
   }
 
@@ -162,15 +157,10 @@ fn Walk.overlay(
     @went_as(expected, old self, succeeds, sample, value_of)
   }
 
-  place = @place_of(overlay.type_code)
+  place = @scope.place_of(overlay.type_code, @shape)
   reading = overlay.reading_for(value_of(place)) else fail :unknown_code(place.name)
 
   start = @shape.size
   @block(reading.block, "{prefix}{reading.name}.", value_of)
   @shape.pad(start, overlay.size)
-}
-
-fn Walk.place_of(self, control: Control) -> read Place {
-  position = @scope.get(control) else panic("the parser only refers to a field that's in scope")
-  @shape.places.get(position) else panic("a field that's in scope has a place")
 }

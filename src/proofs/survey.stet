@@ -45,9 +45,7 @@ spec fn Survey.is_guided(self, sample: Sample) -> Bool {
   }
 }
 
-spec fn Survey.cursor(self) -> Cursor {
-  Cursor { next: @shape.places.size, scope: @scope, position: @shape.end() }
-}
+spec fn Survey.cursor(self) -> Cursor { @scope.cursor(@shape) }
 
 // Whether a pass that was clean `before` has kept to the sample just if the layout says that it
 // has. `expected` is what the sample says of the part that was passed.
@@ -94,8 +92,8 @@ spec fn Survey.is_within(self, sample: Sample) -> Bool {
 spec fn Survey.is_level_with(self, sample: Sample, at: Cursor) -> Bool {
   @is_within(sample)
     and at.position == @shape.end()
-    and at.scope.size == @scope.size
-    and every i, position in @scope {
+    and at.scope.size == @scope.positions.size
+    and every i, position in @scope.positions {
       @shape.places.get(position) is some(own)
         and sample.shape.places.get(at.scope[i]) is some(place)
         and is_same_field(own, place)

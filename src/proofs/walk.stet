@@ -30,9 +30,7 @@ pub spec fn is_turned_away(sample: Sample, value_of: fn(Place) -> Value fails Pr
   }
 }
 
-spec fn Walk.cursor(self) -> Cursor {
-  Cursor { next: @shape.places.size, scope: @scope, position: @shape.end() }
-}
+spec fn Walk.cursor(self) -> Cursor { @scope.cursor(@shape) }
 
 spec fn Walk.is_on_way_to(self, sample: Sample) -> Bool { @shape.leads_to(sample.shape) }
 
