@@ -3,10 +3,10 @@
 
 part proofs/survey
 
-import ./filled { fills_overlay, fills_slot }
 import ./formats { Format }
+import ./hiding { is_hidden_overlay, is_hidden_slot }
 import ./items { Block, Item, Overlay, Reading, Repeat }
-import ./pieces { Content, Inspection, Piece, Pieces, answers_in, covers }
+import ./pieces { Content, Inspection, Pieces, answers_in, covers }
 import ./problems { Problem, wrong_size }
 import ./samples { Cursor, Sample, after, after_all, beginning, group_prefix, plus, sample_of }
 import ./scopes { Scope }
@@ -62,8 +62,13 @@ pub fn inspect(root: Block, record: [u8]) -> Inspection {
     }
   }
 
-  // A fault may only show after its field was used for something else, so the pass starts again.
-  // The second reaches no repeat or overlay that the first didn't, so it finds no more.
+  // A count or a type code may only prove to be at fault after an earlier repeat or overlay has
+  // used it. So a pass that finds faults is thrown away, and the next one knows them from the
+  // start.
+  //
+  // The second pass is always the last, since it reaches no repeat or overlay that the first
+  // didn't. That isn't proved, though, and the claims above need a pass that found nothing, so this
+  // loops until it has one. It has to end, because a fault that's known is never found again.
   var known = Faults()
   loop {
     invariant is_by_name(known)
@@ -249,17 +254,14 @@ fn Survey.repeat(edit self, repeat: Repeat, prefix: Str) {
     }
   }
 
-  var used: Size = repeat.slots, is_unsaid = false
-  if repeat.count is some(control) {
-    place = copy @scope.place_of(control, @shape)
-    if repeat.is_elastic { @elastic_counts.add(place.name) }
+  control = repeat.count else return @groups(repeat, repeat.slots, prefix)
+  place = copy @scope.place_of(control, @shape)
+  if repeat.is_elastic { @elastic_counts.add(place.name) }
 
-    count = @consult(place) else return @skip_repeat(repeat, place)
-    is_unsaid = count is :blank | :refused
-    used = repeat.groups_for(count) else {
-      @blame(place, :bad_count(place.name))
-      return @skip_repeat(repeat, place)
-    }
+  count = @consult(place) else return @skip_repeat(repeat, place)
+  used = repeat.groups_for(count) else {
+    @blame(place, :bad_count(place.name))
+    return @skip_repeat(repeat, place)
   }
 
   start = @shape.size
@@ -267,7 +269,7 @@ fn Survey.repeat(edit self, repeat: Repeat, prefix: Str) {
   if repeat.is_elastic {
     @shape.mark_elastic(start)
   } else {
-    @spare_slots(repeat, used, prefix, is_unsaid)
+    @spare_slots(repeat, used, prefix, count)
   }
 }
 
@@ -321,8 +323,8 @@ fn Survey.groups(edit self, repeat: Repeat, used: Size, prefix: Str) {
   }
 }
 
-// Lists the slots after those that are `used`. A count that's blank or refused `is_unsaid`.
-fn Survey.spare_slots(edit self, repeat: Repeat, used: Size, prefix: Str, is_unsaid: Bool) {
+// Lists the slots after those that are `used`.
+fn Survey.spare_slots(edit self, repeat: Repeat, used: Size, prefix: Str, count: Value) {
   proved require used <= repeat.slots
 
   claim @has_skipped((repeat.slots - used) * repeat.group.size, old self)
@@ -330,7 +332,7 @@ fn Survey.spare_slots(edit self, repeat: Repeat, used: Size, prefix: Str, is_uns
   size = repeat.group.size
   for number in used + 1..repeat.slots + 1 {
     name = "{prefix}{repeat.name}[{number}]"
-    is_hidden = is_unsaid and @next_bytes(size) is some(bytes) and fills_slot(bytes, repeat.group)
+    is_hidden = @next_bytes(size) is some(bytes) and is_hidden_slot(count, repeat.group, bytes)
     @skip(size, if is_hidden { :hidden(name) } else { :unused(name) })
   }
 }
@@ -362,27 +364,27 @@ fn Survey.overlay(edit self, overlay: Overlay, prefix: Str) {
   @block(reading.block, "{prefix}{reading.name}.")
   rest = Size.of(overlay.size - reading.block.size) else panic("the parser measured the block")
   @skip(rest, :filler)
-  if code is :blank | :refused { @hide_if_filled(overlay, reading, first_piece, place.name) }
+  @join_if_hidden(first_piece, place.name, code, overlay, reading)
 }
 
-// Joins the pieces of the overlay that was just passed, if they'd let its figures pass for filler.
-// That's only known afterward, since the counts and codes inside a reading choose its pieces.
-fn Survey.hide_if_filled(edit self, overlay: Overlay, reading: Reading, first: Size, name: Str) {
+// Makes one piece of the overlay that was just passed, if it's hidden. That's only known afterward,
+// since the counts and codes inside a reading choose its pieces.
+fn Survey.join_if_hidden(
+  edit self,
+  first: Size,
+  name: Str,
+  code: Value,
+  overlay: Overlay,
+  reading: Reading,
+) {
   claim @has_skipped(0, old self)
 
   // The record may end before the overlay does.
   start = (@pieces.list.get(first) else return).offset
   bytes = @record.slice(start, start + overlay.size) else return
-  if is_only_filler(reading, @pieces.list[first..]) and fills_overlay(bytes, overlay) {
+  if is_hidden_overlay(code, overlay, reading, @pieces.list[first..], bytes) {
     @pieces.join(first, :hidden(name))
   }
-}
-
-// Whether a reading that gave these pieces is only filler. With no fields, so are its spare slots.
-fn is_only_filler(reading: Reading, pieces: [Piece]) -> Bool {
-  pieces.all(piece => piece.content is :filler)
-    or (pieces.all(piece => piece.content is :filler | :unused(_) | :hidden(_))
-      and not reading.block.has_field())
 }
 
 // Passes over bytes that have no field to list.
