@@ -97,37 +97,28 @@ export fn Layout.encode(self, record: [u8], corrections: [Field]) -> List<u8> fa
     }
   }
 
+  // 1. Find where the fields lie now.
   before = @shape_of(record)
-  changes = Corrections(corrections)
   old_places = Map.of(before.places, place => (place.name[..], place))
-  prove is_index(old_places, before)
+
+  // 2. Find where they will lie, once the counts and type codes are corrected.
+  changes = Corrections(corrections)
   proof unchanged_plans(record, corrections, changes, before, old_places)
+  after = walk.shape_of(@root, place => control_by_name(place, record, old_places, changes))
 
-  after = walk.shape_of(@root, place => planned(place, record, old_places, changes))
-  proof names.names_decide_places(
-    @root,
-    sample_of(before, record),
-    sample_by(after, place => planned(place, record, old_places, changes)),
-  )
-  prove before.elastic.size == after.elastic.size and are_aligned(before, after)
-
+  // 3. Move the bytes there, and blank each field that's new.
   var corrected = before.move_to(after, record)
   spec moved = corrected
   clear_added_fields(after, old_places, changes, edit corrected)
   spec cleared = corrected
-  proof nothing_moves(before, record, old_places, after, moved, cleared)
-  proof fields_are_carried(before, record, old_places, after, moved, cleared)
+  proof move_is_right(@root, before, record, old_places, changes, after, moved, cleared)
 
+  // 4. Write the corrections.
   changes.apply(after, edit corrected)
-  proof plans_come_true(record, old_places, changes, after, cleared, corrected)
-  prove @gives(after, corrected)
-  proof corrections_read_back(corrections, changes, after, cleared, corrected)
-  proof answers_are_kept(
-    before, record, old_places, corrections, changes, after, cleared, corrected,
-  )
-  proof bytes_are_kept(
+  proof writing_is_right(
     before, record, old_places, corrections, changes, after, moved, cleared, corrected,
   )
+  prove @gives(after, corrected)
   corrected
 }
 
@@ -140,13 +131,6 @@ pub proof fn round_trip(layout: Layout, record: [u8]) {
 }
 
 type Places = Map<Str, Place>
-
-// Returns what a count or a type code will be once `encode` has made its changes.
-fn planned(place: Place, record: [u8], old_places: Places, changes: Corrections) -> Value
-    fails Problem {
-  current = if old_places.get(place.name) is some(was) { read_control(was, record) } else { none }
-  changes.value_for(place, current) else current else fail :missing_value(place.name)
-}
 
 // A new field's bytes are leftovers, which mustn't pass for an answer.
 fn clear_added_fields(shape: Shape, old_places: Places, changes: Corrections, edit record: [u8])
@@ -240,25 +224,19 @@ fn Layout.measure(self, record: [u8], overrides: Corrections) -> Shape fails Pro
   claim if succeeds { result.size == record.size }
   claim every sample: Sample {
     if sample.shape.size == record.size
-        and is_guided(sample, place => overridden(place, record, overrides)) {
+        and is_guided(sample, place => control_in_place(place, record, overrides)) {
       if succeeds {
         sample.follows(@root) == identical(sample.shape, result)
       } else {
         not sample.follows(@root)
-          or is_turned_away(sample, place => overridden(place, record, overrides))
+          or is_turned_away(sample, place => control_in_place(place, record, overrides))
       }
     }
   }
 
-  shape = walk.shape_of(@root, place => overridden(place, record, overrides))
+  shape = walk.shape_of(@root, place => control_in_place(place, record, overrides))
   if shape.size != record.size { fail wrong_size(shape.size, record) }
   shape
-}
-
-// Returns a count or a type code as it is in the record, or as it will be if it's overridden.
-fn overridden(place: Place, record: [u8], overrides: Corrections) -> Value fails Problem {
-  current = read_control(place, record)
-  overrides.value_for(place, current) else current else fail wrong_size(place.end(), record)
 }
 
 // Finds where a record's fields lie.
@@ -281,6 +259,21 @@ fn Layout.shape_of(self, record: [u8]) -> Shape fails Problem {
 // Whether this is the shape that the layout gives the record.
 spec fn Layout.gives(self, shape: Shape, record: [u8]) -> Bool {
   shape.size == record.size and sample_of(shape, record).follows(@root)
+}
+
+// Returns a count or a type code as it will be after `encode`. Fields may move, so `place` needn't
+// be where the record has it now, and it's looked up by name. One that's new needs a correction.
+fn control_by_name(place: Place, record: [u8], old_places: Places, changes: Corrections) -> Value
+    fails Problem {
+  current = if old_places.get(place.name) is some(was) { read_control(was, record) } else { none }
+  changes.value_for(place, current) else current else fail :missing_value(place.name)
+}
+
+// The same for `repair`, and for `decode`, which has no overrides. Nothing moves, so it's read from
+// whatever bytes lie at `place`.
+fn control_in_place(place: Place, record: [u8], overrides: Corrections) -> Value fails Problem {
+  current = read_control(place, record)
+  overrides.value_for(place, current) else current else fail wrong_size(place.end(), record)
 }
 
 // A count or a type code is read before the record is known to be long enough, so this may be none.

@@ -12,7 +12,7 @@ proof fn overrides_come_true(
 ) {
   require record.size <= Size.max_items(), changes.are_made(shape, record, repaired)
 
-  claim is_guided(sample_of(shape, repaired), place => overridden(place, record, changes))
+  claim is_guided(sample_of(shape, repaired), place => control_in_place(place, record, changes))
 }
 
 proof fn corrections_read_back(
@@ -53,10 +53,10 @@ proof fn unchanged_overrides(record: List<u8>, corrections: List<Field>, changes
         and fields.all_distinct(field => field.name)
         and changes_nothing(corrections, fields) {
       changes.are_held(shape, record)
-        and is_guided(sample_of(shape, record), place => overridden(place, record, changes))
+        and is_guided(sample_of(shape, record), place => control_in_place(place, record, changes))
         and not is_turned_away(
           sample_of(shape, record),
-          place => overridden(place, record, changes),
+          place => control_in_place(place, record, changes),
         )
     }
   }
@@ -133,14 +133,44 @@ proof fn unchanged_plans(
       changes.are_held(shape, record)
         and is_guided(
           sample_of(shape, record),
-          place => planned(place, record, old_places, changes),
+          place => control_by_name(place, record, old_places, changes),
         )
         and not is_turned_away(
           sample_of(shape, record),
-          place => planned(place, record, old_places, changes),
+          place => control_by_name(place, record, old_places, changes),
         )
     }
   }
+}
+
+// What `encode` knows after its third stage.
+proof fn move_is_right(
+  root: Block,
+  before: Shape,
+  record: List<u8>,
+  old_places: Places,
+  changes: Corrections,
+  after: Shape,
+  moved: List<u8>,
+  cleared: List<u8>,
+) {
+  require root.is_sound(), sample_of(before, record).follows(root), is_index(old_places, before)
+  require sample_by(after, place => control_by_name(place, record, old_places, changes))
+    .follows(root)
+  require if before.elastic.size == after.elastic.size { is_moved(before, record, after, moved) }
+  require is_cleared(after.places, old_places, moved, cleared)
+
+  claim is_moved(before, record, after, moved) and is_carried(record, old_places, after, cleared)
+  claim if identical(before, after) { cleared == record }
+
+  names.names_decide_places(
+    root,
+    sample_of(before, record),
+    sample_by(after, place => control_by_name(place, record, old_places, changes)),
+  )
+  prove before.elastic.size == after.elastic.size and are_aligned(before, after)
+  nothing_moves(before, record, old_places, after, moved, cleared)
+  fields_are_carried(before, record, old_places, after, moved, cleared)
 }
 
 proof fn nothing_moves(
@@ -204,6 +234,42 @@ proof fn fields_are_carried(
   }
 }
 
+// What `encode` knows after its last stage.
+proof fn writing_is_right(
+  before: Shape,
+  record: List<u8>,
+  old_places: Places,
+  corrections: List<Field>,
+  changes: Corrections,
+  after: Shape,
+  moved: List<u8>,
+  cleared: List<u8>,
+  corrected: List<u8>,
+) {
+  require is_index(old_places, before), has_just(changes.values, corrections)
+  require is_moved(before, record, after, moved),
+    is_cleared(after.places, old_places, moved, cleared)
+  require is_carried(record, old_places, after, cleared),
+    changes.are_made(after, cleared, corrected)
+  require every place in after.places { old_places.has(place.name) or changes.has(place.name) }
+
+  claim is_guided(
+    sample_of(after, corrected),
+    place => control_by_name(place, record, old_places, changes),
+  )
+  claim keeps_other_bytes(corrections, before, record, after, corrected)
+  claim every found: List<Field>, fields: List<Field> {
+    if before.reads_as(record, found) and after.reads_as(corrected, fields) {
+      reads_back(corrections, fields) and invents_nothing(corrections, found, fields)
+    }
+  }
+
+  plans_come_true(record, old_places, changes, after, cleared, corrected)
+  corrections_read_back(corrections, changes, after, cleared, corrected)
+  answers_are_kept(before, record, old_places, corrections, changes, after, cleared, corrected)
+  bytes_are_kept(before, record, old_places, corrections, changes, after, moved, cleared, corrected)
+}
+
 // The corrected record has the counts and type codes that its shape was found by.
 proof fn plans_come_true(
   record: List<u8>,
@@ -217,7 +283,10 @@ proof fn plans_come_true(
   require is_carried(record, old_places, after, cleared),
     changes.are_made(after, cleared, corrected)
 
-  claim is_guided(sample_of(after, corrected), place => planned(place, record, old_places, changes))
+  claim is_guided(
+    sample_of(after, corrected),
+    place => control_by_name(place, record, old_places, changes),
+  )
 }
 
 proof fn answers_are_kept(
