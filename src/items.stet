@@ -53,7 +53,8 @@ pub fn Block.has_field(self) -> Bool {
   })
 }
 
-// Whether the names in a block tell its fields apart, and the sizes of its inner blocks are right.
+// Whether the names in a block tell its fields apart, the sizes of its inner blocks are right, and
+// each `up to` has a count.
 pub spec fn Block.is_sound(self) -> Bool {
   every later, item in @items {
     item.is_sound() and every earlier in 0..later {
@@ -65,7 +66,9 @@ pub spec fn Block.is_sound(self) -> Bool {
 pub spec fn Item.is_sound(self) -> Bool {
   (every name in @names() { is_word(name) }) and match self {
     :field(_, _) | :filler(_) => true
-    :repeat(repeat) => repeat.group.is_sound() and repeat.group.is_rigid()
+    :repeat(repeat) => repeat.group.is_sound()
+      and repeat.group.is_rigid()
+      and (repeat.count is not none or not repeat.is_elastic)
     :overlay(overlay) => every later, reading in overlay.readings {
       reading.block.is_sound()
         and reading.block.is_rigid()
