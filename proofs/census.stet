@@ -168,7 +168,6 @@ proof fn move_is_right(
     sample_of(before, record),
     sample_by(after, place => control_by_name(place, record, old_places, changes)),
   )
-  prove before.elastic.size == after.elastic.size and are_aligned(before, after)
   nothing_moves(before, record, old_places, after, moved, cleared)
   fields_are_carried(before, record, old_places, after, moved, cleared)
 }
@@ -265,6 +264,8 @@ proof fn writing_is_right(
   }
 
   plans_come_true(record, old_places, changes, after, cleared, corrected)
+
+  // The prover can do without this step, but it says where `reads_back` comes from.
   corrections_read_back(corrections, changes, after, cleared, corrected)
   answers_are_kept(before, record, old_places, corrections, changes, after, cleared, corrected)
   bytes_are_kept(before, record, old_places, corrections, changes, after, moved, cleared, corrected)

@@ -14,7 +14,6 @@ pub fn Corrections.new(fields: [Field]) -> Corrections fails Problem {
   var values = Map<Text, Value>()
   for at, field in fields {
     invariant has_just(values, fields[..at])
-    invariant fields[..at].all_distinct(field => field.name)
 
     name = field.name.utf8() else fail :no_such_field(field.name.utf8_lossy())
     if values.has(name) { fail :named_twice(name) }
