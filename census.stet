@@ -97,12 +97,12 @@ export fn Layout.encode(self, record: [u8], corrections: [Field]) -> List<u8> fa
     }
   }
 
-  // 1. Find where the fields lie now.
+  // 1. Find where the fields lie now, and index them and the corrections by name.
   before = @shape_of(record)
+  changes = Corrections(corrections)
   old_places = Map.of(before.places, place => (place.name[..], place))
 
   // 2. Find where they will lie, once the counts and type codes are corrected.
-  changes = Corrections(corrections)
   proof unchanged_plans(record, corrections, changes, before, old_places)
   after = walk.shape_of(@root, place => control_by_name(place, record, old_places, changes))
 

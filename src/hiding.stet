@@ -7,21 +7,28 @@ import ./pieces { Piece }
 import ./sizes { Width }
 import ./values { Value }
 
-// Whether a slot that's beyond its count is hidden, and not just unused.
-pub fn is_hidden_slot(count: Value, group: Block, bytes: [u8]) -> Bool {
-  is_unsaid(count) and fills_slot(bytes, group)
+// Whether a slot that's beyond its count is hidden, and not just unused. It begins at `offset`.
+pub fn is_hidden_slot(count: Value, group: Block, record: [u8], offset: Size) -> Bool {
+  if not is_unsaid(count) { return false }
+
+  bytes = record.slice(offset, offset + group.size) else return false
+  fills_slot(bytes, group)
 }
 
-// Whether a whole overlay is hidden, when its type code chose this reading, which gave these
-// pieces.
+// Whether a whole overlay is hidden, if its type code chose this reading, which gave these pieces.
 pub fn is_hidden_overlay(
   code: Value,
   overlay: Overlay,
   reading: Reading,
+  record: [u8],
   pieces: [Piece],
-  bytes: [u8],
 ) -> Bool {
-  is_unsaid(code) and is_only_filler(reading, pieces) and fills_overlay(bytes, overlay)
+  if not is_unsaid(code) { return false }
+
+  // An overlay that the record ends inside keeps its own pieces.
+  offset = (pieces.first() else return false).offset
+  bytes = record.slice(offset, offset + overlay.size) else return false
+  is_only_filler(reading, pieces) and fills_overlay(bytes, overlay)
 }
 
 fn is_unsaid(control: Value) -> Bool { control is :blank | :refused }

@@ -31,8 +31,9 @@ pub fn Repeat.groups_for(self, count: Value) -> Size? {
   }
 }
 
-// Returns the reading that a type code calls for, if there is one.
-pub fn Overlay.reading_for(self, code: Value) -> read Reading? {
+// Returns the reading that a type code calls for, if there is one. It runs for each overlay of each
+// record, and is a little slower as a call.
+pub inline fn Overlay.reading_for(self, code: Value) -> read Reading? {
   from self
 
   @readings.first_where(reading => reading.is_for(code))

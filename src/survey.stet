@@ -332,7 +332,7 @@ fn Survey.spare_slots(edit self, repeat: Repeat, used: Size, prefix: Str, count:
   size = repeat.group.size
   for number in used + 1..repeat.slots + 1 {
     name = "{prefix}{repeat.name}[{number}]"
-    is_hidden = @next_bytes(size) is some(bytes) and is_hidden_slot(count, repeat.group, bytes)
+    is_hidden = not @is_lost and is_hidden_slot(count, repeat.group, @record, @shape.size)
     @skip(size, if is_hidden { :hidden(name) } else { :unused(name) })
   }
 }
@@ -364,26 +364,11 @@ fn Survey.overlay(edit self, overlay: Overlay, prefix: Str) {
   @block(reading.block, "{prefix}{reading.name}.")
   rest = Size.of(overlay.size - reading.block.size) else panic("the parser measured the block")
   @skip(rest, :filler)
-  @join_if_hidden(first_piece, place.name, code, overlay, reading)
-}
 
-// Makes one piece of the overlay that was just passed, if it's hidden. That's only known afterward,
-// since the counts and codes inside a reading choose its pieces.
-fn Survey.join_if_hidden(
-  edit self,
-  first: Size,
-  name: Str,
-  code: Value,
-  overlay: Overlay,
-  reading: Reading,
-) {
-  claim @has_skipped(0, old self)
-
-  // The record may end before the overlay does.
-  start = (@pieces.list.get(first) else return).offset
-  bytes = @record.slice(start, start + overlay.size) else return
-  if is_hidden_overlay(code, overlay, reading, @pieces.list[first..], bytes) {
-    @pieces.join(first, :hidden(name))
+  // This is only known afterward, since the counts and codes inside a reading choose its pieces.
+  if first_piece < @pieces.list.size
+      and is_hidden_overlay(code, overlay, reading, @record, @pieces.list[first_piece..]) {
+    @pieces.join(first_piece, :hidden(place.name))
   }
 }
 
