@@ -130,3 +130,14 @@ problem: the record's size is 0, but it needs at least 1
 END
 
 rejects "usage: farm" "$work/farm" --inspect examples/farm.layout $original workers=0
+
+# README.md's examples print what it shows. It builds the caller as out/farm.
+mkdir -p "$work/readme/out"
+cp "$work/farm" "$work/readme/out"
+ln -s "$PWD/examples" "$work/readme"
+awk '/^```/ { shows = $0 == "```console"; next } shows' README.md > "$work/shown"
+test -s "$work/shown"
+sed -n 's/^\$ //p' "$work/shown" | while IFS= read -r command; do
+  printf '$ %s\n' "$command"
+  (cd "$work/readme" && sh -c "$command" 2>&1) || true  # The cases above check each exit status.
+done | diff "$work/shown" -
