@@ -26,43 +26,44 @@
     answer then decodes as it was inspected.
 
 ## Other rules
-- A layout is in a small language of its own, which keeps COBOL's pictures. Its text is in code page
-  037, unless it names another.
-- The layout gives each field's mark for a refusal. A field with no mark is never read as refused,
-  and can't be set to it.
-- A packed or zoned field is allowed even if a real answer can have its mark's bytes. With
-  `packed S9 refused all "*"`, a 5 that's written as 5C reads as refused.
-- A blank or refused count means no groups, but itself never reads as zero. Slots that were filled
-  under it aren't decoded, and only `inspect` shows them, as hidden. Correcting an `up to`'s count to
-  blank or refused removes its groups.
-- `otherwise` takes a blank or refused type code too, unless another reading names it.
+These are the ones that neither SPEC.md nor README.md gives.
+
+### Layouts
+- A layout's quoted text can't contain a quote.
+- `all` takes one character. With more that look like a number, as in `all "99"`, the mistake is the
+  one about quoted numbers, unless a zoned field would read those characters as a number.
+- A reading can be for a number that would be written as the mark, as in `when -9` with the mark "R",
+  since B9 still reads as -9. It can't be for a code whose value is the mark, as in `when -1` with
+  `refused -1`.
+
+### Reading
+- Text is blank with any mix of spaces and low values.
+- The signs C and F read as plus, and B and D as minus. A and E are plus in a packed number. Minus zero
+  reads as zero.
+- A number is damaged if it has a bad digit or sign, or is outside its picture. It then has no value
+  for a mark to match, so with `zoned 99 refused 99`, "9Z" (F9 E9) is damaged.
+- A damaged field can be corrected, and doesn't stop the rest of the record from decoding unless a
+  repeat or an overlay needs it.
+
+### Correcting
+- A corrected blank is written as spaces. A corrected packed or zoned number gets the sign C or D, or F
+  if its picture has no S.
+- A correction is turned away if it would read back as something else: a number or a text that would be
+  written as the mark, an empty text, or `refused` for a field with no mark.
+- Correcting a field twice in one call is turned away, and so is naming one that the corrected record
+  doesn't have. A name that isn't UTF-8 is reported as such a field, with U+FFFD for its bad bytes.
+- A field that `encode` adds is always written afresh, whatever its leftover bytes read as. So a
+  number that would be written as the mark is always turned away there.
+- Lowering a count drops the last groups, and correcting it to blank or refused drops them all. In
+  `slots` their bytes stay, unread, and in `up to` they're removed.
+- Changing a type code to another one of the same reading keeps the reading's values.
+- A number whose `places` isn't from 0 to 18 is shown with an exponent, as in 125e-19, so that a
+  correction which was turned away can be logged.
+
+### Inspecting
 - A reading is only filler if it has no field at any depth, or if the counts and codes inside it lead
   to nothing but filler in this record. Even so, an overlay keeps its own pieces, and isn't hidden, if
   one of them is unread or if the record ends inside it. That record already has a problem.
-- `repair` may turn leftover bytes into answers, even in a record that decodes, and the fields that
-  it uncovers needn't be named.
-- A field that `encode` adds is always written afresh, whatever its leftover bytes read as. So a
-  number that would be written as the mark is always turned away there. `repair` goes by the bytes
-  that are there.
-- `all` takes one character. With more that look like a number, as in `all "99"`, the mistake is the
-  one about quoted numbers, unless a zoned field would read those characters as a number.
-- A packed or zoned number is blank if it's all spaces or all low values (0x00), and a binary one only
-  if it's all spaces. Its low values are zero, even in a file that left unanswered fields that way.
-  Text is blank with any mix of them.
-- A quoted mark that looks like a number is always a mistake on a binary field, even if its bytes are
-  a number in the picture, as "99" (F9 F9) is in `binary S9(4)`.
-- A corrected blank is written as spaces. A corrected packed or zoned number gets the sign C or D, or F
-  if its picture has no S.
-- The signs C and F read as plus, and B and D as minus. A and E are plus in a packed number. Minus zero
-  reads as zero.
-- A zoned field with the sign A or E has no value for a mark to match. With `zoned 99 refused 99`,
-  "9Z" (F9 E9) is damaged.
-- A zoned number may have spaces in place of its leading zeros.
-- A number is damaged if it has a bad digit or sign, or is outside its picture. Text is damaged if it
-  has a control code, other than trailing low values.
-- A damaged field doesn't stop the rest of the record from decoding, and can be corrected. A damaged
-  count or type code, a count above its limit, an unlisted code or a wrong record size does stop it.
-  Nothing stops `inspect`.
 - A repeat or an overlay that's inside an unread piece can put a field that's outside it at fault, if
   the counts and codes around it lead to it: each is in the record, and suits the repeat or overlay
   that it's inside. So `inspect` reports a bad type code even if the record ends before its overlay,
@@ -70,21 +71,7 @@
   code, has a say, so repairing one fault can bring another to light.
 - An `up to`'s count isn't judged if it lies after an `up to` whose count is at fault, since there's no
   telling which bytes are its own.
-- A field that's both a count and a type code is reported once by `inspect`, as the first repeat or
-  overlay that can't use it would report it.
+- A field that's both a count and a type code is reported once, as the first repeat or overlay that
+  can't use it would report it.
 - If a record ends before a count or a type code that it needs, its wrong size gives the end of that
   field as the least that it needs, in `inspect` as in `decode`.
-- A layout's quoted text can't contain a quote.
-- A correction is refused if it would read back as something else: a number or a text that would be
-  written as the mark for a refusal, or an empty text.
-- A reading can be for a number that would be written as the mark, as in `when -9` with the mark "R",
-  since B9 still reads as -9. It can't be for a code whose value is the mark.
-- Lowering a count drops the last groups. In `slots` their bytes stay, unread, and in `up to` they're
-  removed. A group that's added to `up to` has spaces for filler.
-- Changing a type code to another one of the same reading keeps the reading's values.
-- Correcting a field twice in one call is refused, and so is naming one that the corrected record
-  doesn't have.
-- A name that isn't UTF-8 is reported as a field that the record doesn't have, with U+FFFD for its bad
-  bytes.
-- A number whose `places` isn't from 0 to 18 is shown with an exponent, as in 125e-19, so that a
-  refused correction can be logged.
