@@ -62,9 +62,8 @@ pub fn inspect(root: Block, record: [u8]) -> Inspection {
     }
   }
 
-  // A count or a type code may only prove to be at fault after an earlier repeat or overlay has
-  // used it. So a pass that finds faults is thrown away, and the next one knows them from the
-  // start.
+  // A count or a type code may only turn out to be at fault after an earlier repeat or overlay has
+  // used it. So a pass that finds faults is thrown away, and the next one begins by knowing them.
   //
   // The second pass is always the last, since it reaches no repeat or overlay that the first
   // didn't. That isn't proved, though, and the claims above need a pass that found nothing, so this
@@ -364,11 +363,24 @@ fn Survey.overlay(edit self, overlay: Overlay, prefix: Str) {
   @block(reading.block, "{prefix}{reading.name}.")
   rest = Size.of(overlay.size - reading.block.size) else panic("the parser measured the block")
   @skip(rest, :filler)
+  @join_if_hidden(first_piece, place.name, code, overlay, reading)
+}
 
-  // This is only known afterward, since the counts and codes inside a reading choose its pieces.
-  if first_piece < @pieces.list.size
-      and is_hidden_overlay(code, overlay, reading, @record, @pieces.list[first_piece..]) {
-    @pieces.join(first_piece, :hidden(place.name))
+// Makes one piece of the overlay that was just passed, if it's hidden. That's only known afterward,
+// since the counts and codes inside a reading choose its pieces.
+fn Survey.join_if_hidden(
+  edit self,
+  first: Size,
+  name: Str,
+  code: Value,
+  overlay: Overlay,
+  reading: Reading,
+) {
+  claim @has_skipped(0, old self)
+
+  if first < @pieces.list.size
+      and is_hidden_overlay(code, overlay, reading, @record, @pieces.list[first..]) {
+    @pieces.join(first, :hidden(name))
   }
 }
 
